@@ -1,0 +1,72 @@
+// Joining, logging in, and the roles that the plant manager gives out.
+import error
+import json { Json }
+import server/http { Anyone, NoLimit, Request, Response, SignedIn }
+import server/members
+import server/saved_state { Tx }
+import server/verbs { Verbs }
+import ./access { Role }
+import ./state { database, State }
+
+pub fn add_routes(edit router: http.Router<Text>) {
+  router.write("POST /logout", log_out)
+  router.write("PUT /people/:name/role", give_role)
+  router.write("DELETE /people/:name/role", remove_role)
+
+  // These hash a password, so they get a longer time limit.
+  router.with(members.slow, group => {
+    group.write("POST /join", join)
+    group.write("POST /login", log_in)
+  })
+}
+
+// server/members limits the rate of these two itself.
+fn join(_: Anyone<NoLimit>, request: Request) -> Response {
+  members.sign_up_by_name(request, database)
+}
+
+fn log_in(_: Anyone<NoLimit>, request: Request) -> Response {
+  members.log_in_by_name(request, database)
+}
+
+fn log_out(caller: SignedIn<Text>, request: Request) -> Response {
+  members.log_out(request, caller, database)
+}
+
+data Appointment is Json { role: Role }
+
+fn give_role(
+  caller: SignedIn<Text>,
+  request: Request,
+  name: Str,
+  appointment: Appointment,
+) -> Response {
+  database.write(request, caller, (state, tx) => {
+    set_role(edit state, edit tx, name, appointment.role)
+    http.empty(204)
+  })
+}
+
+fn remove_role(caller: SignedIn<Text>, request: Request, name: Str) -> Response {
+  database.write(request, caller, (state, tx) => {
+    set_role(edit state, edit tx, name, none)
+    http.empty(204)
+  })
+}
+
+fn set_role(edit state: State, edit tx: Tx, name: Str, role: Role?) {
+  access.permit(state, tx.user_id, :manage)
+  member = error.found(tx.members.by_name(name))
+
+  // This also means that the plant always has a manager.
+  if member.id == tx.user_id {
+    fail error.conflict("Only another manager can change your role.", code: "own_role")
+  }
+
+  match role {
+    some(given) => state.roles.put(member.id, given)
+    none => state.roles.remove(member.id)
+  }
+
+  tx.withhold_stored_responses(member.id)
+}

@@ -1,0 +1,24 @@
+// These tests break each rule in `State.rules` on purpose. The routes never do, so nothing else
+// would notice if a rule were weakened or removed.
+
+fn sample_state() -> State {
+  var state = State {}
+  state.roles.put("meg", :manager)
+  state.roles.put("sam", :scheduler)
+  state
+}
+
+// Returns the name of the first rule that `user_id` would break by this edit of the sample.
+fn broken_rule(user_id: Str, make_edit: fn(edit State)) -> Text? {
+  before = sample_state()
+  var after = copy before, tx = saved_state.fake_tx(user_id, Moment.epoch())
+  make_edit(edit after)
+  saved_state.run_rules(before, after, edit tx)
+  tx.broken_rule.map(rule => "{rule.text()}")
+}
+
+test "only a manager gives out roles" {
+  expect broken_rule("meg", state => state.roles.put("sam", :manager)) is none
+  expect broken_rule("sam", state => state.roles.put("sam", :manager))
+    == "only a manager gives out roles"
+}
