@@ -1,4 +1,5 @@
 // These tests run the real server on a simulated network, disk and clock.
+import json
 import tasks
 import server/scenarios { Reply, TestClient, anonymous, as_user }
 
@@ -21,6 +22,29 @@ fn appoint(manager: TestClient, name: Str, role: Str) -> TestClient {
   person = sign_up(name)
   expect manager.put("/people/{name}/role", role).status() == 204
   person
+}
+
+// Orders a car for each word. Those whose ids begin with "s" have a sunroof.
+fn order(scheduler: TestClient, ids: Str) -> Reply {
+  cars = ids.words().map(id => {
+    options: List<Text> = if id.starts_with("s") { ["sunroof"] } else { [] }
+    "{json.object().put("id", id).put("options", options).finish()}"
+  })
+
+  scheduler.post("/cars", `{"cars":[` + cars.join(",") + "]}")
+}
+
+fn launch(scheduler: TestClient, car: Str) -> Reply {
+  scheduler.post("/line", json.object().put("car", car).finish())
+}
+
+// One field of each item of a reply's list, joined by spaces.
+fn column(reply: Reply, list: Str, field: Str) -> Text {
+  List.filled_by(reply.int_at("{list}.size"), i => reply.text_at("{list}.{i}.{field}")).join(" ")
+}
+
+fn whole_sequence(client: TestClient) -> Text {
+  column(client.get("/sequence?from=1"), "cars", "car")
 }
 
 // A refusal's status and code, as in "403 no_role".
@@ -48,5 +72,32 @@ test "when two managers dismiss each other at once, one stays" {
       () => tasks.map_index(2, i => pairs[i].0.delete("/people/{pairs[i].1}/role").status()),
     )
     expect statuses.sorted() == [204, 403]
+  })
+}
+
+test "a car is ordered once, and an order is taken whole or not at all" {
+  with_server(() => {
+    sam = appoint(log_in("meg"), "sam", `{"role":"scheduler"}`)
+    expect whole_sequence(sam) == ""
+    expect order(sam, "a b").status() == 201
+    expect refusal(order(sam, each("c a", "c c"))) == "409 already_ordered"
+    expect order(sam, "").status() == 400
+    expect order(sam, "c s1").body == `{"first_position":3,"last_position":4}`
+    expect whole_sequence(sam) == "a b c s1"
+  })
+}
+
+test "cars go on the line in order, and keep their positions" {
+  with_server(() => {
+    sam = appoint(log_in("meg"), "sam", `{"role":"scheduler"}`)
+    expect refusal(launch(sam, "a")) == "409 not_next"
+    _ = order(sam, "s1 b c")
+    expect launch(sam, "s1").body == `{"position":1,"car":"s1","options":["sunroof"]}`
+    expect refusal(launch(sam, each("s1", "c"))) == "409 not_next"
+    expect column(sam.get("/sequence"), "cars", "position") == "2 3"
+
+    page = sam.get("/sequence?from=1&limit=2")
+    expect column(page, "cars", "car") == "s1 b" and page.int_at("next") == 3
+    expect sam.get("/sequence?from={Int.max_value()}").int_at("cars.size") == 0
   })
 }

@@ -5,6 +5,9 @@ fn sample_state() -> State {
   var state = State {}
   state.roles.put("meg", :manager)
   state.roles.put("sam", :scheduler)
+  for car in ["a", "b", "c", "d", "e"] { state.cars.put(car, Car { options: [] }) }
+  state.line.put(1, "a")
+  state.set_plan(Plan { upcoming: ["b", "c", "d"], held: ["e"] })
   state
 }
 
@@ -21,4 +24,19 @@ test "only a manager gives out roles" {
   expect broken_rule("meg", state => state.roles.put("sam", :manager)) is none
   expect broken_rule("sam", state => state.roles.put("sam", :manager))
     == "only a manager gives out roles"
+}
+
+test "every ordered car appears exactly once" {
+  rule = "every ordered car appears exactly once"
+  held: List<CarId> = each([], ["d"], ["a"], ["x"], ["e", "e"])
+  expect broken_rule("sam", state => state.set_plan(Plan { upcoming: ["b", "c", "d"], held }))
+    == rule
+  expect broken_rule("sam", state => state.cars.put("x", Car { options: [] })) == rule
+  expect broken_rule("sam", state => state.cars.remove("a")) == rule
+  expect broken_rule("sam", state => state.line.put(2, "b")) == rule
+}
+
+test "cars on the line never move" {
+  expect broken_rule("sam", state => state.line.put(1, "b")) == "cars on the line never move"
+  expect broken_rule("sam", state => state.line.remove(1)) == "cars on the line never move"
 }
