@@ -1,0 +1,48 @@
+// Spacing limits, and how badly a run of cars breaks one.
+import json { Json }
+import ./names { Name }
+
+type CarCount = Int where 0 <= it <= 100
+
+// As in "at most 2 sunroofs in any 5 cars".
+pub data Limit { option: Name, at_most: CarCount, in_any: CarCount }
+  where at_most < in_any, "at_most must be less than in_any"
+
+pub Limit is Json
+
+// Counts one violation for each car too many in each window of `in_any` positions. `has_option`
+// has an item for each car, and its first `on_line` are already on the line. Windows that hold only
+// those are history, and don't count.
+//
+// A window may hang over either end. Otherwise a crowd of sunroofs would count for less at the end
+// of the sequence, and only until more cars were ordered.
+pub fn violations(limit: Limit, has_option: [Bool], on_line: Size) -> Int {
+  claim result == total_excess(limit, has_option, on_line)
+
+  var total = 0, in_window = 0
+  for last in 0..has_option.size + limit.in_any {
+    invariant in_window
+      == count_before(has_option, last) - count_before(has_option, last - limit.in_any)
+    invariant total == range_list(0, last).sum(at => excess(limit, has_option, on_line, at))
+
+    if last < has_option.size and has_option[last] { in_window += 1 }
+    if last >= limit.in_any and has_option[last - limit.in_any] { in_window -= 1 }
+    if last >= on_line { total += max(in_window - limit.at_most, 0) }
+  }
+
+  total
+}
+
+pub spec fn total_excess(limit: Limit, has_option: [Bool], on_line: Int) -> Int {
+  range_list(0, has_option.size + limit.in_any).sum(at => excess(limit, has_option, on_line, at))
+}
+
+// How many cars too many are in the window that ends at index `last`.
+spec fn excess(limit: Limit, has_option: [Bool], on_line: Int, last: Int) -> Int {
+  in_window = count_before(has_option, last + 1) - count_before(has_option, last + 1 - limit.in_any)
+  if last >= on_line and in_window > limit.at_most { in_window - limit.at_most } else { 0 }
+}
+
+spec fn count_before(has_option: [Bool], end: Int) -> Int {
+  has_option[..min(max(end, 0), has_option.size)].count(has => has)
+}
