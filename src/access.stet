@@ -1,10 +1,14 @@
 // Who may do what. Handlers ask here, and don't test the caller themselves.
 import error
 import json { Json }
+import ./names { Name }
 import ./state { State }
 
-pub type Role = manager | scheduler
-pub Role is Json
+// A representative is a station's leader, or someone who speaks for a supplier.
+pub type Role = manager | scheduler | representative(Representative)
+pub data Representative { party: Name }
+pub Representative is Json
+pub Role is Json { tag = :member("role") }
 
 pub type Action = look | manage | schedule
 

@@ -1,6 +1,5 @@
 // Joining, logging in, and the roles that the plant manager gives out.
 import error
-import json { Json }
 import server/http { Anyone, NoLimit, Request, Response, SignedIn }
 import server/members
 import server/saved_state { Tx }
@@ -10,6 +9,8 @@ import ./state { database, State }
 
 pub fn add_routes(edit router: http.Router<Text>) {
   router.write("POST /logout", log_out)
+
+  // allow(mass-assignment): a manager chooses the whole role.
   router.write("PUT /people/:name/role", give_role)
   router.write("DELETE /people/:name/role", remove_role)
 
@@ -33,16 +34,9 @@ fn log_out(caller: SignedIn<Text>, request: Request) -> Response {
   members.log_out(request, caller, database)
 }
 
-data Appointment is Json { role: Role }
-
-fn give_role(
-  caller: SignedIn<Text>,
-  request: Request,
-  name: Str,
-  appointment: Appointment,
-) -> Response {
+fn give_role(caller: SignedIn<Text>, request: Request, name: Str, role: Role) -> Response {
   database.write(request, caller, (state, tx) => {
-    set_role(edit state, edit tx, name, appointment.role)
+    set_role(edit state, edit tx, name, role)
     http.empty(204)
   })
 }
@@ -61,6 +55,10 @@ fn set_role(edit state: State, edit tx: Tx, name: Str, role: Role?) {
   // This also means that the plant always has a manager.
   if member.id == tx.user_id {
     fail error.conflict("Only another manager can change your role.", code: "own_role")
+  }
+
+  if role is some(:representative(speaker)) and not state.parties.has(speaker.party) {
+    fail error.conflict("No station or supplier has that name.", code: "unknown_party")
   }
 
   match role {

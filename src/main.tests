@@ -50,6 +50,31 @@ fn whole_sequence(client: TestClient) -> Text {
 // A refusal's status and code, as in "403 no_role".
 fn refusal(reply: Reply) -> Text { "{reply.status()} {reply.text_at("error")}" }
 
+fn represent(manager: TestClient, name: Str, party: Str) -> TestClient {
+  appoint(manager, name, json.object().put("role", "representative").put("party", party).finish())
+}
+
+data Plant { manager: TestClient, scheduler: TestClient, roof: TestClient, seats: TestClient }
+
+// The roof station freezes one car, and takes two sunroofs in any five. The supplier of seats
+// freezes three cars.
+fn set_up_plant() -> Plant {
+  manager = log_in("meg")
+  roof = `{"frozen_cars":1,"limits":[{"option":"sunroof","at_most":2,"in_any":5}]}`
+  expect manager.put("/stations/roof", roof).status() == 204
+  expect manager.put("/suppliers/seats", `{"frozen_cars":3}`).status() == 204
+  scheduler = appoint(manager, "sam", `{"role":"scheduler"}`)
+  expect order(scheduler, "a b c s1 s2 d e f g s3 h i").status() == 201
+  Plant {
+    manager,
+    scheduler,
+    roof: represent(manager, "rosa", "roof"),
+    seats: represent(manager, "sid", "seats"),
+  }
+}
+
+fn with_plant(scene: fn(Plant)) { with_server(() => scene(set_up_plant())) }
+
 test "only a manager gives out roles, and never their own" {
   with_server(() => {
     (meg, sam) = (log_in("meg"), sign_up("sam"))
@@ -99,5 +124,19 @@ test "cars go on the line in order, and keep their positions" {
     page = sam.get("/sequence?from=1&limit=2")
     expect column(page, "cars", "car") == "s1 b" and page.int_at("next") == 3
     expect sam.get("/sequence?from={Int.max_value()}").int_at("cars.size") == 0
+  })
+}
+
+test "a manager sets up stations, suppliers and those who speak for them" {
+  with_plant(Plant { manager, seats, .. } => {
+    expect column(seats.get("/parties"), "parties", "kind") == "station supplier"
+    expect refusal(seats.put("/suppliers/seats", `{"frozen_cars":9}`)) == "403 not_allowed"
+    expect refusal(manager.put("/stations/seats", `{"frozen_cars":1,"limits":[]}`)) == "409 taken"
+
+    stranger = `{"role":"representative","party":"tires"}`
+    expect refusal(manager.put("/people/sid/role", stranger)) == "409 unknown_party"
+
+    no_limit = `{"frozen_cars":1,"limits":[{"option":"sunroof","at_most":5,"in_any":5}]}`
+    expect manager.put("/stations/roof", no_limit).status() == 400
   })
 }

@@ -5,9 +5,17 @@ import server/store
 import ./access { Role }
 import ./names { CarId, Name }
 import ./plan { Plan }
+import ./spacing { Limit }
 
 pub type Options = List<Name> where it.size <= 50
 pub data Car { options: Options }
+
+pub type PartyKind = station | supplier
+pub type FrozenCars = Int where it >= 0
+
+// A party's frozen stretch is the next `frozen_cars` cars to go on the line.
+pub data Party { kind: PartyKind, frozen_cars: FrozenCars, limits: List<Limit> }
+  where kind is :station or limits.is_empty()
 
 pub type State {
   pub roles: store.Table<Text, Role> = store.Table(),  // by member id
@@ -15,6 +23,7 @@ pub type State {
   pub line: store.Table<Int, CarId> = store.Table(),   // every car ever launched, by position
   // This has one row. As a plain field, it would be copied by every write.
   plans: store.Table<Int, Plan<CarId>> = store.Table(),
+  pub parties: store.Table<Text, Party> = store.Table(),  // by name
 }
 
 pub State is store.Tables
@@ -35,13 +44,18 @@ pub State is saved_state.Stored {
   // This runs after every write, whichever route made it. If a rule is broken, nothing is saved.
   fn rules(before: State, after: State, edit tx: Tx) {
     // A new table won't compile until it's listed here.
-    State { roles, cars: _, line, plans: _ } = after
+    State { roles, cars: _, line, plans: _, parties } = after
 
     // Only a manager who is named in the server's settings has a `tx.role`.
     is_manager = before.roles.get(tx.user_id) is some(:manager) or tx.role > 0
     tx.guard_rule(
       "only a manager gives out roles",
       roles.all_changes(before.roles, (_, _, _) => is_manager),
+    )
+
+    tx.guard_rule(
+      "only a manager sets up parties",
+      parties.all_changes(before.parties, (_, _, _) => is_manager),
     )
 
     tx.guard_rule("every ordered car appears exactly once", keeps_every_car(before, after))

@@ -40,3 +40,10 @@ test "cars on the line never move" {
   expect broken_rule("sam", state => state.line.put(1, "b")) == "cars on the line never move"
   expect broken_rule("sam", state => state.line.remove(1)) == "cars on the line never move"
 }
+
+test "only a manager sets up parties" {
+  party = Party { kind: :supplier, frozen_cars: 0, limits: [] }
+  expect broken_rule("meg", state => state.parties.put("seats", party)) is none
+  expect broken_rule("sam", state => state.parties.put("seats", party))
+    == "only a manager sets up parties"
+}
