@@ -1,4 +1,5 @@
 // The part of the build order that can still change.
+import ./names { CarId }
 
 // A place in the whole sequence. The first car that the plant ever built is at 1.
 pub type Position = Int where it >= 1
@@ -7,3 +8,58 @@ pub type Position = Int where it >= 1
 pub data Plan<T> { upcoming: List<T> = [], held: List<T> = [] }
 
 pub fn Plan.size(self) -> Int { @upcoming.size + @held.size }
+
+// A rearrangement of a plan. Each number is an index into `upcoming`, apart from `held_at`.
+pub type Step =
+  | pull(from: Size)
+  | advance(from: Size, to: Size)
+  | swap(one: Size, other: Size)
+  | reinstate(held_at: Size, to: Size)
+
+pub fn Plan.allows(self, step: Step) -> Bool {
+  match step {
+    :pull(from) => from < @upcoming.size
+    :advance(from, to) => to < from < @upcoming.size
+    :swap(one, other) => one != other and max(one, other) < @upcoming.size
+    :reinstate(held_at, to) => held_at < @held.size and to <= @upcoming.size
+  }
+}
+
+// How many upcoming cars come before the first that the step disturbs.
+pub fn Step.undisturbed(self) -> Size {
+  match self {
+    :pull(at) | :advance(_, at) | :reinstate(_, at) => at
+    :swap(one, other) => min(one, other)
+  }
+}
+
+pub fn rearranged<T: Copy + Owned>(plan: Plan<T>, step: Step) -> Plan<T> {
+  require plan.allows(step)
+
+  var upcoming = copy plan.upcoming, held = copy plan.held
+  match step {
+    :pull(from) => held.push(upcoming.remove(from))
+    :advance(from, to) => {
+      car = upcoming.remove(from)
+      upcoming.insert(to, car)
+    }
+    :swap(one, other) => upcoming.swap(one, other)
+    :reinstate(held_at, to) => upcoming.insert(to, held.remove(held_at))
+  }
+
+  Plan { upcoming, held }
+}
+
+spec fn appearances(plan: Plan<CarId>, car: CarId) -> Int {
+  plan.upcoming.count(each => each == car) + plan.held.count(each => each == car)
+}
+
+pub proof fn no_car_is_lost_or_doubled(plan: Plan<CarId>, step: Step, car: CarId) {
+  require plan.allows(step)
+  claim appearances(rearranged(plan, step), car) == appearances(plan, car)
+}
+
+pub proof fn undisturbed_cars_stay(plan: Plan<CarId>, step: Step, at: Size) {
+  require plan.allows(step), at < step.undisturbed()
+  claim rearranged(plan, step).upcoming[at] == plan.upcoming[at]
+}
