@@ -11,6 +11,7 @@ import server/members
 import server/saved_state
 import ./accounts
 import ./parties
+import ./previews
 import ./sequence
 import ./state { database }
 
@@ -18,6 +19,7 @@ fn add_routes(edit router: http.Router<Text>) {
   accounts.add_routes(edit router)
   sequence.add_routes(edit router)
   parties.add_routes(edit router)
+  previews.add_routes(edit router)
   router.health("/healthz", () => true)
 }
 

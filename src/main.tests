@@ -38,6 +38,16 @@ fn launch(scheduler: TestClient, car: Str) -> Reply {
   scheduler.post("/line", json.object().put("car", car).finish())
 }
 
+fn pull(car: Str) -> Text { json.object().put("kind", "pull").put("car", car).finish() }
+
+fn advance(car: Str, to: Int) -> Text {
+  json.object().put("kind", "advance").put("car", car).put("to", to).finish()
+}
+
+fn swap_cars(car: Str, other: Str) -> Text {
+  json.object().put("kind", "swap").put("car", car).put("other", other).finish()
+}
+
 // One field of each item of a reply's list, joined by spaces.
 fn column(reply: Reply, list: Str, field: Str) -> Text {
   List.filled_by(reply.int_at("{list}.size"), i => reply.text_at("{list}.{i}.{field}")).join(" ")
@@ -138,5 +148,41 @@ test "a manager sets up stations, suppliers and those who speak for them" {
 
     no_limit = `{"frozen_cars":1,"limits":[{"option":"sunroof","at_most":5,"in_any":5}]}`
     expect manager.put("/stations/roof", no_limit).status() == 400
+  })
+}
+
+fn disturbed(plant: Plant, change: Str) -> Text {
+  column(plant.scheduler.post("/previews", change), "impacts", "party")
+}
+
+test "a frozen stretch covers exactly its cars, and moves on with the line" {
+  with_plant(plant => {
+    expect disturbed(plant, swap_cars("b", "a")) == "roof seats"
+    expect disturbed(plant, pull("c")) == "seats"
+    expect disturbed(plant, pull("s1")) == ""
+    _ = launch(plant.scheduler, "a")
+    expect disturbed(plant, pull("s1")) == "seats"
+    expect refusal(plant.scheduler.post("/previews", pull("a"))) == "409 car_on_line"
+    expect refusal(plant.scheduler.post("/previews", pull("z"))) == "409 unknown_car"
+  })
+}
+
+test "spacing counts the cars that are already on the line" {
+  with_plant(Plant { scheduler, .. } => {
+    for car in "a b c s1 s2".words() { _ = launch(scheduler, car) }
+    preview = scheduler.post("/previews", advance("s3", 7))
+    expect preview.json_at("moves") == `[{"car":"s3","from":10,"to":7}]`
+    expect preview.json_at("impacts.0.touches_frozen") == "false"
+    expect preview.int_at("impacts.0.worsened.0.added_violations") == 2
+  })
+}
+
+test "a station is asked only if its spacing gets worse, as when a plain car is pulled" {
+  with_plant(plant => {
+    _ = order(plant.scheduler, "s4 s5")
+    expect plant.roof.get("/spacing").int_at("limits.0.violations") == 1
+    expect disturbed(plant, pull("h")) == "roof"
+    expect disturbed(plant, swap_cars("h", "i")) == ""
+    expect disturbed(plant, pull("s4")) == ""
   })
 }

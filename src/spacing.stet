@@ -2,7 +2,9 @@
 import json { Json }
 import ./names { Name }
 
-type CarCount = Int where 0 <= it <= 100
+pub const longest_window = 100
+
+type CarCount = Int where 0 <= it <= longest_window
 
 // As in "at most 2 sunroofs in any 5 cars".
 pub data Limit { option: Name, at_most: CarCount, in_any: CarCount }
