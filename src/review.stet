@@ -1,0 +1,120 @@
+// A request for a change, from its submission to its end: who is asked, and what they've said.
+import ./change { Change, Move, Obstacle }
+import ./survey { Impact }
+
+pub type Comment = Text where it.size <= 500
+pub data Signature { name: Text, at: Moment, comment: Comment }
+
+pub type Decision = consent | refuse
+pub data Answer { decision: Decision, signature: Signature }
+
+// One party's part in a review.
+pub data Ask { impact: Impact, answer: Answer? = none, override: Signature? = none }
+
+pub fn Ask.is_settled(self) -> Bool {
+  @answer?.decision == :consent or (@can_be_overridden() and @override is not none)
+}
+
+fn Ask.can_be_overridden(self) -> Bool { not @impact.worsened.is_empty() }
+
+pub type Status = open | applied(version: Int) | refused | withdrawn | lapsed(Obstacle)
+
+// `revision` goes up whenever the moves or the impacts change. An answer names the revision that
+// its giver read.
+pub type Review {
+  pub readonly change: Change,
+  pub readonly submitted: Signature,
+  pub readonly moves: List<Move>,
+  pub readonly asks: List<Ask>,
+  pub readonly revision: Int = 1,
+  pub readonly status: Status = :open,
+}
+  claim if @status is :applied(_) {
+    every ask in @asks {
+      ask.answer?.decision == :consent
+        or (ask.override is not none and ask.impact.worsened.size > 0)
+    }
+  }
+
+pub type Rejection = closed | outdated | not_asked | cannot_override | still_waiting
+
+pub fn Review.new(
+  change: Change,
+  submitted: Signature,
+  moves: [Move],
+  impacts: [Impact],
+) -> Review {
+  claim result.asks.map(ask => ask.impact) == impacts
+  claim every ask in result.asks { ask.answer is none and ask.override is none }
+
+  Review { change, submitted, moves, asks: impacts.map(impact => Ask { impact }) }
+}
+
+pub fn Review.is_approved(self) -> Bool { @status is :open and @asks.all(ask => ask.is_settled()) }
+
+// A refusal ends the review, unless the manager could still override it.
+pub fn Review.answer(edit self, revision: Int, party: Str, answer: Answer) {
+  claim if succeeds { revision == old @revision and (old @status) is :open }
+
+  at = @find_ask(revision, party)
+  @asks[at].answer = answer
+  if answer.decision is :refuse and not @asks[at].can_be_overridden() { @status = :refused }
+}
+
+pub fn Review.override(edit self, revision: Int, station: Str, signature: Signature) {
+  claim if succeeds { revision == old @revision and (old @status) is :open }
+
+  at = @find_ask(revision, station)
+  if not @asks[at].can_be_overridden() { fail Rejection.cannot_override }
+  @asks[at].override = signature
+}
+
+// Brings the review up to date. An answer or an override is kept only if the moves and that
+// party's impact are still just what it was given for.
+pub fn Review.revise(edit self, moves: [Move], impacts: [Impact]) {
+  require @status is :open
+  claim @moves == moves and @asks.map(ask => ask.impact) == impacts
+  claim every ask in @asks {
+    if ask.answer is not none or ask.override is not none {
+      old @moves == moves and (old @asks).has(ask)
+    }
+  }
+
+  claim if @revision == old @revision { @moves == old @moves and @asks == old @asks }
+
+  if @moves == moves and @asks.map(ask => ask.impact) == impacts { return }
+  earlier: List<Ask> = if @moves == moves { copy @asks } else { [] }
+  @asks =
+    impacts.map(impact => earlier.first_where(ask => ask.impact == impact) else Ask { impact })
+  @moves = moves
+  @revision += 1
+}
+
+pub fn Review.mark_applied(edit self, version: Int) {
+  claim succeeds == (old self).is_approved()
+
+  @check_open()
+  if not @is_approved() { fail Rejection.still_waiting }
+  @status = :applied(version)
+}
+
+pub fn Review.withdraw(edit self) {
+  @check_open()
+  @status = :withdrawn
+}
+
+pub fn Review.lapse(edit self, obstacle: Obstacle) {
+  require @status is :open
+
+  @status = :lapsed(obstacle)
+}
+
+fn Review.check_open(self) {
+  if @status is not :open { fail Rejection.closed }
+}
+
+fn Review.find_ask(self, revision: Int, party: Str) -> Size {
+  @check_open()
+  if revision != @revision { fail Rejection.outdated }
+  @asks.find_where(ask => ask.impact.party == party) else fail Rejection.not_asked
+}
