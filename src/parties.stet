@@ -7,6 +7,7 @@ import ./access
 import ./names { Name }
 import ./spacing { Limit }
 import ./state { database, FrozenCars, Party, PartyKind }
+import ./workflow
 
 const max_parties = 200
 const max_limits = 100
@@ -58,6 +59,7 @@ fn put(caller: SignedIn<Text>, request: Request, name: Name, party: Party) -> Re
       )
     }
 
+    workflow.revise_open_requests(edit state)
     http.empty(204)
   })
 }

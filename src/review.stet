@@ -1,4 +1,5 @@
 // A request for a change, from its submission to its end: who is asked, and what they've said.
+import server/store
 import ./change { Change, Move, Obstacle }
 import ./survey { Impact }
 
@@ -19,6 +20,16 @@ fn Ask.can_be_overridden(self) -> Bool { not @impact.worsened.is_empty() }
 
 pub type Status = open | applied(version: Int) | refused | withdrawn | lapsed(Obstacle)
 
+pub fn Status.word(self) -> Text {
+  match self {
+    :open => "open"
+    :applied(_) => "applied"
+    :refused => "refused"
+    :withdrawn => "withdrawn"
+    :lapsed(_) => "lapsed"
+  }
+}
+
 // `revision` goes up whenever the moves or the impacts change. An answer names the revision that
 // its giver read.
 pub type Review {
@@ -35,6 +46,8 @@ pub type Review {
         or (ask.override is not none and ask.impact.worsened.size > 0)
     }
   }
+
+pub Review is store.Row
 
 pub type Rejection = closed | outdated | not_asked | cannot_override | still_waiting
 

@@ -7,6 +7,7 @@ import ./access
 import ./names { CarId }
 import ./plan { Position }
 import ./state { Car, database, Options, State }
+import ./workflow
 
 // That's over a week's work for a large plant.
 const max_planned_cars = 10_000
@@ -43,6 +44,7 @@ fn order(caller: SignedIn<Text>, request: Request, new: Order) -> Response {
     }
 
     state.set_plan(plan)
+    workflow.revise_open_requests(edit state)
     Created(Placed { first_position: end + 1, last_position: end + new.cars.size }).respond()
   })
 }
@@ -62,6 +64,7 @@ fn launch(caller: SignedIn<Text>, request: Request, next: Launch) -> Response {
     position = state.line.size() + 1
     state.line.insert(position, plan.upcoming.remove(0))
     state.set_plan(plan)
+    workflow.revise_open_requests(edit state)
     Created(slot(state, position, next.car)).respond()
   })
 }
@@ -69,7 +72,14 @@ fn launch(caller: SignedIn<Text>, request: Request, next: Launch) -> Response {
 type PageSize = Int where 1 <= it <= 10_000
 data Stretch is http.Query { from: Position?, limit: PageSize = 1_000 }
 
-data SequencePage { on_line: Int, cars: List<Slot>, next: Position?, on_hold: List<CarId> }
+data SequencePage {
+  version: Int,
+  on_line: Int,
+  cars: List<Slot>,
+  next: Position?,
+  on_hold: List<CarId>,
+}
+
 SequencePage is Json { writes_null = true }
 
 fn show_sequence(caller: SignedIn<Text>, request: Request, wanted: Stretch) -> SequencePage {
@@ -86,7 +96,7 @@ fn show_sequence(caller: SignedIn<Text>, request: Request, wanted: Stretch) -> S
     }
 
     next: Position? = if left > wanted.limit { first + wanted.limit } else { none }
-    SequencePage { on_line, cars, next, on_hold: plan.held }
+    SequencePage { version: state.versions.size(), on_line, cars, next, on_hold: plan.held }
   })
 }
 

@@ -3,8 +3,10 @@
 import server/saved_state { Tx }
 import server/store
 import ./access { Role }
+import ./audit
 import ./names { CarId, Name }
 import ./plan { Plan }
+import ./review { Review }
 import ./spacing { Limit }
 
 pub type Options = List<Name> where it.size <= 50
@@ -17,6 +19,18 @@ pub type FrozenCars = Int where it >= 0
 pub data Party { kind: PartyKind, frozen_cars: FrozenCars, limits: List<Limit> }
   where kind is :station or limits.is_empty()
 
+// A request is found by its status, and by each party that it asks. "" stands for any.
+pub data RequestIndexes { party_and_status: store.Index<(Text, Text)> }
+
+pub RequestIndexes is store.Indexes<Text, Review> {
+  fn add_keys(edit self, _id: Text, review: Review) {
+    for status in ["", review.status.word()] {
+      @party_and_status.add(("", status))
+      for ask in review.asks { @party_and_status.add((ask.impact.party, status)) }
+    }
+  }
+}
+
 pub type State {
   pub roles: store.Table<Text, Role> = store.Table(),  // by member id
   pub cars: store.Table<Text, Car> = store.Table(),    // every car ever ordered, by id
@@ -24,6 +38,8 @@ pub type State {
   // This has one row. As a plain field, it would be copied by every write.
   plans: store.Table<Int, Plan<CarId>> = store.Table(),
   pub parties: store.Table<Text, Party> = store.Table(),  // by name
+  pub requests: store.Table<Text, Review, store.InMemory, RequestIndexes> = store.Table(),  // by id
+  pub versions: store.Table<Int, Text> = store.Table(),  // the request that made each version
 }
 
 pub State is store.Tables
@@ -34,8 +50,16 @@ pub fn State.plan(self) -> Plan<CarId> { @plans.get(0) else Plan<CarId> {} }
 
 pub fn State.set_plan(edit self, take plan: Plan<CarId>) { @plans.put(0, plan) }
 
+pub fn State.has_plan_of(self, before: State) -> Bool {
+  @plans.all_changes(before.plans, (_, _, _) => false)
+}
+
 pub fn State.options_of(self, car: Str) -> Options {
   (@cars.get(car) else panic("only ordered cars are in the sequence")).options
+}
+
+pub fn State.open_requests(self) -> List<(Text, Review)> {
+  @requests.all_with_key(it => it.party_and_status, ("", "open")).to_list()
 }
 
 pub State is saved_state.Stored {
@@ -44,7 +68,7 @@ pub State is saved_state.Stored {
   // This runs after every write, whichever route made it. If a rule is broken, nothing is saved.
   fn rules(before: State, after: State, edit tx: Tx) {
     // A new table won't compile until it's listed here.
-    State { roles, cars: _, line, plans: _, parties } = after
+    State { roles, cars: _, line, plans: _, parties, requests, versions: _ } = after
 
     // Only a manager who is named in the server's settings has a `tx.role`.
     is_manager = before.roles.get(tx.user_id) is some(:manager) or tx.role > 0
@@ -58,30 +82,23 @@ pub State is saved_state.Stored {
       parties.all_changes(before.parties, (_, _, _) => is_manager),
     )
 
-    tx.guard_rule("every ordered car appears exactly once", keeps_every_car(before, after))
+    tx.guard_rule("every ordered car appears exactly once", audit.keeps_every_car(before, after))
 
     line_is_fixed =
       tx.keeps_rule("cars on the line never move", line.all_old_rows(before.line, _ => false))
     proved require line_is_fixed
-  }
-}
 
-// Whether each car that was planned or has just been ordered is now planned or has just been
-// launched, once, and no other car is.
-fn keeps_every_car(before: State, after: State) -> Bool {
-  if not after.cars.all_old_rows(before.cars, _ => false) { return false }
-  ordered = after.cars.size() - before.cars.size()
-  launched = after.line.all().after(before.line.size()).values()
-  if ordered == 0
-      and launched.is_empty()
-      and after.plans.all_changes(before.plans, (_, _, _) => false) {
-    return true
-  }
+    // The rules below look up each car of the sequence, so they need those above.
+    if tx.broken_rule is not none { return }
+    disturbed = audit.disturbed_parties(before, after)
+    tx.guard_rule(
+      "nobody is disturbed without consent or an override",
+      disturbed.all(party => audit.has_approval(before, after, party)),
+    )
 
-  (was, now) = (before.plan(), after.plan())
-  planned = Set.of(was.upcoming + was.held)
-  placed = launched + now.upcoming + now.held
-  placed.size == was.size() + ordered
-    and Set.of(placed).size == placed.size
-    and placed.all(car => planned.has(car) or (after.cars.has(car) and not before.cars.has(car)))
+    tx.guard_rule(
+      "a closed request never changes",
+      requests.all_old_rows(before.requests, review => review.status is :open),
+    )
+  }
 }

@@ -1,0 +1,76 @@
+// How requests act on the stored sequence, and how the sequence acts back on those still open.
+import error
+import ./change { Change, moves }
+import ./plan { rearranged, Step }
+import ./review { Review, Signature }
+import ./state { State }
+import ./survey { Survey }
+
+const max_open_requests = 100
+
+pub fn submit(edit state: State, id: Str, change: Change, signature: Signature) {
+  (step, survey) = (step_for(state, change), Survey(state))
+  review = Review(change, signature, moves(survey.plan, survey.on_line, step), survey.impacts(step))
+  if not review.is_approved() and state.open_requests().size >= max_open_requests {
+    fail error.conflict(
+      "At most {max_open_requests} requests can be open.",
+      code: "too_many_requests",
+    )
+  }
+
+  save_or_apply(edit state, id, review)
+}
+
+// Saves a review, and makes its change if nobody is left to wait for.
+pub fn save_or_apply(edit state: State, id: Str, take review: Review) {
+  if review.is_approved() { apply(edit state, id, review) } else { state.requests.put(id, review) }
+}
+
+pub fn apply(edit state: State, id: Str, take review: Review) {
+  version = state.versions.size() + 1
+  review.mark_applied(version)
+  step = review.change.step(state.plan(), state.line.size()) catch _ {
+    panic("a request lapses as soon as it can't be made")
+  }
+
+  state.set_plan(rearranged(state.plan(), step))
+  state.versions.insert(version, id)
+  state.requests.put(id, review)
+  revise_open_requests(edit state)
+}
+
+// Call this after any edit of the sequence or the parties. It never applies a request, even one
+// that has nobody left to wait for, since its scheduler may no longer want it.
+pub fn revise_open_requests(edit state: State) {
+  open = state.open_requests()
+  if open.is_empty() { return }
+  survey = Survey(state)
+  for (id, review) in open {
+    revised = brought_up_to_date(review, survey)
+    if revised != review { state.requests.put(id, revised) }
+  }
+}
+
+fn brought_up_to_date(take review: Review, survey: Survey) -> Review {
+  step = review.change.step(survey.plan, survey.on_line) catch obstacle {
+    review.lapse(obstacle)
+    return review
+  }
+
+  review.revise(moves(survey.plan, survey.on_line, step), survey.impacts(step))
+  review
+}
+
+// Fails with the response for a change that can't be made.
+pub fn step_for(state: State, change: Change) -> Step {
+  if not change.cars().all(car => state.cars.has(car)) {
+    fail error.conflict("No such car has been ordered.", code: "unknown_car")
+  }
+
+  change.step(state.plan(), state.line.size()) catch obstacle {
+    fail error.conflict(
+      "That change can't be made to the sequence as it is now.",
+      code: "{obstacle}",
+    )
+  }
+}
