@@ -2,6 +2,7 @@
 import error
 import json { Json }
 import ./names { Name }
+import ./review { Review }
 import ./state { State }
 
 // A representative is a station's leader, or someone who speaks for a supplier.
@@ -21,9 +22,35 @@ table may(role: Role, action: Action) -> Bool {
 
 // Fails unless the member's role allows the action. Someone who has only joined may do nothing.
 pub fn permit(state: State, member_id: Str, action: Action) {
-  if not may(role_of(state, member_id), action) {
-    fail error.forbidden("Your role doesn't allow this.", code: "not_allowed")
+  if not may(role_of(state, member_id), action) { fail not_allowed() }
+}
+
+// The party that a member answers for.
+pub fn own_party(state: State, member_id: Str) -> Name {
+  confined_to(state, member_id) else fail not_allowed()
+}
+
+// A representative sees only their own party's business. Returns none for those who see it all.
+pub fn confined_to(state: State, member_id: Str) -> Name? {
+  match role_of(state, member_id) {
+    :manager | :scheduler => none
+    :representative(Representative { party }) => party
   }
+}
+
+// A request that's none of the member's business gets 404, as if it didn't exist.
+pub fn review(state: State, member_id: Str, id: Str) -> Review {
+  confinement = confined_to(state, member_id)
+  found = error.found(state.requests.get(id))
+  if confinement is some(party) and not found.asks.any(ask => ask.impact.party == party) {
+    fail error.not_found()
+  }
+
+  found
+}
+
+fn not_allowed() -> error.Error {
+  error.forbidden("Your role doesn't allow this.", code: "not_allowed")
 }
 
 fn role_of(state: State, member_id: Str) -> Role {

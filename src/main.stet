@@ -12,6 +12,7 @@ import server/saved_state
 import ./accounts
 import ./parties
 import ./previews
+import ./requests
 import ./sequence
 import ./state { database }
 
@@ -20,6 +21,7 @@ fn add_routes(edit router: http.Router<Text>) {
   sequence.add_routes(edit router)
   parties.add_routes(edit router)
   previews.add_routes(edit router)
+  requests.add_routes(edit router)
   router.health("/healthz", () => true)
 }
 

@@ -186,3 +186,83 @@ test "a station is asked only if its spacing gets worse, as when a plain car is 
     expect disturbed(plant, pull("s4")) == ""
   })
 }
+
+fn submit(plant: Plant, change: Str) -> Reply {
+  plant.scheduler.post("/requests", `{"change":` + change + "}")
+}
+
+fn path_of(request: Reply) -> Text { "/requests/{request.text_at("id")}" }
+
+fn reread(plant: Plant, request: Reply) -> Reply { plant.scheduler.get(path_of(request)) }
+
+// Answers the revision that `request` shows.
+fn answer(client: TestClient, request: Reply, decision: Str) -> Reply {
+  body = json.object().put("revision", request.int_at("revision")).put("decision", decision)
+  client.post("{path_of(request)}/answer", body.finish())
+}
+
+test "a change that disturbs nobody is made at once" {
+  with_plant(plant => {
+    expect submit(plant, pull("h")).int_at("version") == 1
+    expect plant.seats.get("/sequence").json_at("on_hold") == `["h"]`
+    expect submit(plant, `{"kind":"reinstate","car":"h","to":5}`).int_at("version") == 2
+    expect whole_sequence(plant.seats) == "a b c s1 h s2 d e f g s3 i"
+  })
+}
+
+test "a change waits for everyone whom it disturbs" {
+  with_plant(plant => {
+    request = submit(plant, advance("s3", 3))
+    expect request.json_at("waiting_for") == `["roof","seats"]`
+    expect refusal(answer(plant.scheduler, request, "consent")) == "403 not_allowed"
+    expect refusal(answer(plant.manager, request, "consent")) == "403 not_allowed"
+    expect answer(plant.roof, request, "consent").json_at("waiting_for") == `["seats"]`
+    expect whole_sequence(plant.roof) == "a b c s1 s2 d e f g s3 h i"
+
+    applied = answer(plant.seats, request, "consent")
+    expect applied.text_at("status") == "applied"
+    expect column(applied, "asks", "answered.by") == "rosa sid"
+    expect whole_sequence(plant.roof) == "a b s3 c s1 s2 d e f g h i"
+  })
+}
+
+test "a supplier's refusal ends a request, which parties that weren't asked can't see" {
+  with_plant(plant => {
+    request = submit(plant, pull("c"))
+    expect plant.roof.get(path_of(request)).status() == 404
+    expect answer(plant.roof, request, "consent").status() == 404
+    expect answer(plant.seats, request, "refuse").text_at("status") == "refused"
+    expect refusal(answer(plant.seats, request, "consent")) == "409 closed"
+    expect plant.seats.get("/sequence").int_at("version") == 0
+  })
+}
+
+test "as the line moves, a request reaches more frozen stretches, and then lapses" {
+  with_plant(plant => {
+    request = submit(plant, pull("b"))
+    _ = launch(plant.scheduler, "a")
+    expect refusal(answer(plant.seats, request, "consent")) == "409 outdated"
+    expect answer(plant.seats, reread(plant, request), "consent").json_at("waiting_for")
+      == `["roof"]`
+    _ = launch(plant.scheduler, "b")
+    expect reread(plant, request).text_at("lapsed_because") == "car_on_line"
+  })
+}
+
+test "a consent doesn't cover harm that another change has added since" {
+  with_plant(plant => {
+    request = submit(plant, advance("s3", 2))
+    expect answer(plant.roof, request, "consent").json_at("waiting_for") == `["seats"]`
+    expect answer(plant.seats, submit(plant, swap_cars("c", "s2")), "consent").int_at("version")
+      == 1
+    expect reread(plant, request).json_at("waiting_for") == `["roof","seats"]`
+  })
+}
+
+test "a new supplier is asked about requests that are already open" {
+  with_plant(plant => {
+    request = submit(plant, pull("c"))
+    _ = plant.manager.put("/suppliers/dashboards", `{"frozen_cars":8}`)
+    expect reread(plant, request).json_at("waiting_for") == `["dashboards","seats"]`
+  })
+}

@@ -103,11 +103,16 @@ pub fn Review.revise(edit self, moves: [Move], impacts: [Impact]) {
   @revision += 1
 }
 
-pub fn Review.mark_applied(edit self, version: Int) {
-  claim succeeds == (old self).is_approved()
+pub fn Review.check_approved(self) {
+  claim succeeds == @is_approved()
 
   @check_open()
   if not @is_approved() { fail Rejection.still_waiting }
+}
+
+pub fn Review.mark_applied(edit self, version: Int) {
+  proved require @is_approved()
+
   @status = :applied(version)
 }
 

@@ -21,11 +21,11 @@ fn sample() -> Review {
 test "a change is approved once everyone consents, and is applied once" {
   var review = sample()
   review.answer(1, "seats", yes)
-  expect review.mark_applied(1) fails :still_waiting
+  expect review.check_approved() fails :still_waiting
   expect review.answer(1, "paint", yes) fails :not_asked
   review.answer(1, "roof", yes)
   review.mark_applied(1)
-  expect review.mark_applied(2) fails :closed
+  expect review.check_approved() fails :closed
   expect review.withdraw() fails :closed
 }
 

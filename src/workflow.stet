@@ -26,7 +26,9 @@ pub fn save_or_apply(edit state: State, id: Str, take review: Review) {
   if review.is_approved() { apply(edit state, id, review) } else { state.requests.put(id, review) }
 }
 
-pub fn apply(edit state: State, id: Str, take review: Review) {
+fn apply(edit state: State, id: Str, take review: Review) {
+  proved require review.is_approved()
+
   version = state.versions.size() + 1
   review.mark_applied(version)
   step = review.change.step(state.plan(), state.line.size()) catch _ {
