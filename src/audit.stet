@@ -1,5 +1,7 @@
 // The tests behind `State.rules`. They compare the sequence before a write with the one after it,
 // and use neither steps nor surveys, so that a slip in those isn't repeated here.
+import ./access { Role }
+import ./review { Review }
 import ./spacing { Limit, longest_window, violations }
 import ./state { Options, State }
 
@@ -52,4 +54,19 @@ pub fn has_approval(before: State, after: State, party: Str) -> Bool {
   id = after.versions.get(before.versions.size() + 1) else return false
   review = after.requests.get(id) else return false
   review.asks.any(ask => ask.impact.party == party and ask.is_settled())
+}
+
+// Whether each new answer comes from its party's representative, and each new override from a
+// manager. `role` is the writer's.
+pub fn has_only_own_answers(role: Role?, before: Review?, after: Review?) -> Bool {
+  review = after else return true
+  for ask in review.asks {
+    if ask.answer is none and ask.override is none { continue }
+    earlier = before?.asks.first_where(other => other.impact == ask.impact)
+    is_own = role is some(:representative(speaker)) and speaker.party == ask.impact.party
+    if ask.answer != earlier?.answer and not is_own { return false }
+    if ask.override != earlier?.override and role is not some(:manager) { return false }
+  }
+
+  true
 }

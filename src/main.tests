@@ -266,3 +266,59 @@ test "a new supplier is asked about requests that are already open" {
     expect reread(plant, request).json_at("waiting_for") == `["dashboards","seats"]`
   })
 }
+
+fn override(client: TestClient, request: Reply, station: Str) -> Reply {
+  body = json.object()
+    .put("revision", request.int_at("revision"))
+    .put("station", station)
+    .put("comment", "rush order")
+  client.post("{path_of(request)}/override", body.finish())
+}
+
+test "the manager can override a station over its spacing, and nothing else" {
+  with_plant(plant => {
+    expect refusal(override(plant.manager, submit(plant, pull("a")), "roof"))
+      == "409 cannot_override"
+
+    request = submit(plant, advance("s3", 3))
+    expect answer(plant.roof, request, "refuse").text_at("status") == "open"
+    expect refusal(override(plant.scheduler, request, "roof")) == "403 not_allowed"
+    expect refusal(override(plant.manager, request, "seats")) == "409 cannot_override"
+    expect override(plant.manager, request, "roof").json_at("waiting_for") == `["seats"]`
+
+    applied = answer(plant.seats, request, "consent")
+    expect applied.text_at("status") == "applied"
+    expect applied.text_at("asks.0.decision") == "refuse"
+    expect applied.text_at("asks.0.overridden.by") == "meg"
+  })
+}
+
+test "a request that no longer disturbs anyone waits for a scheduler to apply it" {
+  with_plant(plant => {
+    request = submit(plant, advance("s3", 6))
+    expect refusal(plant.scheduler.post("{path_of(request)}/apply", "")) == "409 still_waiting"
+    _ = submit(plant, swap_cars("s1", "i"))
+    expect reread(plant, request).text_at("status") == "open"
+    expect plant.scheduler.post("{path_of(request)}/apply", "").int_at("version") == 2
+    expect refusal(plant.scheduler.post("{path_of(request)}/apply", "")) == "409 closed"
+  })
+}
+
+test "requests are listed by status, to those whom they concern" {
+  with_plant(plant => {
+    requests = ["a", "b", "c", "i"].map(car => submit(plant, pull(car)))
+    expect plant.scheduler.post("{path_of(requests[1])}/withdraw", "").status() == 200
+    expect refusal(answer(plant.seats, requests[1], "consent")) == "409 closed"
+    expect listed(plant.manager, "/requests") == "a b c i"
+    expect listed(plant.scheduler, "/requests?status=withdrawn") == "b"
+    expect listed(plant.seats, "/requests?status=open") == "a c"
+    expect listed(plant.roof, "/requests") == "a"
+
+    next = plant.manager.get("/requests?limit=3").text_at("next")
+    expect listed(plant.manager, "/requests?from={next}") == "i"
+  })
+}
+
+fn listed(client: TestClient, path: Str) -> Text {
+  column(client.get(path), "requests", "change.car")
+}

@@ -6,6 +6,7 @@ import server/saved_state { Tx }
 import server/verbs { Verbs }
 import ./access
 import ./change { Change }
+import ./names { Name }
 import ./request_view { RequestView }
 import ./review { Answer, Comment, Decision, Rejection, Signature }
 import ./state { database, State }
@@ -13,8 +14,12 @@ import ./workflow
 
 pub fn add_routes(edit router: http.Router<Text>) {
   router.write("POST /requests", submit)
+  router.read("GET /requests", list)
   router.read("GET /requests/:id", show)
   router.write("POST /requests/:id/answer", answer)
+  router.write("POST /requests/:id/override", override)
+  router.write("POST /requests/:id/withdraw", withdraw)
+  router.write("POST /requests/:id/apply", apply)
 }
 
 data Submission is Json { change: Change, comment: Comment = "" }
@@ -25,6 +30,23 @@ fn submit(caller: SignedIn<Text>, request: Request, sent: Submission) -> Respons
     id = tx.new_id()
     workflow.submit(edit state, id, sent.change, sign(tx, sent.comment))
     Created(view(state, tx.user_id, id)).respond()
+  })
+}
+
+type PageSize = Int where 1 <= it <= 200
+type StatusFilter = open | applied | refused | withdrawn | lapsed
+data Wanted is http.Query { status: StatusFilter?, from: Text = "", limit: PageSize = 50 }
+
+data RequestPage { requests: List<RequestView>, next: Text? }
+RequestPage is Json { writes_null = true }
+
+fn list(caller: SignedIn<Text>, request: Request, wanted: Wanted) -> RequestPage {
+  database.read(request, state => {
+    party: Text? = access.confined_to(state, caller.id)
+    key: (Text, Text) = (party else "", wanted.status?.name else "")
+    rows = state.requests.all_with_key(it => it.party_and_status, key)
+    page = rows.page(wanted.from, wanted.limit, (id, review) => RequestView(id, review))
+    RequestPage { requests: page.items, next: page.next }
   })
 }
 
@@ -41,6 +63,44 @@ fn answer(caller: SignedIn<Text>, request: Request, id: Str, sent: SentAnswer) -
     given = Answer { decision: sent.decision, signature: sign(tx, sent.comment) }
     review.answer(sent.revision, party, given) catch rejection { fail explain(rejection) }
     workflow.save_or_apply(edit state, id, review)
+    http.json_of(200, view(state, tx.user_id, id))
+  })
+}
+
+data Override is Json { revision: Int, station: Name, comment: Comment }
+  where not comment.is_blank(), "needs a comment that says why"
+
+fn override(caller: SignedIn<Text>, request: Request, id: Str, sent: Override) -> Response {
+  database.write(request, caller, (state, tx) => {
+    access.permit(state, tx.user_id, :manage)
+    var review = access.review(state, tx.user_id, id)
+    signature = sign(tx, sent.comment)
+    review.override(sent.revision, sent.station, signature) catch rejection {
+      fail explain(rejection)
+    }
+
+    workflow.save_or_apply(edit state, id, review)
+    http.json_of(200, view(state, tx.user_id, id))
+  })
+}
+
+fn withdraw(caller: SignedIn<Text>, request: Request, id: Str) -> Response {
+  database.write(request, caller, (state, tx) => {
+    access.permit(state, tx.user_id, :schedule)
+    var review = access.review(state, tx.user_id, id)
+    review.withdraw() catch rejection { fail explain(rejection) }
+    state.requests.put(id, review)
+    http.json_of(200, view(state, tx.user_id, id))
+  })
+}
+
+// This is for a request that has stopped disturbing those whom it was waiting for.
+fn apply(caller: SignedIn<Text>, request: Request, id: Str) -> Response {
+  database.write(request, caller, (state, tx) => {
+    access.permit(state, tx.user_id, :schedule)
+    review = access.review(state, tx.user_id, id)
+    review.check_approved() catch rejection { fail explain(rejection) }
+    workflow.apply(edit state, id, review)
     http.json_of(200, view(state, tx.user_id, id))
   })
 }

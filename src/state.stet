@@ -100,5 +100,14 @@ pub State is saved_state.Stored {
       "a closed request never changes",
       requests.all_old_rows(before.requests, review => review.status is :open),
     )
+
+    role = before.roles.get(tx.user_id)
+    tx.guard_rule(
+      "nobody answers for someone else",
+      requests.all_changes(
+        before.requests,
+        (_, was, now) => audit.has_only_own_answers(role, was, now),
+      ),
+    )
   }
 }

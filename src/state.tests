@@ -66,7 +66,7 @@ test "only a manager sets up parties" {
 fn consent_for_roof(edit state: State) {
   var review = state.requests.get("1") else panic("the sample has it")
   review.answer(1, "roof", Answer { decision: :consent, signature }) catch _ { panic("it's asked") }
-  workflow.save_or_apply(edit state, "1", review) catch _ { panic("it's approved") }
+  workflow.save_or_apply(edit state, "1", review)
 }
 
 test "nobody is disturbed without consent or an override" {
@@ -91,4 +91,17 @@ test "a closed request never changes" {
   consent_for_roof(edit before)
   expect rule_broken_from(before, "meg", state => state.requests.remove("1"))
     == "a closed request never changes"
+}
+
+fn override_roof(edit state: State) {
+  var review = state.requests.get("1") else panic("the sample has it")
+  review.override(1, "roof", signature) catch _ { panic("its spacing gets worse") }
+  workflow.save_or_apply(edit state, "1", review)
+}
+
+test "nobody answers for someone else" {
+  rule = "nobody answers for someone else"
+  expect broken_rule("meg", override_roof) is none
+  expect broken_rule(each("sam", "rosa"), override_roof) == rule
+  expect broken_rule(each("sam", "meg"), consent_for_roof) == rule
 }

@@ -26,7 +26,7 @@ pub fn save_or_apply(edit state: State, id: Str, take review: Review) {
   if review.is_approved() { apply(edit state, id, review) } else { state.requests.put(id, review) }
 }
 
-fn apply(edit state: State, id: Str, take review: Review) {
+pub fn apply(edit state: State, id: Str, take review: Review) {
   proved require review.is_approved()
 
   version = state.versions.size() + 1
