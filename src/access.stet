@@ -49,6 +49,10 @@ pub fn review(state: State, member_id: Str, id: Str) -> Review {
   found
 }
 
+pub fn permit_notices(state: State, member_id: Str, party: Str) {
+  if confined_to(state, member_id) is some(own) and own != party { fail not_allowed() }
+}
+
 fn not_allowed() -> error.Error {
   error.forbidden("Your role doesn't allow this.", code: "not_allowed")
 }

@@ -10,6 +10,7 @@ import server/http
 import server/members
 import server/saved_state
 import ./accounts
+import ./notices
 import ./parties
 import ./previews
 import ./requests
@@ -22,6 +23,7 @@ fn add_routes(edit router: http.Router<Text>) {
   parties.add_routes(edit router)
   previews.add_routes(edit router)
   requests.add_routes(edit router)
+  notices.add_routes(edit router)
   router.health("/healthz", () => true)
 }
 

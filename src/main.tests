@@ -322,3 +322,24 @@ test "requests are listed by status, to those whom they concern" {
 fn listed(client: TestClient, path: Str) -> Text {
   column(client.get(path), "requests", "change.car")
 }
+
+test "an applied change sends a correction notice to each party that it disturbs" {
+  with_plant(plant => {
+    request = submit(plant, swap_cars("b", "h"))
+    expect plant.seats.get("/parties/seats/notices").int_at("notices.size") == 0
+    _ = answer(plant.seats, request, "consent")
+    _ = submit(plant, pull("i"))
+    _ = override(plant.manager, submit(plant, advance("s3", 6)), "roof")
+    _ = answer(plant.seats, submit(plant, pull("c")), "consent")
+
+    notices = plant.seats.get("/parties/seats/notices")
+    expect column(notices, "notices", "version") == "1 4"
+    expect notices.json_at("notices.0.moves")
+      == `[{"car":"b","from":2,"to":11},{"car":"h","from":11,"to":2}]`
+    expect notices.json_at("notices.1.moves") == `[{"car":"c","from":3,"to":null}]`
+    expect column(plant.seats.get("/parties/seats/notices?after=1"), "notices", "version") == "4"
+    expect column(plant.roof.get("/parties/roof/notices"), "notices", "version") == "3"
+    expect refusal(plant.roof.get("/parties/seats/notices")) == "403 not_allowed"
+    expect plant.manager.get("/parties/tires/notices").status() == 404
+  })
+}

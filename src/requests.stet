@@ -62,7 +62,7 @@ fn answer(caller: SignedIn<Text>, request: Request, id: Str, sent: SentAnswer) -
     var review = access.review(state, tx.user_id, id)
     given = Answer { decision: sent.decision, signature: sign(tx, sent.comment) }
     review.answer(sent.revision, party, given) catch rejection { fail explain(rejection) }
-    workflow.save_or_apply(edit state, id, review)
+    workflow.save_or_apply(edit state, id, review, tx.now)
     http.json_of(200, view(state, tx.user_id, id))
   })
 }
@@ -79,7 +79,7 @@ fn override(caller: SignedIn<Text>, request: Request, id: Str, sent: Override) -
       fail explain(rejection)
     }
 
-    workflow.save_or_apply(edit state, id, review)
+    workflow.save_or_apply(edit state, id, review, tx.now)
     http.json_of(200, view(state, tx.user_id, id))
   })
 }
@@ -100,7 +100,7 @@ fn apply(caller: SignedIn<Text>, request: Request, id: Str) -> Response {
     access.permit(state, tx.user_id, :schedule)
     review = access.review(state, tx.user_id, id)
     review.check_approved() catch rejection { fail explain(rejection) }
-    workflow.apply(edit state, id, review)
+    workflow.apply(edit state, id, review, tx.now)
     http.json_of(200, view(state, tx.user_id, id))
   })
 }

@@ -4,6 +4,7 @@ import server/saved_state { Tx }
 import server/store
 import ./access { Role }
 import ./audit
+import ./change { Move }
 import ./names { CarId, Name }
 import ./plan { Plan }
 import ./review { Review }
@@ -18,6 +19,8 @@ pub type FrozenCars = Int where it >= 0
 // A party's frozen stretch is the next `frozen_cars` cars to go on the line.
 pub data Party { kind: PartyKind, frozen_cars: FrozenCars, limits: List<Limit> }
   where kind is :station or limits.is_empty()
+
+pub data Notice { request: Text, issued_at: Moment, moves: List<Move> }
 
 // A request is found by its status, and by each party that it asks. "" stands for any.
 pub data RequestIndexes { party_and_status: store.Index<(Text, Text)> }
@@ -40,6 +43,7 @@ pub type State {
   pub parties: store.Table<Text, Party> = store.Table(),  // by name
   pub requests: store.Table<Text, Review, store.InMemory, RequestIndexes> = store.Table(),  // by id
   pub versions: store.Table<Int, Text> = store.Table(),  // the request that made each version
+  pub notices: store.Table<(Text, Int), Notice> = store.Table(),  // by party and version
 }
 
 pub State is store.Tables
@@ -68,7 +72,7 @@ pub State is saved_state.Stored {
   // This runs after every write, whichever route made it. If a rule is broken, nothing is saved.
   fn rules(before: State, after: State, edit tx: Tx) {
     // A new table won't compile until it's listed here.
-    State { roles, cars: _, line, plans: _, parties, requests, versions: _ } = after
+    State { roles, cars: _, line, plans: _, parties, requests, versions, notices } = after
 
     // Only a manager who is named in the server's settings has a `tx.role`.
     is_manager = before.roles.get(tx.user_id) is some(:manager) or tx.role > 0
@@ -95,6 +99,18 @@ pub State is saved_state.Stored {
       "nobody is disturbed without consent or an override",
       disturbed.all(party => audit.has_approval(before, after, party)),
     )
+
+    tx.guard_rule(
+      "everyone who is disturbed gets a notice",
+      disturbed.all(party => notices.has((party, before.versions.size() + 1))),
+    )
+
+    history_is_fixed = tx.keeps_rule(
+      "versions and notices never change",
+      versions.all_old_rows(before.versions, _ => false)
+        and notices.all_old_rows(before.notices, _ => false),
+    )
+    proved require history_is_fixed
 
     tx.guard_rule(
       "a closed request never changes",

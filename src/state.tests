@@ -66,7 +66,7 @@ test "only a manager sets up parties" {
 fn consent_for_roof(edit state: State) {
   var review = state.requests.get("1") else panic("the sample has it")
   review.answer(1, "roof", Answer { decision: :consent, signature }) catch _ { panic("it's asked") }
-  workflow.save_or_apply(edit state, "1", review)
+  workflow.save_or_apply(edit state, "1", review, signature.at)
 }
 
 test "nobody is disturbed without consent or an override" {
@@ -96,7 +96,7 @@ test "a closed request never changes" {
 fn override_roof(edit state: State) {
   var review = state.requests.get("1") else panic("the sample has it")
   review.override(1, "roof", signature) catch _ { panic("its spacing gets worse") }
-  workflow.save_or_apply(edit state, "1", review)
+  workflow.save_or_apply(edit state, "1", review, signature.at)
 }
 
 test "nobody answers for someone else" {
@@ -104,4 +104,16 @@ test "nobody answers for someone else" {
   expect broken_rule("meg", override_roof) is none
   expect broken_rule(each("sam", "rosa"), override_roof) == rule
   expect broken_rule(each("sam", "meg"), consent_for_roof) == rule
+}
+
+test "everyone who is disturbed gets a notice, and keeps it" {
+  expect broken_rule("rosa", state => {
+    consent_for_roof(edit state)
+    state.notices.remove(("roof", 1))
+  }) == "everyone who is disturbed gets a notice"
+
+  var before = sample_state()
+  consent_for_roof(edit before)
+  expect rule_broken_from(before, "meg", state => state.notices.remove(("roof", 1)))
+    == "versions and notices never change"
 }

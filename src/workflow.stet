@@ -3,7 +3,7 @@ import error
 import ./change { Change, moves }
 import ./plan { rearranged, Step }
 import ./review { Review, Signature }
-import ./state { State }
+import ./state { Notice, State }
 import ./survey { Survey }
 
 const max_open_requests = 100
@@ -18,15 +18,19 @@ pub fn submit(edit state: State, id: Str, change: Change, signature: Signature) 
     )
   }
 
-  save_or_apply(edit state, id, review)
+  save_or_apply(edit state, id, review, signature.at)
 }
 
 // Saves a review, and makes its change if nobody is left to wait for.
-pub fn save_or_apply(edit state: State, id: Str, take review: Review) {
-  if review.is_approved() { apply(edit state, id, review) } else { state.requests.put(id, review) }
+pub fn save_or_apply(edit state: State, id: Str, take review: Review, now: Moment) {
+  if review.is_approved() {
+    apply(edit state, id, review, now)
+  } else {
+    state.requests.put(id, review)
+  }
 }
 
-pub fn apply(edit state: State, id: Str, take review: Review) {
+pub fn apply(edit state: State, id: Str, take review: Review, now: Moment) {
   proved require review.is_approved()
 
   version = state.versions.size() + 1
@@ -37,6 +41,14 @@ pub fn apply(edit state: State, id: Str, take review: Review) {
 
   state.set_plan(rearranged(state.plan(), step))
   state.versions.insert(version, id)
+  for ask in review.asks {
+    state.notices.insert((ask.impact.party, version), Notice {
+      request: id,
+      issued_at: now,
+      moves: review.moves,
+    })
+  }
+
   state.requests.put(id, review)
   revise_open_requests(edit state)
 }
