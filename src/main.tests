@@ -343,3 +343,11 @@ test "an applied change sends a correction notice to each party that it disturbs
     expect plant.manager.get("/parties/tires/notices").status() == 404
   })
 }
+
+test "a preview's suggestion can be submitted as it is" {
+  with_plant(plant => {
+    preview = plant.scheduler.post("/previews", advance("s3", 6))
+    expect column(preview, "suggestions", "change.to") == "7 8 9"
+    expect submit(plant, preview.json_at("suggestions.2.change")).text_at("status") == "applied"
+  })
+}

@@ -4,6 +4,7 @@ import server/http { Request, SignedIn }
 import server/verbs { Verbs }
 import ./access
 import ./change { Change, Move, moves }
+import ./gentler { suggest, Suggestion }
 import ./spacing { Limit }
 import ./state { database }
 import ./survey { Impact, Survey }
@@ -28,12 +29,16 @@ fn show_spacing(caller: SignedIn<Text>, request: Request) -> Spacing {
   })
 }
 
-data Preview is Json { moves: List<Move>, impacts: List<Impact> }
+data Preview is Json { moves: List<Move>, impacts: List<Impact>, suggestions: List<Suggestion> }
 
 fn preview(caller: SignedIn<Text>, request: Request, change: Change) -> Preview {
   database.read(request, state => {
     access.permit(state, caller.id, :look)
     (step, survey) = (step_for(state, change), Survey(state))
-    Preview { moves: moves(survey.plan, survey.on_line, step), impacts: survey.impacts(step) }
+    Preview {
+      moves: moves(survey.plan, survey.on_line, step),
+      impacts: survey.impacts(step),
+      suggestions: suggest(survey, change, step),
+    }
   })
 }

@@ -50,6 +50,8 @@ pub State is store.Tables
 
 pub const database = saved_state.Database<State>.new()
 
+pub fn State.new() -> State { State {} }
+
 pub fn State.plan(self) -> Plan<CarId> { @plans.get(0) else Plan<CarId> {} }
 
 pub fn State.set_plan(edit self, take plan: Plan<CarId>) { @plans.put(0, plan) }

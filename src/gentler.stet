@@ -1,0 +1,85 @@
+// Looks for positions that would disturb the plant less than the one that was asked for.
+import json { Json }
+import ./change { Change, Placement, Swap }
+import ./plan { Step }
+import ./survey { Impact, Survey }
+
+// How many positions are tried on each side of the one asked for, and behind a frozen stretch.
+const tries_each_side = 20
+const tries_behind_stretch = 10
+const nearest_stretches = 4
+
+pub data Suggestion { change: Change, impacts: List<Impact> }
+pub Suggestion is Json
+
+// The nearest comes first, and a farther one is offered only if it's better in some way than each
+// nearer one. `step` is the change's own.
+pub fn suggest(survey: Survey, change: Change, step: Step) -> List<Suggestion> {
+  wanted = target(step) else return []
+  original = burden(survey.impacts(step))
+  var found = List<Suggestion>()
+  for index in candidates(survey, wanted) {
+    other = retargeted(survey, change, index) else continue
+    other_step = other.step(survey.plan, survey.on_line) catch _ { continue }
+    impacts = survey.impacts(other_step)
+    cost = burden(impacts)
+    if cost == original or not cost.is_within(original) { continue }
+    if found.any(nearer => burden(nearer.impacts).is_within(cost)) { continue }
+    found.push(Suggestion { change: other, impacts })
+    if cost.parties == 0 { break }
+  }
+
+  found
+}
+
+data Burden { parties: Int, added_violations: Int }
+
+fn burden(impacts: [Impact]) -> Burden {
+  added_violations = impacts.sum(impact => impact.worsened.sum(limit => limit.added_violations))
+  Burden { parties: impacts.size, added_violations }
+}
+
+fn Burden.is_within(self, other: Burden) -> Bool {
+  @parties <= other.parties and @added_violations <= other.added_violations
+}
+
+// The index that the step takes its car to. A pulled car has none to choose.
+fn target(step: Step) -> Size? {
+  match step {
+    :pull(_) => none
+    :advance(_, to) | :swap(_, to) | :reinstate(_, to) => to
+  }
+}
+
+// The indexes worth trying, nearest first. Each try reads the whole sequence once for each limit,
+// so these are just the ones around `wanted`, and those where frozen stretches run out.
+fn candidates(survey: Survey, wanted: Size) -> List<Int> {
+  size = survey.plan.upcoming.size
+  var ends =
+    survey.stakes.map(stake => stake.frozen_cars).filter(end => wanted < end <= size).sorted()
+  ends.dedup()
+
+  var indexes = List<Int>()
+  for index in wanted - tries_each_side..=wanted + tries_each_side { indexes.push(index) }
+  for rank, end in ends {
+    if rank < nearest_stretches or rank == ends.size - 1 {
+      for index in end..end + tries_behind_stretch { indexes.push_unique(index) }
+    }
+  }
+
+  indexes.filter(index => 0 <= index <= size).sorted_by(index => (index - wanted).abs())
+}
+
+// The same change with its car going to `index`. For a swap, that means another partner.
+fn retargeted(survey: Survey, change: Change, index: Size) -> Change? {
+  to = survey.on_line + index + 1
+  match change {
+    :pull(_) => none
+    :advance(placement) => :advance(Placement { car: placement.car, to })
+    :reinstate(placement) => :reinstate(Placement { car: placement.car, to })
+    :swap(Swap { car, .. }) => {
+      other = try survey.plan.upcoming.get(index)
+      if other == car { none } else { :swap(Swap { car, other }) }
+    }
+  }
+}

@@ -1,0 +1,47 @@
+import ./change { Pull }
+import ./names { CarId }
+import ./plan { Plan }
+import ./spacing { Limit }
+import ./state { Car, Options, Party, State }
+
+// Cars "1" to "200" are in order, and "0" is on hold. Suppliers freeze 30 and 100 cars. The roof
+// station takes two sunroofs in any five, and cars 101 and 102 already have them.
+fn suggested(change: Change) -> List<Change> {
+  var state = State()
+  for number in 0..=200 {
+    options: Options = if number is 0 | 101 | 102 | 150 { ["sunroof"] } else { [] }
+    state.cars.put("{number}", Car { options })
+  }
+
+  state.set_plan(Plan<CarId> {
+    upcoming: List.filled_by(200, at => CarId("{at + 1}")),
+    held: ["0"],
+  })
+
+  limit = Limit { option: "sunroof", at_most: 2, in_any: 5 }
+  state.parties.put("roof", Party { kind: :station, frozen_cars: 0, limits: [limit] })
+  state.parties.put("seats", Party { kind: :supplier, frozen_cars: 30, limits: [] })
+  state.parties.put("dashboards", Party { kind: :supplier, frozen_cars: 100, limits: [] })
+  suggest(Survey(state), change, change.step(state.plan(), 0)).map(found => found.change)
+}
+
+fn advance(car: CarId, to: Int) -> Change { :advance(Placement { car, to }) }
+
+test "positions behind each frozen stretch are offered, and then one that's well spaced" {
+  expect suggested(advance("150", 2)) == [advance("150", 31), advance("150", 106)]
+}
+
+test "positions on both sides are offered, while each is better in some way than the nearer ones" {
+  expect suggested(advance("150", 100)) == [99, 98, 106].map(to => advance("150", to))
+}
+
+test "a swap is offered another partner, and a held car another place" {
+  expect suggested(:swap(Swap { car: "150", other: "104" }))
+    == ["105", "102"].map(other => Change.swap(Swap { car: "150", other }))
+  expect suggested(:reinstate(Placement { car: "0", to: 104 }))
+    == [105, 106].map(to => Change.reinstate(Placement { car: "0", to }))
+}
+
+test "nothing is offered for a harmless change, a pull, or a car that would have to go back" {
+  expect suggested(each(advance("150", 120), :pull(Pull { car: "5" }), advance("20", 10))) == []
+}
