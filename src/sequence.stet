@@ -52,19 +52,10 @@ fn order(caller: SignedIn<Text>, request: Request, new: Order) -> Response {
 data Launch is Json { car: CarId }
 data Slot is Json { position: Position, car: CarId, options: Options }
 
-// The caller names the car, so that a repeated or outdated call can't launch the wrong one.
 fn launch(caller: SignedIn<Text>, request: Request, next: Launch) -> Response {
   database.write(request, caller, (state, tx) => {
     access.permit(state, tx.user_id, :schedule)
-    var plan = state.plan()
-    if plan.upcoming.first() != some(next.car) {
-      fail error.conflict("That isn't the next car in the sequence.", code: "not_next")
-    }
-
-    position = state.line.size() + 1
-    state.line.insert(position, plan.upcoming.remove(0))
-    state.set_plan(plan)
-    workflow.revise_open_requests(edit state)
+    position = workflow.launch(edit state, next.car)
     Created(slot(state, position, next.car)).respond()
   })
 }

@@ -1,7 +1,8 @@
 // How requests act on the stored sequence, and how the sequence acts back on those still open.
 import error
 import ./change { Change, moves }
-import ./plan { rearranged, Step }
+import ./names { CarId }
+import ./plan { Position, rearranged, Step }
 import ./review { Review, Signature }
 import ./state { Notice, State }
 import ./survey { Survey }
@@ -51,6 +52,20 @@ pub fn apply(edit state: State, id: Str, take review: Review, now: Moment) {
 
   state.requests.put(id, review)
   revise_open_requests(edit state)
+}
+
+// The caller names the car, so that a repeated or outdated call can't launch the wrong one.
+pub fn launch(edit state: State, car: CarId) -> Position {
+  var plan = state.plan()
+  if plan.upcoming.first() != some(car) {
+    fail error.conflict("That isn't the next car in the sequence.", code: "not_next")
+  }
+
+  position = state.line.size() + 1
+  state.line.insert(position, plan.upcoming.remove(0))
+  state.set_plan(plan)
+  revise_open_requests(edit state)
+  position
 }
 
 // Call this after any edit of the sequence or the parties. It never applies a request, even one
