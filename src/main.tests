@@ -1,6 +1,8 @@
 // These tests run the real server on a simulated network, disk and clock.
 import json
 import tasks
+import server/access_test { Customer }
+import server/request_search
 import server/scenarios { Reply, TestClient, anonymous, as_user }
 
 with scenarios
@@ -350,4 +352,92 @@ test "a preview's suggestion can be submitted as it is" {
     expect column(preview, "suggestions", "change.to") == "7 8 9"
     expect submit(plant, preview.json_at("suggestions.2.change")).text_at("status") == "applied"
   })
+}
+
+test "when a consent races the line, the car is either pulled or launched" {
+  with_plant(plant => {
+    request = submit(plant, pull("a"))
+    replies = simulate(only: [], () => tasks.map_index(3, i => match i {
+      0 => answer(plant.roof, request, "consent")
+      1 => answer(plant.seats, request, "consent")
+      else => launch(plant.scheduler, "a")
+    }))
+
+    outcome = "{replies[2].status()} {reread(plant, request).text_at("status")} {plant.roof.get("/sequence").json_at("on_hold")}"
+    expect outcome is `201 lapsed []` | `409 applied ["a"]`
+  })
+}
+
+test "of two changes that are harmless only apart, one waits for consent" {
+  with_plant(plant => {
+    changes = [pull("d"), pull("e")]
+    statuses =
+      simulate(only: [], () => tasks.map_index(2, i => submit(plant, changes[i]).text_at("status")))
+    expect statuses.sorted() == ["applied", "open"]
+  })
+}
+
+// Each run has a different fault: a crash, a power loss, a full disk or a failed sync.
+test "whatever fails, a change and its notice are saved together, and once" {
+  with_plant(plant => {
+    request = submit(plant, swap_cars("b", "c"))
+    seats = plant.seats.with_header("idempotency-key", "k")
+    reply = simulate(() => answer(seats, request, "consent"))
+
+    version = seats.get("/sequence").int_at("version")
+    expect seats.get("/parties/seats/notices").int_at("notices.size") == version
+    if reply.end is :status(200) { expect version == 1 }
+
+    expect answer(seats, request, "consent").int_at("version") == 1
+    expect whole_sequence(seats) == "a c b s1 s2 d e f g s3 h i"
+  })
+}
+
+// The next two tests want several customers. Here each is a crew at the same plant.
+fn set_up_crew(name: Str) -> Customer {
+  (manager, party) = (log_in("meg"), name.lower_ascii())
+  _ = manager.put(
+    "/stations/{party}",
+    `{"frozen_cars":0,"limits":[{"option":"sunroof","at_most":1,"in_any":2}]}`,
+  )
+  _ = manager.put("/suppliers/{party}-seats", `{"frozen_cars":1}`)
+  scheduler = appoint(manager, "{name}-scheduler", `{"role":"scheduler"}`)
+  (roof, seats) = (
+    represent(manager, "{name}-leader", party),
+    represent(manager, "{name}-supplier", "{party}-seats"),
+  )
+  dismissed = appoint(manager, "{name}-dismissed", `{"role":"manager"}`)
+  _ = manager.delete("/people/{name}-dismissed/role")
+
+  plant = Plant { manager, scheduler, roof, seats }
+  cars = ["a", "s1", "b", "s2", "c", "s3", "d"].map(car => "{car}-{name}")
+  end = order(scheduler, cars.join(" ")).int_at("last_position")
+  _ = launch(scheduler, scheduler.get("/sequence").text_at("cars.0.car"))
+  _ = submit(plant, pull("d-{name}"))
+  reinstate = json.object().put("kind", "reinstate").put("car", "d-{name}").put("to", end).finish()
+  _ = scheduler.post("/previews", reinstate)
+  _ = submit(plant, reinstate)
+  _ = override(manager, submit(plant, pull("b-{name}")), party)
+  _ = answer(roof, submit(plant, pull("c-{name}")), "refuse")
+
+  writes = "POST PUT DELETE /* except /join /login /logout /previews"
+  Customer {
+    people: [manager, scheduler, roof, seats, dismissed],
+    refused: [
+      (manager, "{writes} /people/* /stations/* /suppliers/* /requests/:id/override"),
+      (scheduler, "{writes} /cars /line /requests /requests/:id/withdraw /requests/:id/apply"),
+      (roof, "{writes} /requests/:id/answer"),
+      (dismissed, "/* except /join /login /logout /healthz"),
+    ],
+  }
+}
+
+test "each role can use only its own routes" {
+  set_time_limit(5m)
+  access_test.run(with_server, set_up_crew, [:shared("/*")])
+}
+
+test "no series of requests breaks a rule or causes a panic" (seed: request_search.Seed) {
+  set_time_limit(120s)
+  request_search.run(with_server, seed, set_up_crew)
 }
