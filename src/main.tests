@@ -393,6 +393,16 @@ test "whatever fails, a change and its notice are saved together, and once" {
   })
 }
 
+// A crew's set-up is replayed, and launches a car each time. These cars keep the line from reaching
+// the crew's own, and the position that it names.
+fn with_backlog(scene: fn()) {
+  with_server(() => {
+    scheduler = appoint(log_in("meg"), "sam", `{"role":"scheduler"}`)
+    _ = order(scheduler, List.filled_by(30, number => "backlog-{number}").join(" "))
+    scene()
+  })
+}
+
 // The next two tests want several customers. Here each is a crew at the same plant.
 fn set_up_crew(name: Str) -> Customer {
   (manager, party) = (log_in("meg"), name.lower_ascii())
@@ -400,7 +410,7 @@ fn set_up_crew(name: Str) -> Customer {
     "/stations/{party}",
     `{"frozen_cars":0,"limits":[{"option":"sunroof","at_most":1,"in_any":2}]}`,
   )
-  _ = manager.put("/suppliers/{party}-seats", `{"frozen_cars":1}`)
+  _ = manager.put("/suppliers/{party}-seats", `{"frozen_cars":20}`)
   scheduler = appoint(manager, "{name}-scheduler", `{"role":"scheduler"}`)
   (roof, seats) = (
     represent(manager, "{name}-leader", party),
@@ -411,14 +421,25 @@ fn set_up_crew(name: Str) -> Customer {
 
   plant = Plant { manager, scheduler, roof, seats }
   cars = ["a", "s1", "b", "s2", "c", "s3", "d"].map(car => "{car}-{name}")
-  end = order(scheduler, cars.join(" ")).int_at("last_position")
+  _ = order(scheduler, cars.join(" "))
   _ = launch(scheduler, scheduler.get("/sequence").text_at("cars.0.car"))
-  _ = submit(plant, pull("d-{name}"))
-  reinstate = json.object().put("kind", "reinstate").put("car", "d-{name}").put("to", end).finish()
-  _ = scheduler.post("/previews", reinstate)
-  _ = submit(plant, reinstate)
+
+  // This stays open, so it can be sent again.
+  _ = submit(plant, pull(scheduler.get("/sequence").text_at("cars.0.car")))
+
+  // This crowds two sunroofs, until one of them is pulled.
+  crowding = submit(plant, pull("c-{name}"))
+  _ = answer(roof, crowding, "refuse")
+  _ = submit(plant, pull("s3-{name}"))
+  _ = scheduler.post("{path_of(crowding)}/apply", "")
   _ = override(manager, submit(plant, pull("b-{name}")), party)
-  _ = answer(roof, submit(plant, pull("c-{name}")), "refuse")
+
+  reinstate: Text =
+    json.object().put("kind", "reinstate").put("car", "c-{name}").put("to", 20).finish()
+  for change in [reinstate, advance("d-{name}", 20), swap_cars("d-{name}", "backlog-19")] {
+    _ = scheduler.post("/previews", change)
+    _ = submit(plant, change)
+  }
 
   writes = "POST PUT DELETE /* except /join /login /logout /previews"
   Customer {
@@ -434,10 +455,10 @@ fn set_up_crew(name: Str) -> Customer {
 
 test "each role can use only its own routes" {
   set_time_limit(5m)
-  access_test.run(with_server, set_up_crew, [:shared("/*")])
+  access_test.run(with_backlog, set_up_crew, [:shared("/*")])
 }
 
 test "no series of requests breaks a rule or causes a panic" (seed: request_search.Seed) {
   set_time_limit(120s)
-  request_search.run(with_server, seed, set_up_crew)
+  request_search.run(with_backlog, seed, set_up_crew)
 }
