@@ -3,7 +3,7 @@
 import ./access { Role }
 import ./review { Review }
 import ./spacing { Limit, longest_window, violations }
-import ./state { Options, State }
+import ./state { State }
 
 // Whether each car that was planned or has just been ordered is now planned or has just been
 // launched, once, and no other car is.
@@ -30,10 +30,10 @@ pub fn disturbed_parties(before: State, after: State) -> List<Text> {
   if now.first_items(was.size) == was and after.plan().held == before.plan().held { return [] }
 
   recent = before.line.all().reversed().limit(longest_window).values().reversed()
-  options_before = (recent + was).map(car => after.options_of(car))
-  options_after = (recent + now).map(car => after.options_of(car))
+  options_before = after.limited_options(recent + was)
+  options_after = after.limited_options(recent + now)
   var disturbed = List<Text>()
-  for (name, party) in before.parties.all().to_list() {
+  for (name, party) in after.parties.all().to_list() {
     is_touched = was.first_items(party.frozen_cars) != now.first_items(party.frozen_cars)
     if is_touched or party.limits.any(limit => {
       count(limit, options_after, recent.size) > count(limit, options_before, recent.size)
@@ -45,8 +45,9 @@ pub fn disturbed_parties(before: State, after: State) -> List<Text> {
   disturbed
 }
 
-fn count(limit: Limit, cars: [Options], on_line: Size) -> Int {
-  violations(limit, cars.map(options => options.has(limit.option)), on_line)
+fn count(limit: Limit, columns: Map<Text, List<Bool>>, on_line: Size) -> Int {
+  has_option = columns.get(limit.option) else panic("each limit's option has a column")
+  violations(limit, has_option, on_line)
 }
 
 // Whether this write applies a request in which the party has consented or been overridden.

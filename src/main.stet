@@ -19,10 +19,15 @@ import ./state { database }
 
 fn add_routes(edit router: http.Router<Text>) {
   accounts.add_routes(edit router)
-  sequence.add_routes(edit router)
-  parties.add_routes(edit router)
-  previews.add_routes(edit router)
-  requests.add_routes(edit router)
+
+  // At the largest size allowed, these can need more than the usual 250 ms.
+  router.with(http.Options { cpu: 5s }, group => {
+    sequence.add_routes(edit group)
+    parties.add_routes(edit group)
+    previews.add_routes(edit group)
+    requests.add_routes(edit group)
+  })
+
   notices.add_routes(edit router)
   router.health("/healthz", () => true)
 }

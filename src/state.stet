@@ -64,6 +64,23 @@ pub fn State.options_of(self, car: Str) -> Options {
   (@cars.get(car) else panic("only ordered cars are in the sequence")).options
 }
 
+// For each option that has a limit, which of these cars have it. Searching each car's options once
+// for each limit would take too long in a large plant.
+pub fn State.limited_options(self, cars: [CarId]) -> Map<Text, List<Bool>> {
+  var columns = Map<Text, List<Bool>>()
+  for party in @parties.all().values() {
+    for limit in party.limits { columns[limit.option] = List.filled(cars.size, false) }
+  }
+
+  for at, car in cars {
+    for option in @options_of(car) {
+      if edit columns.get(option) is some(column) { column[at] = true }
+    }
+  }
+
+  columns
+}
+
 pub fn State.open_requests(self) -> List<(Text, Review)> {
   @requests.all_with_key(it => it.party_and_status, ("", "open")).to_list()
 }

@@ -3,7 +3,7 @@ import json { Json }
 import ./names { CarId }
 import ./plan { Plan, rearranged, Step }
 import ./spacing { Limit, longest_window, total_excess, violations }
-import ./state { Options, State }
+import ./state { State }
 
 pub data Worsening { limit: Limit, added_violations: Int }
 pub Worsening is Json
@@ -30,15 +30,14 @@ pub type Track {
 
 pub fn Survey.new(state: State) -> Survey {
   (plan, on_line) = (state.plan(), state.line.size())
-  recent =
-    state.line.all().after(on_line - longest_window).values().map(car => state.options_of(car))
-  options = Plan<Options> {
-    upcoming: plan.upcoming.map(car => state.options_of(car)),
-    held: plan.held.map(car => state.options_of(car)),
-  }
-
+  recent = state.line.all().after(on_line - longest_window).values()
+  columns = state.limited_options(recent + plan.upcoming + plan.held)
   stakes = state.parties.all().to_list().map(((name, party)) => {
-    tracks = party.limits.map(limit => Track(limit, recent, options))
+    tracks = party.limits.map(limit => {
+      has_option = columns.get(limit.option) else panic("each limit's option has a column")
+      Track(limit, has_option, recent.size, recent.size + plan.upcoming.size)
+    })
+
     Stake { party: name, frozen_cars: party.frozen_cars, tracks }
   })
 
@@ -75,14 +74,14 @@ fn Stake.impact(self, step: Step) -> Impact {
   Impact { party: @party, touches_frozen: step.undisturbed() < @frozen_cars, worsened }
 }
 
-fn Track.new(limit: Limit, recent_cars: [Options], cars: Plan<Options>) -> Track {
-  recent = which_have(recent_cars, limit)
-  plan = Plan { upcoming: which_have(cars.upcoming, limit), held: which_have(cars.held, limit) }
-  Track { limit, recent, plan, violations: violations(limit, recent + plan.upcoming, recent.size) }
-}
+fn Track.new(limit: Limit, has_option: [Bool], first_upcoming: Size, first_held: Size) -> Track {
+  recent = copy has_option[..first_upcoming]
+  plan = Plan<Bool> {
+    upcoming: has_option[first_upcoming..first_held],
+    held: has_option[first_held..],
+  }
 
-fn which_have(cars: [Options], limit: Limit) -> List<Bool> {
-  cars.map(options => options.has(limit.option))
+  Track { limit, recent, plan, violations: violations(limit, recent + plan.upcoming, recent.size) }
 }
 
 fn Track.added_violations(self, step: Step) -> Int {

@@ -1,32 +1,104 @@
-// Tries the built server, with real sockets and files.
+// Runs the built server at the largest size that it allows, and then kills and restarts it.
 import exec
-import json { Json }
+import json
 import settings
 import unix
 import web
 
-data Login is Json { name: Text, password: Text }
-data Joined is Json { token: Text }
+const car_count = 10_000
 
-// Starts the server, and waits until it says that it's ready.
 fn start() -> exec.Child {
   program = settings.program("PROGRAM") else panic("PROGRAM isn't set")
-  options = exec.Start { output: :pipe, error: :inherit, overrides: exec.any_environment() }
+  options = exec.Start {
+    output: :pipe,
+    error: :inherit,
+    settings: [
+      exec.EnvVar { name: "MANAGER_NAME", value: "meg" },
+      exec.EnvVar { name: "MANAGER_PASSWORD", value: "a long password" },
+    ],
+    overrides: exec.any_environment(),
+  }
+
   :started(server) = exec.start(program, options) else panic("the server didn't start")
   if Exec.stream(server, :output)?.next() is none { panic("the server didn't start") }
   server
 }
 
-fn main() {
-  url = settings.url("URL") else panic("URL isn't set")
-  var api = web.Client { site: web.site(url) }, server = start()
-  login = Login { name: "ann", password: "a long password" }
-  _ = api.post_json<Joined>("/join", json.encode(login))
+// Fails unless the response is a 2xx.
+fn call(client: web.Client, method: Str, path: Url, body: Str = "") -> json.Doc {
+  sent: web.Body = if body.is_empty() { :empty } else { :bytes("application/json", body) }
+  response = client.request(path, web.Request { method, body: sent, max_body: 64 << 20 })
+  json.parse(if response.body.is_empty() { "null" } else { response.body.utf8_lossy() })
+}
 
-  // The account is really on the disk.
+fn sign_in(route: Url, name: Str) -> web.Client {
+  url = settings.url("URL") else panic("URL isn't set")
+  var client = web.Client { site: web.site(url) }
+  login = json.object().put("name", name).put("password", "a long password").finish()
+  client.auth = web.bearer_from_secret(call(client, "POST", route, login).at("token").text(), url)
+  client
+}
+
+// Names are as long as they can be, and differ only at the end, which makes them slow to compare.
+fn name(number: Int) -> Text { number.zero_pad(40) }
+
+fn set_up_parties(manager: web.Client) {
+  for number in 0..100 {
+    limit = json.object().put("option", name(number)).put("at_most", 40).put("in_any", 100).finish()
+    station = "\{\"frozen_cars\":{100 + number * 90},\"limits\":[{limit}]\}"
+    _ = call(manager, "PUT", "/stations/{name(number)}", station)
+    _ = call(manager, "PUT", "/suppliers/{name(100 + number)}", `{"frozen_cars":9000}`)
+  }
+}
+
+fn order_cars(scheduler: web.Client, first: Int, count: Size) {
+  cars = List.filled_by(count, offset => {
+    options = List.filled_by(50, option => name(((first + offset) / 3 * 7 + option) % 100))
+    "{json.object().put("id", name(first + offset)).put("options", options).finish()}"
+  })
+
+  _ = call(scheduler, "POST", "/cars", `{"cars":[` + cars.join(",") + "]}")
+}
+
+fn advance(car: Int, to: Int) -> Text {
+  json.object().put("kind", "advance").put("car", name(car)).put("to", to).finish()
+}
+
+fn submit(scheduler: web.Client, change: Str) -> json.Doc {
+  call(scheduler, "POST", "/requests", `{"change":` + change + "}")
+}
+
+fn main() {
+  var server = start()
+  (manager, scheduler) = (sign_in("/login", "meg"), sign_in("/join", "sam"))
+  _ = call(manager, "PUT", "/people/sam/role", `{"role":"scheduler"}`)
+  set_up_parties(manager)
+  for first in 1..=car_count by 1_000 { order_cars(scheduler, first, 1_000) }
+
+  // Each of these asks all 200 parties, and is reviewed again by each of the writes that follow.
+  for number in 0..100 { _ = submit(scheduler, advance(car_count - number, 50)) }
+  _ = call(scheduler, "POST", "/line", json.object().put("car", name(1)).finish())
+  order_cars(scheduler, car_count + 1, 1)
+  _ = call(manager, "PUT", "/suppliers/{name(100)}", `{"frozen_cars":0}`)
+  pulled =
+    submit(scheduler, json.object().put("kind", "pull").put("car", name(car_count + 1)).finish())
+  if pulled.at("status").text() != "applied" { panic("a harmless change wasn't applied") }
+
+  preview = call(scheduler, "POST", "/previews", advance(car_count, 50))
+  if preview.at("impacts").items().count() != 199 { panic("a party wasn't asked") }
+  _ = call(scheduler, "GET", "/spacing")
+  _ = call(scheduler, "GET", "/parties")
+
   _ = exec.stop(server, :kill, 0s)
   server = start()
-  _ = api.post_json<Joined>("/login", json.encode(login))
+  sequence = call(scheduler, "GET", "/sequence?from=1&limit={car_count}")
+  if sequence.at("cars").items().count() != car_count { panic("a car is lost") }
+  if sequence.at("on_hold").item(0).text() != name(car_count + 1) { panic("the change is lost") }
+  open = call(scheduler, "GET", "/requests?status=open&limit=200")
+  if open.at("requests").item(0).at("waiting_for").items().count() != 199 {
+    panic("a request is lost")
+  }
+
 
   // On Windows, :term is a kill.
   stopped = exec.stop(server, :term, 10s)
