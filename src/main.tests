@@ -354,6 +354,21 @@ test "a preview's suggestion can be submitted as it is" {
   })
 }
 
+test "a write that would go over a quota is refused" {
+  with_plant(plant => {
+    cars = List.filled_by(10_000 - 12, number => "{number}")
+    for _ in 0..100 { expect submit(plant, pull("a")).status() == 201 }
+    expect refusal(submit(plant, pull("a"))) == "409 too_many_requests"
+    expect submit(plant, pull("i")).text_at("status") == "applied"
+    expect refusal(order(plant.scheduler, cars.join(" ") + " extra")) == "409 too_many_cars"
+
+    limits = List.filled(100, `{"option":"rails","at_most":1,"in_any":2}`).join(",")
+    station = `{"frozen_cars":0,"limits":[` + limits + "]}"
+    expect refusal(plant.manager.put("/stations/trim", station)) == "409 plant_too_large"
+    expect plant.manager.get("/parties").int_at("parties.size") == 2
+  })
+}
+
 test "when a consent races the line, the car is either pulled or launched" {
   with_plant(plant => {
     request = submit(plant, pull("a"))
@@ -436,7 +451,12 @@ fn set_up_crew(name: Str) -> Customer {
 
   reinstate: Text =
     json.object().put("kind", "reinstate").put("car", "c-{name}").put("to", 20).finish()
-  for change in [reinstate, advance("d-{name}", 20), swap_cars("d-{name}", "backlog-19")] {
+  for change in [
+    reinstate,
+    pull("backlog-19"),
+    advance("d-{name}", 20),
+    swap_cars("d-{name}", "backlog-19"),
+  ] {
     _ = scheduler.post("/previews", change)
     _ = submit(plant, change)
   }

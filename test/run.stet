@@ -99,7 +99,6 @@ fn main() {
     panic("a request is lost")
   }
 
-
   // On Windows, :term is a kill.
   stopped = exec.stop(server, :term, 10s)
   if stopped is not :exited(0) and Process.system() is not :windows {
