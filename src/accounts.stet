@@ -1,5 +1,7 @@
 // Joining, logging in, and the roles that the plant manager gives out.
 import error
+import json { Json }
+import server/account
 import server/http { Anyone, NoLimit, Request, Response, SignedIn }
 import server/members
 import server/saved_state { Tx }
@@ -9,6 +11,7 @@ import ./state { database, State }
 
 pub fn add_routes(edit router: http.Router<Text>) {
   router.write("POST /logout", log_out)
+  router.read("GET /people", list_people)
 
   // allow(mass-assignment): a manager chooses the whole role.
   router.write("PUT /people/:name/role", give_role)
@@ -18,6 +21,7 @@ pub fn add_routes(edit router: http.Router<Text>) {
   router.with(members.slow, group => {
     group.write("POST /join", join)
     group.write("POST /login", log_in)
+    group.write("POST /password", change_password)
   })
 }
 
@@ -32,6 +36,33 @@ fn log_in(_: Anyone<NoLimit>, request: Request) -> Response {
 
 fn log_out(caller: SignedIn<Text>, request: Request) -> Response {
   members.log_out(request, caller, database)
+}
+
+fn change_password(caller: SignedIn<Text>, request: Request) -> Response {
+  (current, new) = (account.password_in(request), account.password_in(request, "new_password"))
+  members.new_password(
+    request,
+    caller,
+    current,
+    new,
+    database,
+    (_, member) => http.json_of(200, member),
+  )
+}
+
+data Person { name: Text, access: Role }
+data People is Json { people: List<Person> }
+
+fn list_people(caller: SignedIn<Text>) -> People {
+  state = database.state()
+  access.permit(state, caller.id, :manage)
+  accounts = database.members()
+  people = state.roles.all().to_list().map(((id, role)) => {
+    member = accounts.get(id) else panic("accounts are never removed")
+    Person { name: member.name, access: role }
+  })
+
+  People { people }
 }
 
 fn give_role(caller: SignedIn<Text>, request: Request, name: Str, role: Role) -> Response {

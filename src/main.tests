@@ -100,6 +100,26 @@ test "only a manager gives out roles, and never their own" {
   })
 }
 
+test "a manager can list who has which role" {
+  with_plant(plant => {
+    people = plant.manager.get("/people")
+    expect column(people, "people", "name") == "meg sam rosa sid"
+    expect people.json_at("people.3.access") == `{"role":"representative","party":"seats"}`
+    expect refusal(plant.scheduler.get("/people")) == "403 not_allowed"
+  })
+}
+
+test "the first manager can replace the password in the server's settings" {
+  with_server(() => {
+    passwords = `{"password":"meg password","new_password":"a better secret"}`
+    expect log_in("meg").post("/password", passwords).status() == 200
+    scenarios.kill()
+    scenarios.start([])
+    expect anonymous().post("/login", `{"name":"meg","password":"meg password"}`).status() == 401
+    expect anonymous().post("/login", `{"name":"meg","password":"a better secret"}`).status() == 200
+  })
+}
+
 test "when two managers dismiss each other at once, one stays" {
   with_server(() => {
     meg = log_in("meg")
@@ -461,14 +481,14 @@ fn set_up_crew(name: Str) -> Customer {
     _ = submit(plant, change)
   }
 
-  writes = "POST PUT DELETE /* except /join /login /logout /previews"
+  writes = "POST PUT DELETE /* except /join /login /logout /password /previews"
   Customer {
     people: [manager, scheduler, roof, seats, dismissed],
     refused: [
       (manager, "{writes} /people/* /stations/* /suppliers/* /requests/:id/override"),
       (scheduler, "{writes} /cars /line /requests /requests/:id/withdraw /requests/:id/apply"),
       (roof, "{writes} /requests/:id/answer"),
-      (dismissed, "/* except /join /login /logout /healthz"),
+      (dismissed, "/* except /join /login /logout /password /healthz"),
     ],
   }
 }
