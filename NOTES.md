@@ -12,3 +12,17 @@
 4. No change touches a station's or a supplier's frozen stretch unasked.
 5. A consent counts only for what was shown to whoever gave it, and nobody answers for someone else.
 6. Everyone whom a change disturbs gets a correction notice.
+
+## Other rules
+- A frozen stretch is the next `frozen_cars` cars to go on the line. It's touched if any of its positions gets a different car.
+- Each window of `in_any` positions counts one violation for each car too many. That includes windows that reach back onto the line or hang over an end of the sequence, so three sunroofs in a row are three violations of "two in five".
+- A station's spacing is worse if the count rises for any one of its limits. Moving a violation elsewhere doesn't make it worse.
+- A refusal ends a request, unless it's from a station that the manager could override. While a request is open, a party may change its answer.
+- Open requests are reviewed again whenever the sequence, the line or a party changes. If the request's cars have shifted, everyone is asked again. Otherwise only parties whose impact has changed are. Answers that no longer count aren't kept.
+- A request lapses as soon as it can't be made, as when its car goes on the line.
+- An advance has to go to an earlier position.
+- A suggestion asks no more parties and adds no more violations than the change did, and does better on at least one of those. The search covers 20 positions on each side, and the 10 behind the four nearest frozen stretches and the longest, so it can miss one. A swap keeps its `car` and gets another `other`. A pull gets none.
+- A car's id can't be used twice, its options can't be edited, and its order can't be canceled.
+- Options and parties have lower-case names. A party can't be deleted or change its kind, and is retired by giving it no frozen cars and no limits.
+- A person has one role, and a manager can't change their own.
+- Quotas: 10,000 cars upcoming or on hold, 50 options a car, 200 parties, 100 limits in all, 100 cars in a limit's window, 100 open requests, 40 characters in an id or a name, 500 bytes in a comment, and 4 MiB in one order.

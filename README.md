@@ -1,3 +1,84 @@
 # Frozen Assembly Sequence Changes
 
 An HTTP service that reviews requests to reorder cars on an assembly line, and seeks consent from the stations and suppliers that each change would disturb.
+
+A scheduler asks for a car to be pulled, advanced, swapped or reinstated. The service asks every party (a station or a supplier) whose frozen stretch is touched, and every station whose spacing gets worse. The last consent or override makes a new version of the sequence, with a correction notice for each of them. A change that disturbs nobody is made at once.
+
+## Running it
+
+    stet build
+    MANAGER_NAME=meg MANAGER_PASSWORD='a long password' tmp/main
+
+Those two settings create the first plant manager. It listens on `HOST` and `PORT` (127.0.0.1:8080), and keeps its data in the folder `DATA` (data). In another shell:
+
+```sh
+call() { curl -s -X "$2" "127.0.0.1:8080$3" -H "Authorization: Bearer $1" ${4:+--json} ${4:+"$4"}; echo; }
+field() { sed "s/.*\"$1\":\"\([^\"]*\)\".*/\1/"; }
+token() { curl -s "127.0.0.1:8080/$1" -d "name=$2&password=a+long+password" | field token; }
+meg=$(token login meg) sam=$(token join sam) sid=$(token join sid)
+
+call $meg PUT /stations/roof '{"frozen_cars":0,"limits":[{"option":"sunroof","at_most":1,"in_any":2}]}'
+call $meg PUT /suppliers/seats '{"frozen_cars":2}'
+call $meg PUT /people/sam/role '{"role":"scheduler"}'
+call $meg PUT /people/sid/role '{"role":"representative","party":"seats"}'
+call $sam POST /cars '{"cars":[{"id":"A","options":["sunroof"]},{"id":"B"},{"id":"C"},{"id":"D","options":["sunroof"]}]}'
+
+# This disturbs both parties, and the preview suggests position 3 instead.
+call $sam POST /previews '{"kind":"advance","car":"D","to":2}'
+id=$(call $sam POST /requests '{"change":{"kind":"advance","car":"D","to":2}}' | field id)
+call $sid POST /requests/$id/answer '{"revision":1,"decision":"consent"}'
+call $meg POST /requests/$id/override '{"revision":1,"station":"roof","comment":"Rush order"}'
+
+call $sid GET /parties/seats/notices
+call $sid GET /sequence
+```
+
+## Routes
+
+| Route | Who | What it does |
+|-|-|-|
+| `POST /join`, `/login` | anyone | Takes `name` and `password`, and returns a bearer `token`. A new account has no role, and sees nothing |
+| `POST /logout`, `/password` | any account | `/password` takes `password` and `new_password` |
+| `GET /people`, `PUT` or `DELETE /people/:name/role` | manager | A role is `manager`, `scheduler`, or `representative` of a `party`, which is what a station leader is |
+| `PUT /stations/:name`, `/suppliers/:name` | manager | Sets a party's `frozen_cars`, and a station's `limits` |
+| `GET /parties`, `/spacing` | any role | The parties, and each limit's violations |
+| `GET /sequence?from=&limit=` | any role | The cars from a position on (by default, the next to be launched), and those on hold |
+| `POST /cars` | scheduler | Adds ordered `cars` to the end of the sequence |
+| `POST /line` | scheduler | Records that the next `car` has gone on the line |
+| `POST /previews` | any role | Takes a change, and returns its `moves`, its `impacts` and gentler `suggestions` |
+| `POST /requests` | scheduler | Submits a `change`, with an optional `comment` |
+| `GET /requests?status=&from=&limit=`, `/requests/:id` | any role | A representative sees only those that ask their party. `from` is the last page's `next` |
+| `POST /requests/:id/answer` | representative | Takes the `revision` that was read, a `decision` (`consent` or `refuse`) and an optional `comment` |
+| `POST /requests/:id/override` | manager | Takes the `revision`, a `station` and a `comment` |
+| `POST /requests/:id/withdraw` | scheduler | Ends an open request |
+| `POST /requests/:id/apply` | scheduler | Applies an open request whose `waiting_for` was emptied by other changes |
+| `GET /parties/:name/notices?after=&limit=` | its representatives, schedulers, managers | The party's notices after a version, oldest first |
+
+A change is one of these:
+
+    {"kind":"pull","car":"D"}
+    {"kind":"advance","car":"D","to":2}
+    {"kind":"swap","car":"D","other":"B"}
+    {"kind":"reinstate","car":"D","to":2}
+
+Positions count from 1, and include the cars on the line. A notice's `moves` give each moved car's `from` and `to`, where null means on hold. The other cars keep their order, and close up or make room.
+
+A request is `open`, `applied`, `refused`, `withdrawn` or `lapsed`. An error looks like `{"error":"car_on_line","message":"…"}`. Send an `Idempotency-Key` header to make a write safe to retry. NOTES.md has the finer rules and the quotas.
+
+## What's proved, checked and tested
+
+**Proved,** taking the store's own code on trust:
+- No route moves or removes a car that's on the line, or alters a notice.
+- A pull, an advance, a swap or a reinstatement neither loses a car nor doubles one, and puts its cars where it was asked to.
+- The count of violations is the sum of each window's excess.
+- The parties found for a change are exactly those whose frozen stretch it reaches or whose violations it raises. Loading the parties and the cars' options for that is only tested.
+- A request is marked as applied only if each party that it asks has consented, or has been overridden over worse spacing.
+- An answer or an override is accepted only for an open request's latest revision. A revision keeps one only if the moves and that party's impact are the same.
+
+**Checked on every write,** which is thrown away if it fails:
+- Every ordered car appears exactly once.
+- Everyone who's disturbed, as found by comparing the old sequence with the new, has consented or been overridden, and has a notice.
+- Only a party's representative answers for it. Only a manager overrides, sets up parties or gives out roles.
+- A closed request never changes.
+
+**Only tested:** that open requests are kept up to date and that possible changes are accepted (both against a plain model), the suggestions, what notices and other responses say, each role's routes, races, crashes, and the largest plant allowed.
