@@ -50,6 +50,10 @@ fn swap_cars(car: Str, other: Str) -> Text {
   json.object().put("kind", "swap").put("car", car).put("other", other).finish()
 }
 
+fn reinstate(car: Str, to: Int) -> Text {
+  json.object().put("kind", "reinstate").put("car", car).put("to", to).finish()
+}
+
 // One field of each item of a reply's list, joined by spaces.
 fn column(reply: Reply, list: Str, field: Str) -> Text {
   List.filled_by(reply.int_at("{list}.size"), i => reply.text_at("{list}.{i}.{field}")).join(" ")
@@ -209,8 +213,10 @@ test "a station is asked only if its spacing gets worse, as when a plain car is 
   })
 }
 
-fn submit(plant: Plant, change: Str) -> Reply {
-  plant.scheduler.post("/requests", `{"change":` + change + "}")
+fn submit(plant: Plant, change: Str) -> Reply { submit_as(plant.scheduler, change) }
+
+fn submit_as(client: TestClient, change: Str) -> Reply {
+  client.post("/requests", `{"change":` + change + "}")
 }
 
 fn path_of(request: Reply) -> Text { "/requests/{request.text_at("id")}" }
@@ -227,7 +233,7 @@ test "a change that disturbs nobody is made at once" {
   with_plant(plant => {
     expect submit(plant, pull("h")).int_at("version") == 1
     expect plant.seats.get("/sequence").json_at("on_hold") == `["h"]`
-    expect submit(plant, `{"kind":"reinstate","car":"h","to":5}`).int_at("version") == 2
+    expect submit(plant, reinstate("h", 5)).int_at("version") == 2
     expect whole_sequence(plant.seats) == "a b c s1 h s2 d e f g s3 i"
   })
 }
@@ -451,13 +457,23 @@ fn set_up_crew(name: Str) -> Customer {
     represent(manager, "{name}-leader", party),
     represent(manager, "{name}-supplier", "{party}-seats"),
   )
-  dismissed = appoint(manager, "{name}-dismissed", `{"role":"manager"}`)
+  deputy = appoint(manager, "{name}-dismissed", `{"role":"manager"}`)
+  password = "{name}-dismissed password"
+  passwords = json.object().put("password", password).put("new_password", password).finish()
+  dismissed = deputy.with_login(deputy.post("/password", passwords))
   _ = manager.delete("/people/{name}-dismissed/role")
 
   plant = Plant { manager, scheduler, roof, seats }
   cars = ["a", "s1", "b", "s2", "c", "s3", "d"].map(car => "{car}-{name}")
   _ = order(scheduler, cars.join(" "))
   _ = launch(scheduler, scheduler.get("/sequence").text_at("cars.0.car"))
+
+  // The access test makes up the other kinds of change from a route's first example, and keeps its
+  // `car`. So both routes begin with an advance: a held car can't be swapped, and the next one to
+  // be launched can't be advanced.
+  movable = advance("d-{name}", 20)
+  _ = scheduler.post("/previews", movable)
+  _ = submit(plant, movable)
 
   // This stays open, so it can be sent again.
   _ = submit(plant, pull(scheduler.get("/sequence").text_at("cars.0.car")))
@@ -469,12 +485,9 @@ fn set_up_crew(name: Str) -> Customer {
   _ = scheduler.post("{path_of(crowding)}/apply", "")
   _ = override(manager, submit(plant, pull("b-{name}")), party)
 
-  reinstate: Text =
-    json.object().put("kind", "reinstate").put("car", "c-{name}").put("to", 20).finish()
   for change in [
-    reinstate,
+    reinstate("c-{name}", 20),
     pull("backlog-19"),
-    advance("d-{name}", 20),
     swap_cars("d-{name}", "backlog-19"),
   ] {
     _ = scheduler.post("/previews", change)
@@ -491,6 +504,22 @@ fn set_up_crew(name: Str) -> Customer {
       (dismissed, "/* except /join /login /logout /password /healthz"),
     ],
   }
+}
+
+test "every kind of change needs a role to preview, and a scheduler to submit" {
+  with_plant(plant => {
+    _ = submit(plant, pull("i"))
+    change = each(pull("a"), advance("d", 1), swap_cars("a", "d"), reinstate("i", 1))
+    stranger = sign_up("stranger")
+    expect refusal(stranger.post("/previews", change)) == "403 no_role"
+    expect refusal(submit_as(stranger, change)) == "403 no_role"
+    for client in [plant.manager, plant.roof, plant.seats] {
+      expect client.post("/previews", change).status() == 200
+      expect refusal(submit_as(client, change)) == "403 not_allowed"
+    }
+
+    expect submit(plant, change).status() == 201
+  })
 }
 
 test "each role can use only its own routes" {
