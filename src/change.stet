@@ -1,4 +1,6 @@
 // What a scheduler asks for, and which step that is in a given plan.
+part proofs/change
+
 import json { Json }
 import ./names { CarId }
 import ./plan { Plan, Position, rearranged, Step }
@@ -84,6 +86,9 @@ pub Move is Json { writes_null = true }
 
 pub fn moves(plan: Plan<CarId>, on_line: Size, step: Step) -> List<Move> {
   require plan.allows(step)
+  claim tell_whole_change(result, plan, rearranged(plan, step), on_line) by {
+    others_keep_order(plan, step, result)
+  }
 
   first = on_line + 1
   match step {
@@ -95,4 +100,30 @@ pub fn moves(plan: Plan<CarId>, on_line: Size, step: Step) -> List<Move> {
     ]
     :reinstate(held_at, to) => [Move { car: plan.held[held_at], from: none, to: first + to }]
   }
+}
+
+// Whether someone who knows `before` can work out `after` from the moves: each car leaves and
+// arrives where its move says, and the others keep their order.
+spec fn tell_whole_change(
+  told: [Move],
+  before: Plan<CarId>,
+  after: Plan<CarId>,
+  on_line: Int,
+) -> Bool {
+  (every move in told {
+    is_at(before, on_line, move.car, move.from) and is_at(after, on_line, move.car, move.to)
+  })
+    and unmoved(after.upcoming, told) == unmoved(before.upcoming, told)
+    and unmoved(after.held, told) == unmoved(before.held, told)
+}
+
+spec fn is_at(plan: Plan<CarId>, on_line: Int, car: CarId, place: Position?) -> Bool {
+  match place {
+    some(position) => plan.upcoming.get(position - on_line - 1) == some(car)
+    none => plan.held.has(car)
+  }
+}
+
+spec fn unmoved(cars: [CarId], told: [Move]) -> [CarId] {
+  cars.filter(car => not told.any(move => move.car == car))
 }
