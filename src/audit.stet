@@ -1,6 +1,8 @@
 // The tests behind `State.rules`. They compare the sequence before a write with the one after it,
 // and use neither steps nor surveys, so that a slip in those isn't repeated here.
 import ./access { Role }
+import ./change { Move }
+import ./names { CarId }
 import ./review { Review }
 import ./spacing { Limit, longest_window, violations }
 import ./state { State }
@@ -21,14 +23,64 @@ pub fn keeps_every_car(before: State, after: State) -> Bool {
     and placed.all(car => planned.has(car) or (after.cars.has(car) and not before.cars.has(car)))
 }
 
-// The parties whose frozen stretch this write touches, or whose spacing it worsens. Launching cars
-// and ordering new ones disturb nobody.
-pub fn disturbed_parties(before: State, after: State) -> List<Text> {
-  if after.has_plan_of(before) { return [] }
-  was = before.plan().upcoming
-  now = after.line.all().after(before.line.size()).values() + after.plan().upcoming
-  if now.first_items(was.size) == was and after.plan().held == before.plan().held { return [] }
+// The cars that this write launches, and then those that it leaves upcoming.
+fn new_order(before: State, after: State) -> List<CarId> {
+  after.line.all().after(before.line.size()).values() + after.plan().upcoming
+}
 
+// Launching cars and ordering new ones don't count.
+fn is_rearranged(before: State, after: State) -> Bool {
+  if after.has_plan_of(before) { return false }
+  was = before.plan()
+  new_order(before, after).first_items(was.upcoming.size) != was.upcoming
+    or after.plan().held != was.held
+}
+
+// The request that this write makes the next version from.
+fn applied_request(before: State, after: State) -> (Text, Review)? {
+  version = before.versions.size() + 1
+  id = try after.versions.get(version)
+  review = try after.requests.get(id)
+  if review.status == :applied(version) { (id, review) } else { none }
+}
+
+// Whether this write either applies one request, and leaves the sequence just as its moves showed,
+// or else applies none and rearranges nothing.
+pub fn follows_moves(before: State, after: State) -> Bool {
+  applied = applied_request(before, after)
+  applies_no_other = after.requests.all_changes(before.requests, (id, was, now) => {
+    now?.status is not some(:applied(_))
+      or was?.status is some(:applied(_))
+      or applied is some((applied_id, _)) and id == applied_id
+  })
+
+  added_versions = after.versions.size() - before.versions.size()
+  applies_no_other and match applied {
+    some((_, review)) => added_versions == 1
+      and replayed(before.plan().upcoming, before.line.size(), review.moves)
+        == some(new_order(before, after))
+    none => added_versions == 0 and not is_rearranged(before, after)
+  }
+}
+
+// What a supplier would make of a notice: take out each moved car, and then put each in at its new
+// position, nearest first. Returns none if the moves don't fit these cars.
+fn replayed(upcoming: [CarId], on_line: Size, moves: [Move]) -> List<CarId>? {
+  var cars = upcoming.filter(car => not moves.any(move => move.car == car))
+  for move in moves.sorted_by(move => move.to else 0) {
+    if move.from != upcoming.find(move.car).map(at => on_line + at + 1) { return none }
+    at = (move.to else continue) - on_line - 1
+    if not (0 <= at <= cars.size) { return none }
+    cars.insert(at, move.car)
+  }
+
+  cars
+}
+
+// The parties whose frozen stretch this write touches, or whose spacing it worsens.
+pub fn disturbed_parties(before: State, after: State) -> List<Text> {
+  if not is_rearranged(before, after) { return [] }
+  (was, now) = (before.plan().upcoming, new_order(before, after))
   recent = before.line.all().reversed().limit(longest_window).values().reversed()
   options_before = after.limited_options(recent + was)
   options_after = after.limited_options(recent + now)
@@ -52,9 +104,21 @@ fn count(limit: Limit, columns: Map<Text, List<Bool>>, on_line: Size) -> Int {
 
 // Whether this write applies a request in which the party has consented or been overridden.
 pub fn has_approval(before: State, after: State, party: Str) -> Bool {
-  id = after.versions.get(before.versions.size() + 1) else return false
-  review = after.requests.get(id) else return false
+  (_, review) = applied_request(before, after) else return false
   review.asks.any(ask => ask.impact.party == party and ask.is_settled())
+}
+
+// Whether each new notice is for the version that this write makes, and repeats its request's
+// moves.
+pub fn has_only_true_notices(before: State, after: State) -> Bool {
+  applied = applied_request(before, after)
+  after.notices.all_changes(before.notices, ((_, version), _, now) => {
+    notice = now else return true
+    applied is some((id, review))
+      and version == before.versions.size() + 1
+      and notice.request == id
+      and notice.moves == review.moves
+  })
 }
 
 // Whether each new answer comes from its party's representative, and each new override from a

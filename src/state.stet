@@ -136,6 +136,16 @@ pub State is saved_state.Stored {
       requests.all_old_rows(before.requests, review => review.status is :open),
     )
 
+    tx.guard_rule(
+      "the sequence changes just as a request's moves show",
+      audit.follows_moves(before, after),
+    )
+
+    tx.guard_rule(
+      "a notice repeats its request's moves",
+      audit.has_only_true_notices(before, after),
+    )
+
     role = before.roles.get(tx.user_id)
     tx.guard_rule(
       "nobody answers for someone else",

@@ -1,7 +1,8 @@
 // These tests break each rule in `State.rules` on purpose. The routes never do, so nothing else
 // would notice if a rule were weakened or removed.
-import ./change { Placement }
+import ./change { Change, Placement, Swap }
 import ./review { Answer, Signature }
+import ./survey { Impact }
 import ./workflow
 
 const signature = Signature { name: "someone", at: Moment.epoch(), comment: "" }
@@ -116,4 +117,80 @@ test "everyone who is disturbed gets a notice, and keeps it" {
   consent_for_roof(edit before)
   expect rule_broken_from(before, "meg", state => state.notices.remove(("roof", 1)))
     == "versions and notices never change"
+}
+
+test "the sequence changes just as a request's moves show" {
+  rule = "the sequence changes just as a request's moves show"
+
+  // Each of these harms the roof station just as much as the request that it consented to.
+  other_plan: Plan<CarId> = each(
+    Plan<CarId> { upcoming: ["d", "c", "b"], held: ["e"] },
+    Plan<CarId> { upcoming: ["d", "b"], held: ["e", "c"] },
+    Plan<CarId> { upcoming: ["d", "b", "c", "e"], held: [] },
+  )
+  expect broken_rule("rosa", state => {
+    consent_for_roof(edit state)
+    state.set_plan(other_plan)
+  }) == rule
+}
+
+test "a request is applied and a version is made together, or not at all" {
+  rule = "the sequence changes just as a request's moves show"
+  (unchanged, harmless) = (sample_state().plan(), Change.swap(Swap { car: "b", other: "c" }))
+  expect broken_rule("sam", state => workflow.submit(edit state, "2", harmless, signature)) is none
+  expect broken_rule("sam", state => state.versions.put(each(1, 2), "1")) == rule
+  expect broken_rule("sam", state => {
+    workflow.submit(edit state, "2", harmless, signature)
+    (keeps_plan, keeps_version) = each((true, false), (false, true), (false, false))
+    if not keeps_plan { state.set_plan(unchanged) }
+    if not keeps_version { state.versions.remove(1) }
+  }) == rule
+}
+
+// Saves request 1 as if it had shown these moves and this impact.
+fn show_instead(edit state: State, moves: [Move], impacts: [Impact]) {
+  review = state.requests.get("1") else panic("the sample has it")
+  state.requests.put("1", Review(review.change, signature, moves, impacts))
+}
+
+fn sample_impacts() -> List<Impact> {
+  (sample_state().requests.get("1") else panic("the sample has it")).asks.map(ask => ask.impact)
+}
+
+test "a consent to other moves doesn't let a change through" {
+  var before = sample_state()
+  shown = each(
+    Move { car: "d", from: 4, to: 3 },
+    Move { car: "d", from: 3, to: 2 },
+    Move { car: "d", from: none, to: 2 },
+    Move { car: "d", from: 4, to: none },
+    Move { car: "d", from: 4, to: 1 },
+    Move { car: "d", from: 4, to: 9 },
+  )
+  show_instead(edit before, [shown], sample_impacts())
+  expect rule_broken_from(before, "rosa", consent_for_roof)
+    == "the sequence changes just as a request's moves show"
+}
+
+test "a notice repeats its request's moves" {
+  rule = "a notice repeats its request's moves"
+  notice = Notice {
+    request: "1",
+    issued_at: signature.at,
+    moves: [Move { car: "d", from: 4, to: 2 }],
+  }
+
+  expect broken_rule("sam", state => state.notices.put(("roof", 1), notice)) == rule
+
+  (version, sent) = each(
+    (1, Notice { ..notice, moves: [Move { car: "d", from: 4, to: 3 }] }),
+    (1, Notice { ..notice, moves: [] }),
+    (1, Notice { ..notice, request: "2" }),
+    (2, notice),
+  )
+  expect broken_rule("rosa", state => {
+    consent_for_roof(edit state)
+    expect state.notices.get(("roof", 1)) == notice
+    state.notices.put(("roof", version), sent)
+  }) == rule
 }
