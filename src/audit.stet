@@ -135,3 +135,18 @@ pub fn has_only_own_answers(role: Role?, before: Review?, after: Review?) -> Boo
 
   true
 }
+
+// Whether each answer and override is to moves and an impact that the request already showed, and
+// any edit of what it shows makes a new revision, so that an answer on its way is turned down.
+pub fn has_only_informed_answers(before: Review?, after: Review?) -> Bool {
+  review = after else return true
+  answered = review.asks.filter(ask => ask.answer is not none or ask.override is not none)
+  earlier = before else return answered.is_empty()
+  shown = earlier.asks.map(ask => ask.impact)
+  if earlier.moves == review.moves and shown == review.asks.map(ask => ask.impact) {
+    return review.revision >= earlier.revision
+  }
+
+  review.revision > earlier.revision
+    and answered.all(ask => earlier.moves == review.moves and shown.has(ask.impact))
+}

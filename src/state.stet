@@ -154,5 +154,13 @@ pub State is saved_state.Stored {
         (_, was, now) => audit.has_only_own_answers(role, was, now),
       ),
     )
+
+    tx.guard_rule(
+      "an answer counts only for what was shown",
+      requests.all_changes(
+        before.requests,
+        (_, was, now) => audit.has_only_informed_answers(was, now),
+      ),
+    )
   }
 }

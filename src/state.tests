@@ -194,3 +194,63 @@ test "a notice repeats its request's moves" {
     state.notices.put(("roof", version), sent)
   }) == rule
 }
+
+// The roof station consents to request 1, or is overridden, and the change isn't made yet.
+fn settle_roof(edit state: State, user_id: Str) {
+  var review = state.requests.get("1") else panic("the sample has it")
+  {
+    if user_id == "meg" {
+      review.override(review.revision, "roof", signature)
+    } else {
+      review.answer(review.revision, "roof", Answer { decision: :consent, signature })
+    }
+  } catch _ {
+    panic("its spacing gets worse")
+  }
+
+  state.requests.put("1", review)
+}
+
+fn revise_sample(edit state: State, moves: [Move], impacts: [Impact]) {
+  _ = state.requests.update("1", review => review.revise(moves, impacts))
+}
+
+test "an answer counts only for what was shown" {
+  rule = "an answer counts only for what was shown"
+  user_id = each("rosa", "meg")
+  (from, touches_frozen) = each((5, false), (4, true))  // It showed (4, false).
+  moves = [Move { car: "d", from, to: 2 }]
+  impacts = sample_impacts().map(impact => Impact { ..impact, touches_frozen })
+
+  expect broken_rule(user_id, state => settle_roof(edit state, user_id)) is none
+  expect broken_rule(user_id, state => revise_sample(edit state, moves, impacts)) is none
+  expect broken_rule(user_id, state => show_instead(edit state, moves, impacts)) == rule
+  expect broken_rule(user_id, state => {
+    revise_sample(edit state, moves, impacts)
+    settle_roof(edit state, user_id)
+  }) == rule
+
+  var unseen = sample_state()
+  unseen.requests.remove("1")
+  expect rule_broken_from(unseen, user_id, state => {
+    state = sample_state()
+    settle_roof(edit state, user_id)
+  }) == rule
+}
+
+test "a consent isn't carried over to other moves by someone else's write" {
+  var before = sample_state()
+  settle_roof(edit before, "rosa")
+  expect rule_broken_from(before, "sam", state => {
+    revise_sample(edit state, [Move { car: "d", from: 5, to: 2 }], sample_impacts())
+    settle_roof(edit state, "rosa")
+  }) == "an answer counts only for what was shown"
+}
+
+test "a request never goes back to a revision that it has had" {
+  var before = sample_state()
+  moves = [Move { car: "d", from: 5, to: 2 }]
+  revise_sample(edit before, moves, sample_impacts())
+  expect rule_broken_from(before, "sam", state => show_instead(edit state, moves, sample_impacts()))
+    == "an answer counts only for what was shown"
+}
