@@ -1,10 +1,9 @@
-// Compares the workflow with a plain model, which keeps the whole sequence in one list and calls
-// none of the real code. Cars are numbers there.
+// Compares the workflow with the plain model, in thousands of short runs on one small plant.
 import ./change { Placement, Pull, Swap }
-import ./plan { Plan }
+import ./model { Model }
 import ./review { Answer }
 import ./spacing { Limit }
-import ./state { Car, Options, Party }
+import ./state { Options, Party }
 
 const car_count = 9
 const signature = Signature { name: "someone", at: Moment.epoch(), comment: "" }
@@ -49,49 +48,6 @@ type Wish =
   | swap(Number, Number)
   | reinstate(Number, Number)
 
-data Model { cars: List<Int>, on_line: Size = 0 }
-
-// The sequence after a wish, or none if it can't be granted.
-fn Model.after(self, wish: Wish) -> List<Int>? {
-  cars = match wish {
-    :pull(car) => @cars.filter(other => other != car)
-    :swap(a, b) => {
-      if not @cars.has(a) or not @cars.has(b) { return none }
-      @cars.map(car => if car == a { Int(b) } else if car == b { Int(a) } else { car })
-    }
-    :advance(car, to) => {
-      if to >= try @cars.find(car) { return none }
-      @cars[..to] + [Int(car)] + @cars[to..].filter(other => other != car)
-    }
-    :reinstate(car, to) => {
-      if @cars.has(car) or to > @cars.size { return none }
-      @cars[..to] + [Int(car)] + @cars[to..]
-    }
-  }
-
-  if cars != @cars and cars.first_items(@on_line) == @cars[..@on_line] { cars } else { none }
-}
-
-fn Model.disturbed_by(self, after: [Int]) -> List<Text> {
-  parties
-    .filter(((_, party)) => {
-      end = @on_line + party.frozen_cars
-      after.first_items(end) != @cars.first_items(end)
-        or party.limits.any(limit => excess(limit, after) > excess(limit, @cars))
-    })
-    .map(((name, _)) => name)
-}
-
-fn excess(limit: Limit, cars: [Int]) -> Int {
-  var total = 0
-  for start in 1 - limit.in_any..cars.size {
-    window = cars[max(start, 0)..min(start + limit.in_any, cars.size)]
-    total += max(window.count(car => options_of(car).has(limit.option)) - limit.at_most, 0)
-  }
-
-  total
-}
-
 fn id_of(car: Int) -> CarId { CarId("{car}") }
 
 fn change_for(wish: Wish) -> Change {
@@ -109,21 +65,19 @@ type Event = submit(Wish) | consent(Number) | launch
 test "the sequence, who is asked and who is notified all agree with the model" (
   events: [Event; 24],
 ) {
-  var model = Model { cars: List.filled_by(car_count, car => car) }, state = State()
-  for car in model.cars { state.cars.put(id_of(car), Car { options: options_of(car) }) }
-  for (name, party) in parties { state.parties.put(name, party) }
-  state.set_plan(Plan<CarId> { upcoming: model.cars.map(id_of) })
+  var model = Model { parties: Map.of_pairs(parties) }
+  for car in 0..car_count { _ = model.order(options_of(car)) }
 
-  var open = Map<Text, Wish>()
+  var state = model.state(), open = Map<Text, Change>()
   for turn, event in events {
     var id = "{turn}"
     match event {
       :launch => {
-        _ = launch(edit state, id_of(model.cars.get(model.on_line) else continue))
+        _ = launch(edit state, model.cars.get(model.on_line) else continue)
         model.on_line += 1
       }
       :submit(:swap(a, b)) if a == b => continue  // A Swap can't hold this.
-      :submit(wish) if model.after(wish) is none => {
+      :submit(wish) if model.after(change_for(wish)) is none => {
         expect submit(edit state, id, change_for(wish), signature) fails error.Error {
           status: 409,
           ..,
@@ -131,7 +85,7 @@ test "the sequence, who is asked and who is notified all agree with the model" (
       }
       :submit(wish) => {
         submit(edit state, id, change_for(wish), signature)
-        open[id] = wish
+        open[id] = change_for(wish)
       }
       :consent(pick) => {
         if open.is_empty() { continue }
@@ -148,22 +102,21 @@ test "the sequence, who is asked and who is notified all agree with the model" (
     if state.requests.get(id)?.status is some(:applied(version)) {
       after = error.found(model.after(error.found(open.swap_remove(id))))
       notified = parties.map(((name, _)) => name).filter(name => state.notices.has((name, version)))
-      expect notified == model.disturbed_by(after)
+      expect notified == model.impacts(after).map(impact => impact.party)
       model.cars = after
     }
 
-    open.retain((_, wish) => model.after(wish) is not none)
+    open.retain((_, change) => model.after(change) is not none)
     expect_same(state, model, open)
   }
 }
 
-fn expect_same(state: State, model: Model, open: Map<Text, Wish>) {
-  expect state.line.all().values() + state.plan().upcoming == model.cars.map(id_of)
-  held = List.filled_by(car_count, car => car).filter(car => not model.cars.has(car))
-  expect state.plan().held.sorted() == held.map(id_of)
+fn expect_same(state: State, model: Model, open: Map<Text, Change>) {
+  expect state.line.all().values() + state.plan().upcoming == model.cars
+  expect state.plan().held.sorted() == model.held()
   expect state.open_requests().size == open.size
   for (id, review) in state.open_requests() {
     after = error.found(model.after(error.found(open.get(id))))
-    expect review.asks.map(ask => ask.impact.party) == model.disturbed_by(after)
+    expect review.asks.map(ask => ask.impact) == model.impacts(after)
   }
 }

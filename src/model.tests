@@ -1,0 +1,152 @@
+// A plain model of the plant, for tests to compare against. It keeps the whole sequence in one
+// list, counts every window afresh, and uses the real code's records but none of its functions.
+import random
+import ./change { Change, Placement, Pull, Swap }
+import ./names { CarId, Name }
+import ./plan { Plan }
+import ./spacing { Limit }
+import ./state { Car, Options, Party, State }
+import ./survey { Impact, Worsening }
+
+pub data Model {
+  cars: List<CarId> = [],
+  on_line: Size = 0,
+  options: Map<CarId, Options> = Map(),  // for every ordered car
+  parties: Map<Text, Party> = Map(),
+}
+
+pub fn Model.order(edit self, options: Options) -> CarId {
+  car = CarId("{@options.size}")
+  @cars.push(car)
+  @options[car] = options
+  car
+}
+
+pub fn Model.held(self) -> List<CarId> {
+  @options.keys().filter(car => not @cars.has(car)).sorted()
+}
+
+// The sequence after a change, or none if it can't be made.
+pub fn Model.after(self, change: Change) -> List<CarId>? {
+  cars = match change {
+    :pull(Pull { car }) => @cars.filter(other => other != car)
+    :swap(Swap { car, other }) => {
+      if not @cars.has(car) or not @cars.has(other) { return none }
+      @cars.map(one => if one == car { other } else if one == other { car } else { one })
+    }
+    :advance(Placement { car, to }) => {
+      if to > try @cars.find(car) { return none }
+      @cars[..to - 1] + [car] + @cars[to - 1..].filter(other => other != car)
+    }
+    :reinstate(Placement { car, to }) => {
+      if not @held().has(car) or to > @cars.size + 1 { return none }
+      @cars[..to - 1] + [car] + @cars[to - 1..]
+    }
+  }
+
+  if cars != @cars and cars.first_items(@on_line) == @cars[..@on_line] { cars } else { none }
+}
+
+// What it would do to each party, if the sequence became `after`.
+pub fn Model.impacts(self, after: [CarId]) -> List<Impact> {
+  var impacts = List<Impact>()
+  for name in @parties.keys().sorted() {
+    party = @parties[name]
+    end = @on_line + party.frozen_cars
+    touches_frozen = after.first_items(end) != @cars.first_items(end)
+    worsened = party.limits
+      .map(limit => Worsening {
+        limit,
+        added_violations: @excess(limit, after) - @excess(limit, @cars),
+      })
+      .filter(worsening => worsening.added_violations > 0)
+    if touches_frozen or not worsened.is_empty() {
+      impacts.push(Impact { party: name, touches_frozen, worsened })
+    }
+  }
+
+  impacts
+}
+
+fn Model.excess(self, limit: Limit, cars: [CarId]) -> Int {
+  has_option = cars.map(car => @options[car].has(limit.option))
+  var total = 0
+  for start in 1 - limit.in_any..cars.size {
+    window = has_option[max(start, 0)..min(start + limit.in_any, cars.size)]
+    total += max(window.count(has => has) - limit.at_most, 0)
+  }
+
+  total
+}
+
+// The same plant, as the server would store it.
+pub fn Model.state(self) -> State {
+  var state = State()
+  for car, options in @options { state.cars.put(car, Car { options }) }
+  for name, party in @parties { state.parties.put(name, party) }
+  for at, car in @cars[..@on_line] { state.line.put(at + 1, car) }
+  state.set_plan(Plan<CarId> { upcoming: @cars[@on_line..], held: @held() })
+  state
+}
+
+// The roof station takes one sunroof in any 100 cars. One is `back` places before the next car to
+// be launched, and the other is the last car, 100 places after it.
+pub fn lone_sunroof(on_line: Size, back: Size) -> Model {
+  var model = Model { on_line }
+  for at in 0..=on_line + 100 {
+    _ = model.order(if at == on_line - back or at == on_line + 100 { ["sunroof"] } else { [] })
+  }
+
+  limit = Limit { option: "sunroof", at_most: 1, in_any: 100 }
+  model.parties["roof"] = Party { kind: :station, frozen_cars: 0, limits: [limit] }
+  model
+}
+
+const option_names: List<Name> = ["sunroof", "rails", "towbar"]
+
+// A car may list an option twice, which counts once.
+pub fn random_options(edit rng: random.Rng) -> Options {
+  List.filled_by(rng.below(3), _ => option_names[rng.below(option_names.size)])
+}
+
+// About a third of the cars have each option, so these limits are often just met or just broken.
+pub fn random_station(edit rng: random.Rng, windows: [Int], most_frozen: Int) -> Party {
+  limits = List.filled_by(rng.below(3), _ => {
+    in_any = windows[rng.below(windows.size)]
+    at_most = min(in_any / 4 + rng.below(2), in_any - 1)
+    Limit { option: option_names[rng.below(2)], at_most, in_any }
+  })
+
+  Party { kind: :station, frozen_cars: rng.below(most_frozen + 1), limits }
+}
+
+// A plant with up to 250 cars on the line, 60 upcoming and 3 on hold.
+pub fn random_plant(edit rng: random.Rng) -> Model {
+  var model = Model { on_line: rng.below(251) }
+  held_count = rng.below(4)
+  for _ in 0..model.on_line + 2 + rng.below(59) + held_count {
+    _ = model.order(random_options(edit rng))
+  }
+
+  model.cars.truncate(model.cars.size - held_count)
+  for name in ["paint", "roof", "trim"] {
+    model.parties[name] = random_station(edit rng, [1, 2, 5, 30, 99, 100], 10)
+  }
+
+  model.parties["seats"] = Party { kind: :supplier, frozen_cars: rng.below(70), limits: [] }
+  model
+}
+
+// This can usually be made, but may reach one place onto the line or past the end.
+pub fn Model.random_change(self, edit rng: random.Rng) -> Change {
+  (first, held) = (max(@on_line - 1, 0), @held())
+  cars = @cars[first..] + held
+  (car, other) = (cars[rng.below(cars.size)], cars[rng.below(cars.size)])
+  to = first + 1 + rng.below(@cars.size + 2 - first)
+  match rng.below(5) {
+    0 => :pull(Pull { car })
+    1 => :reinstate(Placement { car: rng.choice(held) else car, to })
+    2 | 3 if car != other => :swap(Swap { car, other })
+    else => :advance(Placement { car, to })
+  }
+}

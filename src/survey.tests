@@ -1,0 +1,24 @@
+import random
+import ./change { Change, Placement }
+import ./model { lone_sunroof, Model, random_plant }
+
+fn surveyed(model: Model, change: Change) -> List<Impact> {
+  survey = Survey(model.state())
+  survey.impacts(change.step(survey.plan, survey.on_line))
+}
+
+test "on a long line, the impacts agree with the model" (seed: u64) {
+  var rng = random.new(seed)
+  model = random_plant(edit rng)
+  for _ in 0..4 {
+    change = model.random_change(edit rng)
+    if model.after(change) is some(after) { expect surveyed(model, change) == model.impacts(after) }
+  }
+}
+
+test "a window of 100 reaches back 99 cars onto the line, and no further" {
+  (on_line, back) = (each(100, 101, 250), each(98, 99, 100))
+  model = lone_sunroof(on_line, back)
+  impacts = surveyed(model, :advance(Placement { car: model.cars[on_line + 100], to: on_line + 1 }))
+  expect impacts.sum(impact => impact.worsened[0].added_violations) == 100 - back
+}
