@@ -1,11 +1,13 @@
 // The tests behind `State.rules`. They compare the sequence before a write with the one after it,
-// and use neither steps nor surveys, so that a slip in those isn't repeated here.
+// and share no code with steps, surveys or the count of violations, so that a slip in those isn't
+// repeated here.
 import ./access { Role }
 import ./change { Move }
 import ./names { CarId }
 import ./review { Review }
-import ./spacing { Limit, longest_window, violations }
+import ./spacing { Limit }
 import ./state { State }
+import ./survey { Impact, Worsening }
 
 // Whether each car that was planned or has just been ordered is now planned or has just been
 // launched, once, and no other car is.
@@ -77,35 +79,66 @@ fn replayed(upcoming: [CarId], on_line: Size, moves: [Move]) -> List<CarId>? {
   cars
 }
 
-// The parties whose frozen stretch this write touches, or whose spacing it worsens.
-pub fn disturbed_parties(before: State, after: State) -> List<Text> {
+// What this write does to each party whose frozen stretch it touches, or whose spacing it worsens.
+// If it also edits a party, then that's judged both as it was and as it is.
+pub fn disturbances(before: State, after: State) -> List<Impact> {
   if not is_rearranged(before, after) { return [] }
+  var parties = before.parties.all().to_list()
+  for party in after.parties.all().to_list() { parties.push_unique(party) }
+
+  limits = parties.flat_map(((_, party)) => party.limits)
+  reach = limits.map(limit => limit.in_any).max() else 0
+  recent = before.line.all().reversed().limit(reach).values().reversed()
   (was, now) = (before.plan().upcoming, new_order(before, after))
-  recent = before.line.all().reversed().limit(longest_window).values().reversed()
-  options_before = after.limited_options(recent + was)
-  options_after = after.limited_options(recent + now)
-  var disturbed = List<Text>()
-  for (name, party) in after.parties.all().to_list() {
-    is_touched = was.first_items(party.frozen_cars) != now.first_items(party.frozen_cars)
-    if is_touched or party.limits.any(limit => {
-      count(limit, options_after, recent.size) > count(limit, options_before, recent.size)
-    }) {
-      disturbed.push(name)
+  places_before = places_by_option(after, limits, recent + was)
+  places_after = places_by_option(after, limits, recent + now)
+  parties.filter_map(((name, party)) => {
+    touches_frozen = was.first_items(party.frozen_cars) != now.first_items(party.frozen_cars)
+    worsened = party.limits.filter_map(limit => {
+      added_violations =
+        crowding(limit, places_after[limit.option]) - crowding(limit, places_before[limit.option])
+      if added_violations > 0 { Worsening { limit, added_violations } } else { none }
+    })
+
+    if touches_frozen or not worsened.is_empty() {
+      Impact { party: name, touches_frozen, worsened }
+    } else {
+      none
+    }
+  })
+}
+
+// For each limit's option, the indexes of the cars that have it, in order.
+fn places_by_option(state: State, limits: [Limit], cars: [CarId]) -> Map<Text, List<Int>> {
+  var places = Map<Text, List<Int>>()
+  for limit in limits { places[limit.option] = [] }
+  for at, car in cars {
+    for option in state.options_of(car) {
+      // A car may list an option twice.
+      if edit places.get(option) is some(found) and found.last() != some(at) { found.push(at) }
     }
   }
 
-  disturbed
+  places
 }
 
-fn count(limit: Limit, columns: Map<Text, List<Bool>>, on_line: Size) -> Int {
-  has_option = columns.get(limit.option) else panic("each limit's option has a column")
-  violations(limit, has_option, on_line)
+// Counts violations by cars and not by windows: a car is one too many in each window that also
+// holds the `at_most` before it. Windows that are wholly on the line count too, as much before as
+// after.
+fn crowding(limit: Limit, places: [Int]) -> Int {
+  var total = 0
+  for last in limit.at_most..places.size {
+    total += max(limit.in_any - (places[last] - places[last - limit.at_most]), 0)
+  }
+
+  total
 }
 
-// Whether this write applies a request in which the party has consented or been overridden.
-pub fn has_approval(before: State, after: State, party: Str) -> Bool {
-  (_, review) = applied_request(before, after) else return false
-  review.asks.any(ask => ask.impact.party == party and ask.is_settled())
+// Whether this write applies a request that showed each of these impacts just as it is, and in
+// which each of their parties has consented or been overridden.
+pub fn has_approval(before: State, after: State, impacts: [Impact]) -> Bool {
+  (_, review) = applied_request(before, after) else return impacts.is_empty()
+  impacts.all(impact => review.asks.any(ask => ask.impact == impact and ask.is_settled()))
 }
 
 // Whether each new notice is for the version that this write makes, and repeats its request's

@@ -113,15 +113,15 @@ pub State is saved_state.Stored {
 
     // The rules below look up each car of the sequence, so they need those above.
     if tx.broken_rule is not none { return }
-    disturbed = audit.disturbed_parties(before, after)
+    impacts = audit.disturbances(before, after)
     tx.guard_rule(
       "nobody is disturbed without consent or an override",
-      disturbed.all(party => audit.has_approval(before, after, party)),
+      audit.has_approval(before, after, impacts),
     )
 
     tx.guard_rule(
       "everyone who is disturbed gets a notice",
-      disturbed.all(party => notices.has((party, before.versions.size() + 1))),
+      impacts.all(impact => notices.has((impact.party, before.versions.size() + 1))),
     )
 
     history_is_fixed = tx.keeps_rule(

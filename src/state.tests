@@ -2,7 +2,7 @@
 // would notice if a rule were weakened or removed.
 import ./change { Change, Placement, Swap }
 import ./review { Answer, Signature }
-import ./survey { Impact }
+import ./survey { Impact, Worsening }
 import ./workflow
 
 const signature = Signature { name: "someone", at: Moment.epoch(), comment: "" }
@@ -253,4 +253,35 @@ test "a request never goes back to a revision that it has had" {
   revise_sample(edit before, moves, sample_impacts())
   expect rule_broken_from(before, "sam", state => show_instead(edit state, moves, sample_impacts()))
     == "an answer counts only for what was shown"
+}
+
+test "a consent or an override doesn't cover harm that wasn't shown" {
+  rule = "nobody is disturbed without consent or an override"
+  Worsening { limit, added_violations } = sample_impacts()[0].worsened[0]
+  shown = each(
+    Worsening { limit, added_violations: added_violations + 1 },
+    Worsening { limit: Limit { ..limit, option: "rails" }, added_violations },
+  )
+
+  var before = sample_state()
+  moves = [Move { car: "d", from: 4, to: 2 }]
+  show_instead(edit before, moves, [
+    Impact { party: "roof", touches_frozen: false, worsened: [shown] },
+  ])
+  expect rule_broken_from(before, "rosa", consent_for_roof) == rule
+  expect rule_broken_from(before, "meg", override_roof) == rule
+}
+
+test "an override doesn't cover a station whose spacing is only said to get worse" {
+  var before = sample_state()
+  before.parties.put("roof", Party { kind: :station, frozen_cars: 1, limits: [] })
+  expect rule_broken_from(before, "meg", override_roof)
+    == "nobody is disturbed without consent or an override"
+}
+
+test "a write can't retire a party and disturb it too" {
+  expect broken_rule("meg", state => {
+    state.parties.put("roof", Party { kind: :station, frozen_cars: 0, limits: [] })
+    workflow.submit(edit state, "2", :advance(Placement { car: "d", to: 2 }), signature)
+  }) == "nobody is disturbed without consent or an override"
 }
