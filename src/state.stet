@@ -95,21 +95,33 @@ pub State is saved_state.Stored {
 
     // Only a manager who is named in the server's settings has a `tx.role`.
     is_manager = before.roles.get(tx.user_id) is some(:manager) or tx.role > 0
-    tx.guard_rule(
+    roles_are_managed = tx.keeps_rule(
       "only a manager gives out roles",
       roles.all_changes(before.roles, (_, _, _) => is_manager),
     )
+    proved require roles_are_managed
 
-    tx.guard_rule(
+    parties_are_managed = tx.keeps_rule(
       "only a manager sets up parties",
       parties.all_changes(before.parties, (_, _, _) => is_manager),
     )
+    proved require parties_are_managed
 
     tx.guard_rule("every ordered car appears exactly once", audit.keeps_every_car(before, after))
 
     line_is_fixed =
       tx.keeps_rule("cars on the line never move", line.all_old_rows(before.line, _ => false))
     proved require line_is_fixed
+
+    // Positions are counted from the line's size, and the audit finds launched cars by it.
+    line_has_no_gap = tx.keeps_rule(
+      "a launched car takes the next position",
+      line.all_changes(
+        before.line,
+        (position, _, _) => before.line.size() < position <= line.size(),
+      ),
+    )
+    proved require line_has_no_gap
 
     // The rules below look up each car of the sequence, so they need those above.
     if tx.broken_rule is not none { return }
@@ -131,10 +143,11 @@ pub State is saved_state.Stored {
     )
     proved require history_is_fixed
 
-    tx.guard_rule(
+    closed_is_fixed = tx.keeps_rule(
       "a closed request never changes",
       requests.all_old_rows(before.requests, review => review.status is :open),
     )
+    proved require closed_is_fixed
 
     tx.guard_rule(
       "the sequence changes just as a request's moves show",

@@ -57,6 +57,17 @@ test "cars on the line never move" {
   expect broken_rule("sam", state => state.line.remove(1)) == "cars on the line never move"
 }
 
+test "a launched car takes the next position" {
+  rule = "a launched car takes the next position"
+  expect broken_rule("sam", state => state.line.put(0, "b")) == rule
+
+  position = each(2, 3)
+  expect broken_rule("sam", state => {
+    state.line.put(position, "b")
+    state.set_plan(Plan { upcoming: ["c", "d"], held: ["e"] })
+  }) == if position == 2 { none } else { rule }
+}
+
 test "only a manager sets up parties" {
   party = Party { kind: :supplier, frozen_cars: 0, limits: [] }
   expect broken_rule("meg", state => state.parties.put("seats", party)) is none

@@ -10,6 +10,7 @@ import ./survey { Survey }
 const max_open_requests = 100
 
 pub fn submit(edit state: State, id: Str, change: Change, signature: Signature) {
+  if state.requests.has(id) { panic("each request gets a new id") }
   (step, survey) = (step_for(state, change), Survey(state))
   review = Review(change, signature, moves(survey.plan, survey.on_line, step), survey.impacts(step))
   if not review.is_approved() and state.open_requests().size >= max_open_requests {
