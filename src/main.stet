@@ -49,7 +49,10 @@ fn main() {
       "MANAGER_NAME",
       "MANAGER_PASSWORD",
       database,
-      (draft, manager) => { draft.state.roles.put(manager.id, :manager) },
+      (draft, manager) => {
+        if not draft.tx.caller_id.is_empty() { panic("nobody has called the server yet") }
+        draft.state.roles.put(manager.id, :manager)
+      },
     )
 
     cores.each(config.core_count(port), _ => {

@@ -124,6 +124,15 @@ test "the first manager can replace the password in the server's settings" {
   })
 }
 
+test "a new name in the server's settings adds another manager" {
+  with_server(() => {
+    scenarios.kill()
+    scenarios.start(["MANAGER_NAME=max", "MANAGER_PASSWORD=max password"])
+    expect log_in("max").delete("/people/meg/role").status() == 204
+    expect refusal(log_in("meg").get("/people")) == "403 no_role"
+  })
+}
+
 test "when two managers dismiss each other at once, one stays" {
   with_server(() => {
     meg = log_in("meg")

@@ -93,11 +93,17 @@ pub State is saved_state.Stored {
     // A new table won't compile until it's listed here.
     State { roles, cars: _, line, plans: _, parties, requests, versions, notices } = after
 
-    // Only a manager who is named in the server's settings has a `tx.role`.
-    is_manager = before.roles.get(tx.user_id) is some(:manager) or tx.role > 0
+    is_manager = before.roles.get(tx.user_id) is some(:manager)
+
+    // A manager who is named in the server's settings takes their role in a change with no caller.
+    // They keep their `tx.role` if they're dismissed, so that isn't enough by itself.
+    is_from_settings = tx.role > 0 and tx.caller_id == ""
     roles_are_managed = tx.keeps_rule(
       "only a manager gives out roles",
-      roles.all_changes(before.roles, (_, _, _) => is_manager),
+      roles.all_changes(
+        before.roles,
+        (id, _, _) => is_manager or (is_from_settings and id == tx.user_id),
+      ),
     )
     proved require roles_are_managed
 

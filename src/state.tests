@@ -42,6 +42,14 @@ test "only a manager gives out roles" {
     == "only a manager gives out roles"
 }
 
+test "a manager from the server's settings has no powers left once they're dismissed" {
+  before = sample_state()
+  var after = copy before, tx = saved_state.fake_tx("max", Moment.epoch(), role: 1)
+  if each(true, false) { after.roles.put("max", :manager) } else { after.parties.remove("roof") }
+  saved_state.run_rules(before, after, edit tx)
+  expect tx.broken_rule is some(rule) and "{rule.text()}".starts_with("only a manager")
+}
+
 test "every ordered car appears exactly once" {
   rule = "every ordered car appears exactly once"
   held: List<CarId> = each([], ["d"], ["a"], ["x"], ["e", "e"])
