@@ -35,6 +35,7 @@ pub fn Step.undisturbed(self) -> Size {
 
 pub fn rearranged<T: Copy + Owned>(plan: Plan<T>, step: Step) -> Plan<T> {
   require plan.allows(step)
+  claim identical(result.upcoming[..], order_after(plan.upcoming, plan.held, step))
 
   var upcoming = copy plan.upcoming, held = copy plan.held
   match step {
@@ -48,6 +49,20 @@ pub fn rearranged<T: Copy + Owned>(plan: Plan<T>, step: Step) -> Plan<T> {
   }
 
   Plan { upcoming, held }
+}
+
+// The upcoming cars after a step, for claims. A step that the plan doesn't allow changes nothing.
+pub spec fn order_after<T: Exact>(upcoming: [T], held: [T], step: Step) -> [T] {
+  match step {
+    :pull(from) if from < upcoming.size => upcoming.without(from)
+    :advance(from, to) if to < from < upcoming.size =>
+      upcoming[..to] + [upcoming[from]] + upcoming[to..from] + upcoming[from + 1..]
+    :swap(one, other) if max(one, other) < upcoming.size =>
+      upcoming.with_item_at(one, upcoming[other]).with_item_at(other, upcoming[one])
+    :reinstate(held_at, to) if held_at < held.size and to <= upcoming.size =>
+      upcoming[..to] + [held[held_at]] + upcoming[to..]
+    else => upcoming
+  }
 }
 
 spec fn appearances(plan: Plan<CarId>, car: CarId) -> Int {

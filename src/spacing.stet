@@ -1,4 +1,6 @@
 // Spacing limits, and how badly a run of cars breaks one.
+part proofs/spacing
+
 import json { Json }
 import ./names { Name }
 

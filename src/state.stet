@@ -64,16 +64,73 @@ pub fn State.options_of(self, car: Str) -> Options {
   (@cars.get(car) else panic("only ordered cars are in the sequence")).options
 }
 
+pub spec fn State.has_option(self, car: CarId, option: Str) -> Bool {
+  @cars.row(car) is some(ordered) and ordered.options.any(each => each == option)
+}
+
+// The last `count` cars that were launched, or all of them if there are fewer.
+pub fn State.end_of_line(self, count: Size) -> List<CarId> {
+  claim result.size == min(count, @line.size())
+  claim every at in 0..result.size {
+    @line.row(@line.size() - result.size + at + 1) == some(result[at])
+  }
+
+  size = min(count, @line.size())
+  List.filled_by(
+    size,
+    at => @line.get(@line.size() - size + at + 1) else panic("the line has no gap"),
+  )
+}
+
 // For each option that has a limit, which of these cars have it. Searching each car's options once
 // for each limit would take too long in a large plant.
 pub fn State.limited_options(self, cars: [CarId]) -> Map<Text, List<Bool>> {
+  claim every option: Text {
+    if result.get(option) is some(column) { column == cars.map(car => @has_option(car, option)) }
+  }
+
   var columns = Map<Text, List<Bool>>()
   for party in @parties.all().values() {
-    for limit in party.limits { columns[limit.option] = List.filled(cars.size, false) }
+    invariant every option: Text {
+      if columns.get(option) is some(column) {
+        column.size == cars.size and every at in 0..cars.size { not column[at] }
+      }
+    }
+
+    for limit in party.limits {
+      invariant every option: Text {
+        if columns.get(option) is some(column) {
+          column.size == cars.size and every at in 0..cars.size { not column[at] }
+        }
+      }
+
+      columns[limit.option] = List.filled(cars.size, false)
+    }
   }
 
   for at, car in cars {
-    for option in @options_of(car) {
+    invariant every option: Text {
+      if columns.get(option) is some(column) {
+        column.size == cars.size
+          and every i in 0..cars.size { column[i] == (i < at and @has_option(cars[i], option)) }
+      }
+    }
+
+    options = @options_of(car)
+    for done, option in options {
+      invariant every name: Text {
+        if columns.get(name) is some(column) {
+          column.size == cars.size and every i in 0..cars.size {
+            column[i]
+              == if i == at {
+                options[..done].any(each => each == name)
+              } else {
+                i < at and @has_option(cars[i], name)
+              }
+          }
+        }
+      }
+
       if edit columns.get(option) is some(column) { column[at] = true }
     }
   }

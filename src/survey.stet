@@ -1,9 +1,11 @@
 // Works out whom a step would disturb, and how.
+part proofs/survey
+
 import json { Json }
 import ./names { CarId }
-import ./plan { Plan, rearranged, Step }
-import ./spacing { Limit, longest_window, total_excess, violations }
-import ./state { State }
+import ./plan { order_after, Plan, rearranged, Step }
+import ./spacing { Limit, longest_window, older_cars_are_history, total_excess, violations }
+import ./state { Party, State }
 
 pub data Worsening { limit: Limit, added_violations: Int }
 pub Worsening is Json
@@ -29,8 +31,10 @@ pub type Track {
   claim @violations == total_excess(@limit, @recent + @plan.upcoming, @recent.size)
 
 pub fn Survey.new(state: State) -> Survey {
+  claim result.mirrors(state)
+
   (plan, on_line) = (state.plan(), state.line.size())
-  recent = state.line.all().after(on_line - longest_window).values()
+  recent = state.end_of_line(longest_window)
   columns = state.limited_options(recent + plan.upcoming + plan.held)
   stakes = state.parties.all().to_list().map(((name, party)) => {
     tracks = party.limits.map(limit => {
@@ -51,7 +55,7 @@ pub fn Survey.impacts(self, step: Step) -> List<Impact> {
   }
 
   claim every impact in result {
-    any stake in @stakes { stake.party == impact.party and stake.is_disturbed(step) }
+    any stake in @stakes { stake.is_disturbed(step) and stake.is_told(impact, step) }
   }
 
   @stakes
@@ -60,11 +64,13 @@ pub fn Survey.impacts(self, step: Step) -> List<Impact> {
 }
 
 fn Stake.impact(self, step: Step) -> Impact {
-  claim result.party == @party and result.touches_frozen == (step.undisturbed() < @frozen_cars)
+  claim @is_told(result, step)
   claim result.worsened.is_empty() == not @tracks.any(track => track.is_worsened(step))
 
   var worsened = List<Worsening>()
-  for track in @tracks {
+  for done, track in @tracks {
+    invariant lists_worsened(worsened, @tracks[..done], step)
+
     added_violations = track.added_violations(step)
     if added_violations > 0 {
       worsened.push(Worsening { limit: track.limit, added_violations })
@@ -75,6 +81,10 @@ fn Stake.impact(self, step: Step) -> Impact {
 }
 
 fn Track.new(limit: Limit, has_option: [Bool], first_upcoming: Size, first_held: Size) -> Track {
+  claim result.limit == limit and result.recent == has_option[..first_upcoming]
+  claim result.plan.upcoming == has_option[first_upcoming..first_held]
+    and result.plan.held == has_option[first_held..]
+
   recent = copy has_option[..first_upcoming]
   plan = Plan<Bool> {
     upcoming: has_option[first_upcoming..first_held],
@@ -85,7 +95,7 @@ fn Track.new(limit: Limit, has_option: [Bool], first_upcoming: Size, first_held:
 }
 
 fn Track.added_violations(self, step: Step) -> Int {
-  claim (result > 0) == @is_worsened(step)
+  claim result == @rise(step)
 
   violations(@limit, @recent + rearranged(@plan, step).upcoming, @recent.size) - @violations
 }
@@ -94,8 +104,66 @@ spec fn Stake.is_disturbed(self, step: Step) -> Bool {
   step.undisturbed() < @frozen_cars or @tracks.any(track => track.is_worsened(step))
 }
 
-spec fn Track.is_worsened(self, step: Step) -> Bool {
-  @plan.allows(step)
-    and total_excess(@limit, @recent + rearranged(@plan, step).upcoming, @recent.size)
-      > total_excess(@limit, @recent + @plan.upcoming, @recent.size)
+spec fn Track.is_worsened(self, step: Step) -> Bool { @rise(step) > 0 }
+
+spec fn Track.rise(self, step: Step) -> Int {
+  total_excess(@limit, @recent + order_after(@plan.upcoming, @plan.held, step), @recent.size)
+    - total_excess(@limit, @recent + @plan.upcoming, @recent.size)
+}
+
+spec fn Stake.is_told(self, impact: Impact, step: Step) -> Bool {
+  impact.party == @party
+    and impact.touches_frozen == (step.undisturbed() < @frozen_cars)
+    and lists_worsened(impact.worsened, @tracks, step)
+}
+
+spec fn lists_worsened(listed: [Worsening], tracks: [Track], step: Step) -> Bool {
+  (every track in tracks {
+    if track.is_worsened(step) { listed.any(one => one.limit == track.limit) }
+  })
+    and every one in listed {
+      any track in tracks {
+        track.limit == one.limit
+          and one.added_violations == track.rise(step)
+          and track.rise(step) > 0
+      }
+    }
+}
+
+// Whether each stored party has a stake, and each of its limits a track of the stored cars.
+pub spec fn Survey.mirrors(self, state: State) -> Bool {
+  parties = state.parties.entries()
+  @plan == state.plan()
+    and @on_line == state.line.size()
+    and @stakes.size == parties.size
+    and every at in 0..parties.size {
+      @stakes[at].mirrors(state, @plan, parties[at].0, parties[at].1)
+    }
+}
+
+spec fn Stake.mirrors(self, state: State, plan: Plan<CarId>, name: Str, party: Party) -> Bool {
+  @party == name
+    and @frozen_cars == party.frozen_cars
+    and @tracks.size == party.limits.size
+    and every at in 0..@tracks.size {
+      @tracks[at].limit == party.limits[at] and @tracks[at].mirrors(state, plan)
+    }
+}
+
+spec fn Track.mirrors(self, state: State, plan: Plan<CarId>) -> Bool {
+  line = launched_with(state, @limit.option)
+  min(@limit.in_any - 1, line.size) <= @recent.size <= line.size
+    and @recent == line[line.size - @recent.size..]
+    and @plan.upcoming == having(state, plan.upcoming, @limit.option)
+    and @plan.held == having(state, plan.held, @limit.option)
+}
+
+// For each car that was ever launched, whether it has the option.
+spec fn launched_with(state: State, option: Str) -> [Bool] {
+  range_list(0, state.line.size())
+    .map(at => state.line.row(at + 1) is some(car) and state.has_option(car, option))
+}
+
+spec fn having(state: State, cars: [CarId], option: Str) -> [Bool] {
+  cars.map(car => state.has_option(car, option))
 }

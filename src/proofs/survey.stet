@@ -1,0 +1,113 @@
+// What a survey's impacts mean for the stored plant.
+part of survey
+
+// Going by the stored parties, the stored cars and the whole line, those who are asked are exactly
+// those whom the step disturbs, and each is shown the truth. `Survey.new` claims what this
+// requires.
+pub proof fn impacts_are_true(survey: Survey, state: State, step: Step) {
+  require survey.mirrors(state)
+  claim if survey.impacts(step) returns impacts {
+    every name: Text {
+      if state.parties.row(name) is some(party) and is_disturbed(party, state, survey.plan, step) {
+        impacts.any(impact => impact.party == name)
+      }
+    }
+  }
+
+  claim if survey.impacts(step) returns impacts {
+    every impact in impacts {
+      state.parties.row(impact.party) is some(party)
+        and is_disturbed(party, state, survey.plan, step)
+        and is_true(impact, party, state, survey.plan, step)
+    }
+  }
+
+  parties = state.parties.entries()
+  prove every at in 0..parties.size {
+    sees_the_truth(survey.stakes[at], parties[at].1, state, survey.plan, step)
+  } by {
+    stake_sees_the_truth(survey.stakes[at], parties[at].0, parties[at].1, state, survey.plan, step)
+  }
+}
+
+spec fn is_disturbed(party: Party, state: State, plan: Plan<CarId>, step: Step) -> Bool {
+  step.undisturbed() < party.frozen_cars
+    or party.limits.any(limit => true_rise(limit, state, plan, step) > 0)
+}
+
+// It lists each of the party's limits that gets worse, and no other, with the violations added.
+spec fn is_true(impact: Impact, party: Party, state: State, plan: Plan<CarId>, step: Step) -> Bool {
+  impact.touches_frozen == (step.undisturbed() < party.frozen_cars)
+    and (every limit in party.limits {
+      if true_rise(limit, state, plan, step) > 0 { impact.worsened.any(one => one.limit == limit) }
+    })
+    and every one in impact.worsened {
+      party.limits.has(one.limit)
+        and one.added_violations > 0
+        and one.added_violations == true_rise(one.limit, state, plan, step)
+    }
+}
+
+// How many violations the step adds, with every car that was ever launched in view.
+spec fn true_rise(limit: Limit, state: State, plan: Plan<CarId>, step: Step) -> Int {
+  line = launched_with(state, limit.option)
+  after = order_after(plan.upcoming, plan.held, step)
+  total_excess(limit, line + having(state, after, limit.option), line.size)
+    - total_excess(limit, line + having(state, plan.upcoming, limit.option), line.size)
+}
+
+spec fn sees_the_truth(
+  stake: Stake,
+  party: Party,
+  state: State,
+  plan: Plan<CarId>,
+  step: Step,
+) -> Bool {
+  stake.is_disturbed(step) == is_disturbed(party, state, plan, step) and every impact: Impact {
+    if stake.is_told(impact, step) { is_true(impact, party, state, plan, step) }
+  }
+}
+
+proof fn stake_sees_the_truth(
+  stake: Stake,
+  name: Str,
+  party: Party,
+  state: State,
+  plan: Plan<CarId>,
+  step: Step,
+) {
+  require stake.mirrors(state, plan, name, party)
+  claim sees_the_truth(stake, party, state, plan, step)
+
+  prove every at in 0..stake.tracks.size {
+    stake.tracks[at].rise(step) == true_rise(party.limits[at], state, plan, step)
+  } by {
+    track_sees_true_rise(stake.tracks[at], state, plan, step)
+  }
+}
+
+proof fn track_sees_true_rise(track: Track, state: State, plan: Plan<CarId>, step: Step) {
+  require track.mirrors(state, plan)
+  claim track.rise(step) == true_rise(track.limit, state, plan, step)
+
+  line = launched_with(state, track.limit.option)
+  older = line[..line.size - track.recent.size]
+  after = order_after(track.plan.upcoming, track.plan.held, step)
+  prove after == having(state, order_after(plan.upcoming, plan.held, step), track.limit.option) by {
+    cases step
+  }
+
+  prove line == older + track.recent
+  if older.size > 0 {
+    older_cars_are_history(track.limit, older, track.recent + after, track.recent.size)
+    older_cars_are_history(
+      track.limit,
+      older,
+      track.recent + track.plan.upcoming,
+      track.recent.size,
+    )
+  }
+
+  prove line + after == older + (track.recent + after)
+  prove line + track.plan.upcoming == older + (track.recent + track.plan.upcoming)
+}
