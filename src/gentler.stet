@@ -15,10 +15,25 @@ pub Suggestion is Json
 // The nearest comes first, and a farther one is offered only if it's better in some way than each
 // nearer one. `step` is the change's own.
 pub fn suggest(survey: Survey, change: Change, step: Step) -> List<Suggestion> {
+  claim every offer in result {
+    offer.is_honest(survey) and is_same_wish(offer.change, change)
+  }
+
+  claim if survey.impacts(step) returns asked {
+    every offer in result { is_gentler(offer.impacts, asked) }
+  }
+
   wanted = target(step) else return []
-  original = burden(survey.impacts(step))
+  asked = survey.impacts(step)
+  original = burden(asked)
   var found = List<Suggestion>()
   for index in candidates(survey, wanted) {
+    invariant every offer in found {
+      offer.is_honest(survey)
+        and is_same_wish(offer.change, change)
+        and is_gentler(offer.impacts, asked)
+    }
+
     other = retargeted(survey, change, index) else continue
     other_step = other.step(survey.plan, survey.on_line) catch _ { continue }
     impacts = survey.impacts(other_step)
@@ -32,9 +47,37 @@ pub fn suggest(survey: Survey, change: Change, step: Step) -> List<Suggestion> {
   found
 }
 
+// Whether the change can be made, and would have just the impacts that come with it.
+spec fn Suggestion.is_honest(self, survey: Survey) -> Bool {
+  @change.step(survey.plan, survey.on_line) returns step
+    and survey.impacts(step) returns _
+    and survey.impacts(step) == @impacts
+}
+
+// Whether they do the same thing to the same car.
+spec fn is_same_wish(offered: Change, wanted: Change) -> Bool {
+  match (offered, wanted) {
+    (:advance(one), :advance(other)) | (:reinstate(one), :reinstate(other)) => one.car == other.car
+    (:swap(one), :swap(other)) => one.car == other.car
+    else => false
+  }
+}
+
+spec fn is_gentler(offered: [Impact], asked: [Impact]) -> Bool {
+  offered.size <= asked.size
+    and total_added(offered) <= total_added(asked)
+    and (offered.size < asked.size or total_added(offered) < total_added(asked))
+}
+
+spec fn total_added(impacts: [Impact]) -> Int {
+  impacts.sum(impact => impact.worsened.sum(one => one.added_violations))
+}
+
 data Burden { parties: Int, added_violations: Int }
 
 fn burden(impacts: [Impact]) -> Burden {
+  claim result.parties == impacts.size and result.added_violations == total_added(impacts)
+
   added_violations = impacts.sum(impact => impact.worsened.sum(limit => limit.added_violations))
   Burden { parties: impacts.size, added_violations }
 }

@@ -1,6 +1,8 @@
+import random
 import ./change { Pull }
+import ./model { Model, random_plant }
 import ./names { CarId }
-import ./plan { Plan }
+import ./plan { Plan, Position }
 import ./spacing { Limit }
 import ./state { Car, Options, Party, State }
 
@@ -44,4 +46,53 @@ test "a swap is offered another partner, and a held car another place" {
 
 test "nothing is offered for a harmless change, a pull, or a car that would have to go back" {
   expect suggested(each(advance("150", 120), :pull(Pull { car: "5" }), advance("20", 10))) == []
+}
+
+// How many parties are asked, and how many violations are added.
+fn harm(model: Model, change: Change) -> (Int, Int)? {
+  impacts = model.impacts(try model.after(change))
+  (impacts.size, impacts.flat_map(impact => impact.worsened).sum(one => one.added_violations))
+}
+
+fn is_no_worse(one: (Int, Int), other: (Int, Int)) -> Bool { one.0 <= other.0 and one.1 <= other.1 }
+
+// The same change, with its car going `offset` places further back.
+fn shifted(model: Model, change: Change, offset: Int) -> Change? {
+  match change {
+    :pull(_) => none
+    :advance(Placement { car, to }) => advance(car, try Position.of(to + offset))
+    :reinstate(Placement { car, to }) =>
+      :reinstate(Placement { car, to: try Position.of(to + offset) })
+    :swap(Swap { car, other }) => {
+      partner = try model.cars.get((try model.cars.find(other)) + offset)
+      if partner == car { none } else { :swap(Swap { car, other: partner }) }
+    }
+  }
+}
+
+test "by the model, each suggestion is possible, true and gentler, and none nearby is missed" (
+  seed: u64,
+) {
+  var rng = random.new(seed)
+  model = random_plant(edit rng, most_on_line: 20, windows: [2, 3, 5, 12])
+  change = model.random_change(edit rng)
+  original = harm(model, change) else return
+  survey = Survey(model.state())
+  offers = suggest(survey, change, change.step(survey.plan, survey.on_line))
+
+  var offered = List<(Int, Int)>()
+  for offer in offers {
+    expect model.after(offer.change) is some(after) and offer.impacts == model.impacts(after)
+    cost = harm(model, offer.change) else panic("it can be made")
+    expect cost != original and is_no_worse(cost, original)
+    expect not offered.any(nearer => is_no_worse(nearer, cost))
+    offered.push(cost)
+  }
+
+  for offset in -20..=20 {
+    cost = harm(model, shifted(model, change, offset) else continue) else continue
+    if cost != original and is_no_worse(cost, original) {
+      expect offered.any(found => is_no_worse(found, cost))
+    }
+  }
 }

@@ -120,9 +120,13 @@ pub fn random_station(edit rng: random.Rng, windows: [Int], most_frozen: Int) ->
   Party { kind: :station, frozen_cars: rng.below(most_frozen + 1), limits }
 }
 
-// A plant with up to 250 cars on the line, 60 upcoming and 3 on hold.
-pub fn random_plant(edit rng: random.Rng) -> Model {
-  var model = Model { on_line: rng.below(251) }
+// A plant with up to 60 cars upcoming and 3 on hold.
+pub fn random_plant(
+  edit rng: random.Rng,
+  most_on_line: Int = 250,
+  windows: [Int] = [1, 2, 5, 30, 99, 100],
+) -> Model {
+  var model = Model { on_line: rng.below(most_on_line + 1) }
   held_count = rng.below(4)
   for _ in 0..model.on_line + 2 + rng.below(59) + held_count {
     _ = model.order(random_options(edit rng))
@@ -130,7 +134,7 @@ pub fn random_plant(edit rng: random.Rng) -> Model {
 
   model.cars.truncate(model.cars.size - held_count)
   for name in ["paint", "roof", "trim"] {
-    model.parties[name] = random_station(edit rng, [1, 2, 5, 30, 99, 100], 10)
+    model.parties[name] = random_station(edit rng, windows, 10)
   }
 
   model.parties["seats"] = Party { kind: :supplier, frozen_cars: rng.below(70), limits: [] }
