@@ -4,6 +4,7 @@ import tasks
 import server/access_test { Customer }
 import server/request_search
 import server/scenarios { Reply, TestClient, anonymous, as_user }
+import ./shift
 
 with scenarios
 
@@ -539,4 +540,12 @@ test "each role can use only its own routes" {
 test "no series of requests breaks a rule or causes a panic" (seed: request_search.Seed) {
   set_time_limit(120s)
   request_search.run(with_backlog, seed, set_up_crew)
+}
+
+test "through a random shift, the server agrees with the model" (seed: u64) {
+  with_server(() => {
+    manager = log_in("meg")
+    scheduler = appoint(manager, "sam", `{"role":"scheduler"}`)
+    shift.work(seed, manager, scheduler, party => represent(manager, party, party))
+  })
 }

@@ -1,7 +1,7 @@
 // A plain model of the plant, for tests to compare against. It keeps the whole sequence in one
 // list, counts every window afresh, and uses the real code's records but none of its functions.
 import random
-import ./change { Change, Placement, Pull, Swap }
+import ./change { Change, Move, Placement, Pull, Swap }
 import ./names { CarId, Name }
 import ./plan { Plan }
 import ./spacing { Limit }
@@ -45,6 +45,21 @@ pub fn Model.after(self, change: Change) -> List<CarId>? {
   }
 
   if cars != @cars and cars.first_items(@on_line) == @cars[..@on_line] { cars } else { none }
+}
+
+pub fn Model.moves(self, change: Change, after: [CarId]) -> List<Move> {
+  named: List<CarId> = match change {
+    :swap(Swap { car, other }) => [car, other]
+    :pull(Pull { car }) | :advance(Placement { car, .. }) | :reinstate(Placement { car, .. }) => [
+      car,
+    ]
+  }
+
+  named.map(car => Move {
+    car,
+    from: @cars.find(car).map(at => at + 1),
+    to: after.find(car).map(at => at + 1),
+  })
 }
 
 // What it would do to each party, if the sequence became `after`.

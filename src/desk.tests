@@ -1,0 +1,118 @@
+// A plain model of requests, from their submission to their notices, written from NOTES.md. Each
+// action returns the error code that the server should give, or "" if it should work.
+import json { Json }
+import ./change { Change, Move }
+import ./model { Model }
+import ./review { Decision }
+import ./survey { Impact, Worsening }
+
+// These have the shape of the server's responses, less their ids, times and comments.
+pub data Signer { by: Text }
+
+pub data Question {
+  party: Text,
+  touches_frozen: Bool,
+  worsened: List<Worsening>,
+  decision: Decision? = none,
+  answered: Signer? = none,
+  overridden: Signer? = none,
+}
+
+pub data Case {
+  change: Change,
+  status: Text = "open",
+  revision: Int = 0,
+  moves: List<Move> = [],
+  asks: List<Question> = [],
+  waiting_for: List<Text> = [],
+  version: Int? = none,
+}
+
+pub Case is Json
+
+pub data Desk { plant: Model, cases: List<Case> = [], version: Int = 0 }
+
+pub fn Desk.submit(edit self, change: Change) -> Bool {
+  if @plant.after(change) is none { return false }
+  @cases.push(Case { change })
+  @review_again()
+  _ = @apply(@cases.size - 1)
+  true
+}
+
+// Each party's representative has its name.
+pub fn Desk.answer(edit self, at: Size, revision: Int, party: Str, decision: Decision) -> Text {
+  edit case = @cases[at]
+  edit ask = case.asks.first_where(ask => ask.party == party) else return "not_found"
+  if case.status != "open" { return "closed" }
+  if revision != case.revision { return "outdated" }
+  ask.decision = decision
+  ask.answered = Signer { by: party }
+  if decision is :refuse and ask.worsened.is_empty() { case.status = "refused" }
+  @review_again()
+  _ = @apply(at)
+  ""
+}
+
+pub fn Desk.override(edit self, at: Size, revision: Int, station: Str, manager: Str) -> Text {
+  edit case = @cases[at]
+  if case.status != "open" { return "closed" }
+  if revision != case.revision { return "outdated" }
+  edit ask = case.asks.first_where(ask => ask.party == station) else return "not_asked"
+  if ask.worsened.is_empty() { return "cannot_override" }
+  ask.overridden = Signer { by: manager }
+  @review_again()
+  _ = @apply(at)
+  ""
+}
+
+pub fn Desk.withdraw(edit self, at: Size) -> Text {
+  if @cases[at].status != "open" { return "closed" }
+  @cases[at].status = "withdrawn"
+  @review_again()
+  ""
+}
+
+pub fn Desk.apply(edit self, at: Size) -> Text {
+  edit case = @cases[at]
+  if case.status != "open" { return "closed" }
+  if not case.waiting_for.is_empty() { return "still_waiting" }
+  @version += 1
+  case.status = "applied"
+  case.version = @version
+  @plant.cars = @plant.after(case.change) else panic("it would have lapsed")
+  @review_again()
+  ""
+}
+
+// Call this after any edit of the plant.
+pub fn Desk.review_again(edit self) {
+  for edit case in @cases {
+    if case.status == "open" { case.review_again(@plant) }
+    waiting = case.asks.filter(ask => ask.decision != some(:consent) and ask.overridden is none)
+    case.waiting_for = if case.status == "open" { waiting.map(ask => ask.party) } else { [] }
+  }
+}
+
+fn Case.review_again(edit self, plant: Model) {
+  after = plant.after(@change) else {
+    @status = "lapsed"
+    return
+  }
+
+  moves = plant.moves(@change, after)
+  var asks = plant.impacts(after)
+    .map(Impact { party, touches_frozen, worsened } => Question { party, touches_frozen, worsened })
+  for edit ask in asks {
+    for earlier in @asks {
+      if moves == @moves
+          and Question { ..earlier, decision: none, answered: none, overridden: none } == ask {
+        ask = copy earlier
+      }
+    }
+  }
+
+  if moves != @moves or asks != @asks { @revision += 1 }
+  @moves = moves
+  @asks = asks
+}

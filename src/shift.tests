@@ -1,0 +1,168 @@
+// Gives random actions to both a running server and the model, and compares them after each one.
+import json { Json }
+import random
+import server/scenarios { TestClient }
+import ./change { Move }
+import ./desk { Case, Desk }
+import ./model { Model, random_options, random_station }
+import ./names { CarId }
+import ./review { Decision }
+import ./state { Party }
+
+const party_names: List<Text> = ["roof", "seats", "trim"]
+
+// `ids` has the server's id for each of the model's cases.
+data Shift {
+  manager: TestClient,
+  scheduler: TestClient,
+  representatives: Map<Text, TestClient> = Map(),
+  desk: Desk = Desk { plant: Model {} },
+  ids: List<Text> = [],
+}
+
+// The manager's name is "meg". `represent` signs up a party's representative, under the party's
+// name.
+pub fn work(
+  seed: u64,
+  manager: TestClient,
+  scheduler: TestClient,
+  represent: fn(Str) -> TestClient,
+) {
+  var rng = random.new(seed), shift = Shift { manager, scheduler }
+  for party in party_names {
+    shift.set_party(edit rng, party)
+    shift.representatives[party] = represent(party)
+  }
+
+  for _ in 0..10 { shift.order(edit rng) }
+  for _ in 0..60 {
+    before = copy shift.desk
+    shift.act(edit rng)
+    shift.expect_same_requests()
+    shift.expect_same_sequence()
+    if shift.desk.version > before.version { shift.expect_notices(before) }
+  }
+}
+
+fn Shift.act(edit self, edit rng: random.Rng) {
+  match rng.below(40) {
+    0..=10 => @submit(edit rng)
+    11..=13 => @launch()
+    14..=16 => @order(edit rng)
+    17..=19 => @set_party(edit rng, party_names[rng.below(party_names.size)])
+    else => if not @ids.is_empty() { @act_on_request(edit rng) }
+  }
+}
+
+fn Shift.submit(edit self, edit rng: random.Rng) {
+  change = @desk.plant.random_change(edit rng)
+  reply = @scheduler.post("/requests", json.object().put("change", change).finish())
+  is_possible = @desk.submit(change)
+  expect reply.status() == if is_possible { 201 } else { 409 }
+  if is_possible { @ids.push(reply.text_at("id")) }
+}
+
+fn Shift.launch(edit self) {
+  car = @desk.plant.cars.get(@desk.plant.on_line) else return
+  expect @scheduler.post("/line", json.object().put("car", car).finish()).status() == 201
+  @desk.plant.on_line += 1
+  @desk.review_again()
+}
+
+fn Shift.order(edit self, edit rng: random.Rng) {
+  options = random_options(edit rng)
+  car = json.object().put("id", @desk.plant.order(options)).put("options", options).finish()
+  expect @scheduler.post("/cars", `{"cars":[` + car + "]}").status() == 201
+  @desk.review_again()
+}
+
+fn Shift.set_party(edit self, edit rng: random.Rng, name: Str) {
+  station = random_station(edit rng, [2, 3, 5], 4)
+  frozen = json.object().put("frozen_cars", station.frozen_cars)
+  if name == "seats" {
+    expect @manager.put("/suppliers/{name}", frozen.finish()).status() == 204
+    @desk.plant.parties[name] = Party { ..station, kind: :supplier, limits: [] }
+  } else {
+    expect @manager.put("/stations/{name}", frozen.put("limits", station.limits).finish()).status()
+      == 204
+    @desk.plant.parties[name] = station
+  }
+
+  @desk.review_again()
+}
+
+// This is usually an open request, its latest revision and a party that it's waiting for.
+fn Shift.act_on_request(edit self, edit rng: random.Rng) {
+  all = List.filled_by(@ids.size, at => at)
+  at = mostly(edit rng, all.filter(at => @desk.cases[at].status == "open"), all)
+  case = @desk.cases[at]
+  revision = mostly(edit rng, [case.revision], [case.revision - 1, case.revision + 1])
+  party = mostly(edit rng, case.waiting_for, party_names)
+  (path, body) = ("/requests/{@ids[at]}", json.object().put("revision", revision))
+  (reply, expected) = match rng.below(12) {
+    0 => (@scheduler.post("{path}/withdraw", ""), @desk.withdraw(at))
+    1 => (@scheduler.post("{path}/apply", ""), @desk.apply(at))
+    2..=4 => (
+      @manager.post("{path}/override", body.put("station", party).put("comment", "rush").finish()),
+      @desk.override(at, revision, party, "meg"),
+    )
+    else => {
+      decision: Decision = if rng.below(5) == 0 { :refuse } else { :consent }
+      (
+        @representatives[party].post("{path}/answer", body.put("decision", decision.name).finish()),
+        @desk.answer(at, revision, party, decision),
+      )
+    }
+  }
+
+  expect (if reply.status() == 200 { "" } else { reply.text_at("error") }) == expected
+}
+
+fn mostly<T: Copy + Owned>(edit rng: random.Rng, usual: [T], others: [T]) -> T {
+  choices = if usual.is_empty() or rng.below(8) == 0 { others } else { usual }
+  choices[rng.below(choices.size)]
+}
+
+fn Shift.expect_same_requests(self) {
+  listed = @manager.get("/requests?limit=200").json_at("requests")
+  expect json.decode<List<Case>>(listed) == @desk.cases
+}
+
+data Slot { car: CarId }
+data Page is Json { version: Int, on_line: Int, cars: List<Slot>, on_hold: List<CarId> }
+
+fn Shift.expect_same_sequence(self) {
+  page = json.decode<Page>(@scheduler.get("/sequence?from=1").body)
+  expect page.cars.map(slot => slot.car) == @desk.plant.cars
+  expect page.on_hold.sorted() == @desk.plant.held()
+  expect page.version == @desk.version and page.on_line == @desk.plant.on_line
+}
+
+// Just those who were disturbed get a notice, and it takes them from the old sequence to the new.
+fn Shift.expect_notices(self, before: Desk) {
+  disturbed = before.plant.impacts(@desk.plant.cars).map(impact => impact.party)
+  for party, client in @representatives {
+    reply = client.get("/parties/{party}/notices?after={before.version}")
+    expect reply.int_at("notices.size") == if disturbed.has(party) { 1 } else { 0 }
+    if not disturbed.has(party) { continue }
+
+    at = @ids.find(reply.text_at("notices.0.request")) else panic("it was submitted")
+    expect reply.int_at("notices.0.version") == @desk.version
+      and @desk.cases[at].version == @desk.version
+    moves = json.decode<List<Move>>(reply.json_at("notices.0.moves"))
+    expect replay(before.plant.cars, moves) == @desk.plant.cars
+  }
+}
+
+// A supplier empties the old positions, from the back, and then fills the new ones from the front.
+fn replay(take cars: List<CarId>, moves: [Move]) -> List<CarId> {
+  for move in reverse moves.sorted_by(move => move.from else 0) {
+    if move.from is some(from) { expect cars.remove(from - 1) == move.car }
+  }
+
+  for move in moves.sorted_by(move => move.to else 0) {
+    if move.to is some(to) { cars.insert(to - 1, move.car) }
+  }
+
+  cars
+}
