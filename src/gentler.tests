@@ -1,6 +1,6 @@
 import random
 import ./change { Pull }
-import ./model { Model, random_plant }
+import ./model { lone_sunroof, Model, random_plant }
 import ./names { CarId }
 import ./plan { Plan, Position }
 import ./spacing { Limit }
@@ -46,6 +46,14 @@ test "a swap is offered another partner, and a held car another place" {
 
 test "nothing is offered for a harmless change, a pull, or a car that would have to go back" {
   expect suggested(each(advance("150", 120), :pull(Pull { car: "5" }), advance("20", 10))) == []
+}
+
+test "the search goes 20 positions back, where each is a little better than the last" {
+  model = lone_sunroof(on_line: 1, back: 1)
+  (survey, change) = (Survey(model.state()), advance(model.cars[101], 2))
+  offers = suggest(survey, change, change.step(survey.plan, 1))
+  expect offers.map(offer => offer.change)
+    == List.filled_by(20, at => advance(model.cars[101], 3 + at))
 }
 
 // How many parties are asked, and how many violations are added.
