@@ -13,6 +13,7 @@ import ./accounts
 import ./notices
 import ./parties
 import ./previews
+import ./privacy
 import ./requests
 import ./sequence
 import ./state { database }

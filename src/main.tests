@@ -4,6 +4,7 @@ import tasks
 import server/access_test { Customer }
 import server/request_search
 import server/scenarios { Reply, TestClient, anonymous, as_user }
+import server/two_worlds
 import ./shift
 
 with scenarios
@@ -379,6 +380,23 @@ test "an applied change sends a correction notice to each party that it disturbs
     expect column(plant.roof.get("/parties/roof/notices"), "notices", "version") == "3"
     expect refusal(plant.roof.get("/parties/seats/notices")) == "403 not_allowed"
     expect plant.manager.get("/parties/tires/notices").status() == 404
+  })
+}
+
+test "a party can't tell that there's a request that doesn't ask it" {
+  set_time_limit(120s)
+  two_worlds.run(with_server, worlds => {
+    plant = set_up_plant()
+    _ = submit(plant, pull("a"))
+    outsiders = [plant.roof, sign_up("stranger"), anonymous()]
+    hidden = worlds.secretly(owner: plant.seats, outsiders, () => submit(plant, pull("c")))
+    _ = submit(plant, swap_cars("a", "b"))
+    _ = answer(plant.roof, hidden, "consent")
+    for client in outsiders {
+      _ = client.post("/password", `{"password":"a wrong guess","new_password":"a better secret"}`)
+    }
+
+    worlds.also_get(["/requests?limit=1", "/requests?limit=2", "/requests?status=open&limit=1"])
   })
 }
 

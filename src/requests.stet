@@ -105,7 +105,7 @@ fn apply(caller: SignedIn<Text>, request: Request, id: Str) -> Response {
   })
 }
 
-fn view(state: State, member_id: Str, id: Str) -> RequestView {
+pub fn view(state: State, member_id: Str, id: Str) -> RequestView {
   RequestView(id, access.review(state, member_id, id))
 }
 
