@@ -91,21 +91,7 @@ pub fn State.limited_options(self, cars: [CarId]) -> Map<Text, List<Bool>> {
 
   var columns = Map<Text, List<Bool>>()
   for party in @parties.all().values() {
-    invariant every option: Text {
-      if columns.get(option) is some(column) {
-        column.size == cars.size and every at in 0..cars.size { not column[at] }
-      }
-    }
-
-    for limit in party.limits {
-      invariant every option: Text {
-        if columns.get(option) is some(column) {
-          column.size == cars.size and every at in 0..cars.size { not column[at] }
-        }
-      }
-
-      columns[limit.option] = List.filled(cars.size, false)
-    }
+    for limit in party.limits { columns[limit.option] = List.filled(cars.size, false) }
   }
 
   for at, car in cars {

@@ -13,13 +13,13 @@ proof fn others_keep_order(plan: Plan<CarId>, step: Step, told: [Move]) {
   claim unmoved(rearranged(plan, step).upcoming, told) == unmoved(plan.upcoming, told)
   claim unmoved(rearranged(plan, step).held, told) == unmoved(plan.held, told)
 
+  // Taking the moved cars out of the old order and the new one leaves the same list.
   after = rearranged(plan, step)
   match step {
     :pull(from) => skips_moved(plan.upcoming, from, told)
     :advance(from, to) => {
       skips_moved(plan.upcoming, from, told)
       skips_moved(after.upcoming, to, told)
-      prove after.upcoming.without(to) == plan.upcoming.without(from)
     }
     :swap(one, other) => {
       (near, far) = (min(one, other), max(one, other))
@@ -27,12 +27,10 @@ proof fn others_keep_order(plan: Plan<CarId>, step: Step, told: [Move]) {
       skips_moved(after.upcoming, far, told)
       skips_moved(plan.upcoming.without(far), near, told)
       skips_moved(after.upcoming.without(far), near, told)
-      prove after.upcoming.without(far).without(near) == plan.upcoming.without(far).without(near)
     }
     :reinstate(held_at, to) => {
       skips_moved(plan.held, held_at, told)
       skips_moved(after.upcoming, to, told)
-      prove after.upcoming.without(to) == plan.upcoming
     }
   }
 }
@@ -40,6 +38,4 @@ proof fn others_keep_order(plan: Plan<CarId>, step: Step, told: [Move]) {
 proof fn skips_moved(cars: [CarId], at: Int, told: [Move]) {
   require 0 <= at < cars.size, told.any(move => move.car == cars[at])
   claim unmoved(cars.without(at), told) == unmoved(cars, told)
-  prove cars == cars[..at] + [cars[at]] + cars[at + 1..]
-  prove cars.without(at) == cars[..at] + cars[at + 1..]
 }

@@ -7,16 +7,7 @@ pub proof fn older_cars_are_history(limit: Limit, older: [Bool], rest: [Bool], o
   claim total_excess(limit, older + rest, older.size + on_line)
     == total_excess(limit, rest, on_line)
 
-  end = rest.size + limit.in_any
-  prove every last in 0..end {
-    excess(limit, older + rest, older.size + on_line, older.size + last)
-      == excess(limit, rest, on_line, last)
-  } by {
-    counts_on(older, rest, last + 1)
-    counts_on(older, rest, last + 1 - limit.in_any)
-  }
-
-  same_sums(limit, older, rest, on_line, end)
+  same_sums(limit, older, rest, on_line, rest.size + limit.in_any)
 }
 
 proof fn same_sums(limit: Limit, older: [Bool], rest: [Bool], on_line: Int, end: Int) {
@@ -31,15 +22,4 @@ proof fn same_sums(limit: Limit, older: [Bool], rest: [Bool], on_line: Int, end:
     == range_list(0, end).sum(at => excess(limit, rest, on_line, at))
 
   if end > 0 { same_sums(limit, older, rest, on_line, end - 1) }
-}
-
-proof fn counts_on(older: [Bool], rest: [Bool], end: Int) {
-  claim if end >= 0 {
-    count_before(older + rest, older.size + end)
-      == older.count(has => has) + count_before(rest, end)
-  }
-
-  prove if end >= 0 {
-    (older + rest)[..older.size + min(end, rest.size)] == older + rest[..min(end, rest.size)]
-  }
 }

@@ -93,11 +93,8 @@ proof fn track_sees_true_rise(track: Track, state: State, plan: Plan<CarId>, ste
   line = launched_with(state, track.limit.option)
   older = line[..line.size - track.recent.size]
   after = order_after(track.plan.upcoming, track.plan.held, step)
-  prove after == having(state, order_after(plan.upcoming, plan.held, step), track.limit.option) by {
-    cases step
-  }
+  prove after == having(state, order_after(plan.upcoming, plan.held, step), track.limit.option)
 
-  prove line == older + track.recent
   if older.size > 0 {
     older_cars_are_history(track.limit, older, track.recent + after, track.recent.size)
     older_cars_are_history(
@@ -107,7 +104,4 @@ proof fn track_sees_true_rise(track: Track, state: State, plan: Plan<CarId>, ste
       track.recent.size,
     )
   }
-
-  prove line + after == older + (track.recent + after)
-  prove line + track.plan.upcoming == older + (track.recent + track.plan.upcoming)
 }
