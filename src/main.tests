@@ -314,6 +314,23 @@ fn override(client: TestClient, request: Reply, station: Str) -> Reply {
   client.post("{path_of(request)}/override", body.finish())
 }
 
+test "a window of 100 protects its station from a car that was launched 99 places ago" {
+  with_plant(plant => {
+    roof = `{"frozen_cars":0,"limits":[{"option":"sunroof","at_most":1,"in_any":100}]}`
+    _ = plant.manager.put("/stations/roof", roof)
+    _ = plant.manager.put("/suppliers/seats", `{"frozen_cars":0}`)
+    _ = order(plant.scheduler, List.filled_by(97, number => "{number}").join(" ") + " s4")
+    for car in whole_sequence(plant.scheduler).words().list()[..108] {
+      _ = launch(plant.scheduler, car)
+    }
+
+    // "s3" is at position 10.
+    request = submit(plant, advance("s4", 109))
+    expect request.int_at("asks.0.worsened.0.added_violations") == 1
+    expect answer(plant.roof, request, "consent").text_at("status") == "applied"
+  })
+}
+
 test "the manager can override a station over its spacing, and nothing else" {
   with_plant(plant => {
     expect refusal(override(plant.manager, submit(plant, pull("a")), "roof"))
