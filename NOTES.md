@@ -11,7 +11,8 @@
 3. No change worsens a station's spacing without that station's consent or the plant manager's override.
 4. No change touches a station's or a supplier's frozen stretch unasked.
 5. A consent counts only for what was shown to whoever gave it, and nobody answers for someone else.
-6. Everyone whom a change disturbs gets a correction notice.
+6. Everyone whom a change disturbs gets a correction notice. Replaying its moves on the old sequence gives the new one.
+7. A representative sees only the requests that ask their party, and only its notices.
 
 ## Other rules
 - A frozen stretch is the next `frozen_cars` cars to go on the line. It's touched if any of its positions gets a different car.
@@ -22,7 +23,7 @@
 - A request lapses as soon as it can't be made, as when its car goes on the line.
 - An advance has to go to an earlier position.
 - A suggestion asks no more parties and adds no more violations than the change did, and does better on at least one of those. The search covers 20 positions on each side, and the 10 behind the four nearest frozen stretches and the longest, so it can miss one. A swap keeps its `car` and gets another `other`. A pull gets none.
-- A car's id can't be used twice, its options can't be edited, and its order can't be canceled.
+- A car's id can't be used twice, its options can't be edited, and its order can't be canceled. An option that it lists twice counts once.
 - Options and parties have lower-case names. A party can't be deleted or change its kind, and is retired by giving it no frozen cars and no limits.
 - A person has one role, and a manager can't change their own.
 - Quotas: 10,000 cars upcoming or on hold, 50 options a car, 200 parties, 100 limits in all, 100 cars in a limit's window, 100 open requests, 40 characters in an id or a name, 500 bytes in a comment, and 4 MiB in one order.

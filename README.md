@@ -67,18 +67,30 @@ A request is `open`, `applied`, `refused`, `withdrawn` or `lapsed`. An error loo
 
 ## What's proved, checked and tested
 
-**Proved,** taking the store's own code on trust:
-- No route moves or removes a car that's on the line, or alters a notice.
-- A pull, an advance, a swap or a reinstatement neither loses a car nor doubles one, and puts its cars where it was asked to.
-- The count of violations is the sum of each window's excess.
-- The parties found for a change are exactly those whose frozen stretch it reaches or whose violations it raises. Loading the parties and the cars' options for that is only tested.
+**Proved for every route,** taking the store's own code on trust:
+- A car on the line is never moved or removed, and a launched car takes the next position.
+- A version, a notice or a closed request never changes.
+- Only a manager sets up parties or gives out roles, except that a manager who is named in the server's settings takes their own.
 - A request is marked as applied only if each party that it asks has consented, or has been overridden over worse spacing.
+
+**Proved of the functions that the routes call.** That the routes call them, with the right arguments, is only checked or tested as below.
+- A pull, an advance, a swap or a reinstatement neither loses a car nor doubles one, and puts its cars where it was asked to.
+- A change's `moves` give each moved car's true old and new place, and the other cars keep their order.
+- The count of violations is the sum of each window's excess.
+- The parties found for a change are exactly those whose frozen stretch it reaches or whose violations it raises, going by the stored parties, the stored options and the whole line. A station is shown just the limits that get worse, each with the true number of added violations. No car moves ahead of the place that a change is said to reach. That the car at that place does change is only tested.
 - An answer or an override is accepted only for an open request's latest revision. A revision keeps one only if the moves and that party's impact are the same.
+- Each suggestion can be made, does the same thing to the same car, comes with its true impacts, and is gentler than the change. Finding any is only tested.
+- Asking for a request by its id tells a representative nothing of the requests that don't ask their party, even by a refusal, and tells someone with no role nothing at all. This leaves out timing, and lists are only tested.
 
-**Checked on every write,** which is thrown away if it fails:
+**Checked on every write,** which is thrown away if it fails. These checks compare the old sequence with the new, and count violations in a way of their own.
 - Every ordered car appears exactly once.
-- Everyone who's disturbed, as found by comparing the old sequence with the new, has consented or been overridden, and has a notice.
-- Only a party's representative answers for it. Only a manager overrides, sets up parties or gives out roles.
-- A closed request never changes.
+- Cars are rearranged only by applying one request, and replaying its `moves` on the old sequence gives the new one.
+- Everyone who's disturbed has consented or been overridden, in a request that showed just the impact that they get.
+- Each of them gets a notice, and a notice has its request's `moves`.
+- Only a party's representative answers for it, and only a manager overrides.
+- An answer or an override is to moves and an impact that the request already showed. Any edit of those makes a new revision.
 
-**Only tested:** that open requests are kept up to date and that possible changes are accepted (both against a plain model), the suggestions, what notices and other responses say, each role's routes, races, crashes, and the largest plant allowed.
+**Only tested:**
+- Against a plain model: that possible changes and valid answers are accepted, that open requests are kept up to date, which answers survive a revision, and what requests, notices and the sequence say in responses. Impacts are compared with up to 250 cars on the line and windows of up to 100, and no gentler position within 20 may be missed.
+- That no response, including a list's, tells a party of an open request that doesn't ask it, and that a party can't read another's notices.
+- Each role's routes, races, crashes, the quotas and the largest plant allowed.
