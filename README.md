@@ -80,7 +80,7 @@ A request is `open`, `applied`, `refused`, `withdrawn` or `lapsed`. An error loo
 - The parties found for a change are exactly those whose frozen stretch it reaches or whose violations it raises, going by the stored parties, the stored options and the whole line. A station is shown just the limits that get worse, each with the true number of added violations. No car moves ahead of the place that a change is said to reach. That the car at that place does change is only tested.
 - An answer or an override is accepted only for an open request's latest revision. A revision keeps one only if the moves and that party's impact are the same.
 - Each suggestion can be made, does the same thing to the same car, comes with its true impacts, and is gentler than the change. Finding any is only tested.
-- Asking for a request by its id tells a representative nothing of the requests that don't ask their party, even by a refusal, and tells someone with no role nothing at all. This leaves out timing, and lists are only tested.
+- Asking for a request by its id tells a representative nothing of the requests that don't ask their party, even by a refusal, and tells someone with no role nothing of any request. This leaves out timing, and lists are only tested.
 
 **Checked on every write,** which is thrown away if it fails. These checks compare the old sequence with the new, and count violations in a way of their own.
 - Every ordered car appears exactly once.
