@@ -106,6 +106,19 @@ test "only a manager gives out roles, and never their own" {
   })
 }
 
+test "whatever name someone joined with, they can be given a role and lose it" {
+  with_server(() => {
+    name = each("Jo Bloggs", "Jürgen", "a%2Fb", "sid@seats.example", "rosa@roof")
+    login = json.object().put("name", name).put("password", "a long password").finish()
+    (meg, person) = (log_in("meg"), as_user(name).with_login(anonymous().post("/join", login)))
+    path = "/people/{name.percent_encode()}/role"
+    expect meg.put(path, `{"role":"scheduler"}`).status() == 204
+    expect person.get("/sequence").status() == 200
+    expect meg.delete(path).status() == 204
+    expect refusal(person.get("/sequence")) == "403 no_role"
+  })
+}
+
 test "a manager can list who has which role" {
   with_plant(plant => {
     people = plant.manager.get("/people")
