@@ -54,6 +54,8 @@ call $sid GET /sequence
 | `POST /requests/:id/apply` | scheduler | Applies an open request whose `waiting_for` was emptied by other changes |
 | `GET /parties/:name/notices?after=&limit=` | its representatives, schedulers, managers | The party's notices after a version, oldest first |
 
+Anyone can join under any free name, even one that looks like someone else's or like an e-mail address. So a manager should ask a person what name they joined with before giving it a role.
+
 A change is one of these:
 
     {"kind":"pull","car":"D"}

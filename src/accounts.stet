@@ -81,7 +81,9 @@ fn remove_role(caller: SignedIn<Text>, request: Request, name: Str) -> Response 
 
 fn set_role(edit state: State, edit tx: Tx, name: Str, role: Role?) {
   access.permit(state, tx.user_id, :manage)
-  member = error.found(tx.members.by_name(name))
+
+  // `by_name` skips names with an @, since nobody has confirmed them. No name is confirmed here.
+  member = error.found(tx.members.any_by_name(name))
 
   // This also means that the plant always has a manager.
   if member.id == tx.user_id {
