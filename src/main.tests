@@ -373,6 +373,25 @@ test "a request that no longer disturbs anyone waits for a scheduler to apply it
   })
 }
 
+test "a refusal, or a repeated consent or override, doesn't apply a request in a scheduler's place" {
+  with_plant(plant => {
+    request = submit(plant, advance("s3", 3))
+    _ = override(plant.manager, request, "roof")
+    _ = plant.manager.put("/suppliers/seats", `{"frozen_cars":2}`)
+    ready = reread(plant, request)
+    expect ready.text_at("status") == "open" and ready.json_at("waiting_for") == "[]"
+
+    reply = match each("refuse", "consent", "override") {
+      "override" => override(plant.manager, ready, "roof")
+      decision => answer(plant.roof, ready, decision)
+    }
+
+    expect reply.text_at("status") == "open"
+    expect whole_sequence(plant.roof) == "a b c s1 s2 d e f g s3 h i"
+    expect plant.scheduler.post("{path_of(request)}/apply", "").int_at("version") == 1
+  })
+}
+
 test "requests are listed by status, to those whom they concern" {
   with_plant(plant => {
     requests = ["a", "b", "c", "i"].map(car => submit(plant, pull(car)))
