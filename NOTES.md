@@ -13,6 +13,7 @@
 5. A consent counts only for what was shown to whoever gave it, and nobody answers for someone else.
 6. Everyone whom a change disturbs gets a correction notice. Replaying its moves on the old sequence gives the new one.
 7. A representative sees only the requests that ask their party, and only its notices.
+8. A request is applied only by a scheduler, or by the last consent or override that it was waiting for. A refusal never moves a car.
 
 ## Other rules
 - A frozen stretch is the next `frozen_cars` cars to go on the line. It's touched if any of its positions gets a different car.

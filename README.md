@@ -89,6 +89,7 @@ A request is `open`, `applied`, `refused`, `withdrawn` or `lapsed`. An error loo
 - Cars are rearranged only by applying one request, and replaying its `moves` on the old sequence gives the new one.
 - Everyone who's disturbed has consented or been overridden, in a request that showed just the impact that they get.
 - Each of them gets a notice, and a notice has its request's `moves`.
+- A request is applied only by a scheduler, or by a consent or an override that it was waiting for.
 - Only a party's representative answers for it, and only a manager overrides.
 - An answer or an override is to moves and an impact that the request already showed. Any edit of those makes a new revision.
 

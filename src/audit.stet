@@ -141,6 +141,15 @@ pub fn has_approval(before: State, after: State, impacts: [Impact]) -> Bool {
   impacts.all(impact => review.asks.any(ask => ask.impact == impact and ask.is_settled()))
 }
 
+// Whether this write applies no request, or else gives it a consent or an override that it was
+// waiting for.
+pub fn applies_only_by_settling(before: State, after: State) -> Bool {
+  (id, review) = applied_request(before, after) else return true
+  earlier = before.requests.get(id) else return false
+  awaited = earlier.asks.filter(ask => not ask.is_settled()).map(ask => ask.impact)
+  review.asks.any(ask => ask.is_settled() and awaited.has(ask.impact))
+}
+
 // Whether each new notice is for the version that this write makes, and repeats its request's
 // moves.
 pub fn has_only_true_notices(before: State, after: State) -> Bool {

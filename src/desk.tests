@@ -49,8 +49,9 @@ pub fn Desk.answer(edit self, at: Size, revision: Int, party: Str, decision: Dec
   ask.decision = decision
   ask.answered = Signer { by: party }
   if decision is :refuse and ask.worsened.is_empty() { case.status = "refused" }
+  is_last_consent = decision is :consent and case.waiting_for == [party]
   @review_again()
-  _ = @apply(at)
+  if is_last_consent { _ = @apply(at) }
   ""
 }
 
@@ -61,8 +62,9 @@ pub fn Desk.override(edit self, at: Size, revision: Int, station: Str, manager: 
   edit ask = case.asks.first_where(ask => ask.party == station) else return "not_asked"
   if ask.worsened.is_empty() { return "cannot_override" }
   ask.overridden = Signer { by: manager }
+  is_last = case.waiting_for == [station]
   @review_again()
-  _ = @apply(at)
+  if is_last { _ = @apply(at) }
   ""
 }
 

@@ -224,5 +224,10 @@ pub State is saved_state.Stored {
         (_, was, now) => audit.has_only_informed_answers(was, now),
       ),
     )
+
+    tx.guard_rule(
+      "only a scheduler, or the last consent or override, applies a request",
+      role is some(:scheduler) or audit.applies_only_by_settling(before, after),
+    )
   }
 }

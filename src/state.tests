@@ -304,3 +304,32 @@ test "a write can't retire a party and disturb it too" {
     workflow.submit(edit state, "2", :advance(Placement { car: "d", to: 2 }), signature)
   }) == "nobody is disturbed without consent or an override"
 }
+
+const who_applies = "only a scheduler, or the last consent or override, applies a request"
+
+fn apply_sample(edit state: State) {
+  review = state.requests.get("1") else panic("the sample has it")
+  if not review.is_approved() { panic("it has nobody to wait for") }
+  workflow.apply(edit state, "1", review, signature.at)
+}
+
+test "only a scheduler applies a request that had nobody to wait for" {
+  user_id = each("sam", "rosa", "meg")
+  expected: Text? = if user_id == "sam" { none } else { who_applies }
+  var before = sample_state()
+  settle_roof(edit before, each("rosa", "meg"))
+  expect rule_broken_from(before, user_id, apply_sample) == expected
+
+  harmless = Change.swap(Swap { car: "b", other: "c" })
+  expect broken_rule(user_id, state => workflow.submit(edit state, "2", harmless, signature))
+    == expected
+}
+
+test "a write that frees a request of its last party can't apply it too" {
+  var before = sample_state()
+  before.parties.put("roof", Party { kind: :station, frozen_cars: 0, limits: [] })
+  expect rule_broken_from(before, "meg", state => {
+    workflow.revise_open_requests(edit state)
+    apply_sample(edit state)
+  }) == who_applies
+}
