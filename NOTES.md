@@ -21,6 +21,7 @@
 - A station's spacing is worse if the count rises for any one of its limits. Moving a violation elsewhere doesn't make it worse.
 - A refusal ends a request, unless it's from a station that the manager could override. While a request is open, a party may change its answer.
 - Open requests are reviewed again whenever the sequence, the line or a party changes. If the request's cars have shifted, everyone is asked again. Otherwise only parties whose impact has changed are. Answers that no longer count aren't kept.
+- A station's refusal doesn't undo the manager's override, whichever came first.
 - A request lapses as soon as it can't be made, as when its car goes on the line.
 - An advance has to go to an earlier position.
 - A suggestion asks no more parties and adds no more violations than the change did, and does better on at least one of those. The search covers 20 positions on each side, and the 10 behind the four nearest frozen stretches and the longest, so it can miss one. A swap keeps its `car` and gets another `other`. A pull gets none.

@@ -23,9 +23,11 @@ pub fn submit(edit state: State, id: Str, change: Change, signature: Signature) 
   save_or_apply(edit state, id, review, signature.at)
 }
 
-// Saves a review, and makes its change if nobody is left to wait for.
+// Saves a review, and makes its change if nobody is left to wait for. One that already had nobody
+// stays open until a scheduler applies it.
 pub fn save_or_apply(edit state: State, id: Str, take review: Review, now: Moment) {
-  if review.is_approved() {
+  awaits_scheduler = state.requests.get(id) is some(saved) and saved.is_approved()
+  if review.is_approved() and not awaits_scheduler {
     apply(edit state, id, review, now)
   } else {
     state.requests.put(id, review)

@@ -59,7 +59,8 @@ fn change_for(wish: Wish) -> Change {
   }
 }
 
-// `consent` picks an open request, and the first party that it's waiting for consents.
+// `consent` picks an open request, and the first party that it's waiting for consents. If there's
+// none, a scheduler applies it.
 type Event = submit(Wish) | consent(Number) | launch
 
 test "the sequence, who is asked and who is notified all agree with the model" (
@@ -93,9 +94,10 @@ test "the sequence, who is asked and who is notified all agree with the model" (
         var review = error.found(state.requests.get(id))
         if review.asks.first_where(ask => not ask.is_settled()) is some(ask) {
           review.answer(review.revision, ask.impact.party, Answer { decision: :consent, signature })
+          save_or_apply(edit state, id, review, signature.at)
+        } else {
+          apply(edit state, id, review, signature.at)
         }
-
-        save_or_apply(edit state, id, review, signature.at)
       }
     }
 
