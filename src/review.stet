@@ -67,7 +67,20 @@ pub fn Review.is_approved(self) -> Bool { @status is :open and @asks.all(ask => 
 
 // A refusal ends the review, unless the manager could still override it.
 pub fn Review.answer(edit self, revision: Int, party: Str, answer: Answer) {
-  claim if succeeds { revision == old @revision and (old @status) is :open }
+  claim succeeds
+    == ((old @status) is :open
+      and revision == old @revision
+      and (old @asks).any(ask => ask.impact.party == party))
+
+  // The answer is recorded as it was given, for that party and no other.
+  claim if succeeds {
+    any i, ask in old @asks {
+      ask.impact.party == party and @asks == (old @asks).with_item_at(i, Ask { ..ask, answer })
+    }
+  }
+
+  // A refusal is never what lets a change through.
+  claim if answer.decision is :refuse and @is_approved() { (old self).is_approved() }
 
   at = @find_ask(revision, party)
   @asks[at].answer = answer
@@ -76,6 +89,13 @@ pub fn Review.answer(edit self, revision: Int, party: Str, answer: Answer) {
 
 pub fn Review.override(edit self, revision: Int, station: Str, signature: Signature) {
   claim if succeeds { revision == old @revision and (old @status) is :open }
+  claim if succeeds {
+    any i, ask in old @asks {
+      ask.impact.party == station
+        and ask.impact.worsened.size > 0
+        and @asks == (old @asks).with_item_at(i, Ask { ..ask, override: signature })
+    }
+  }
 
   at = @find_ask(revision, station)
   if not @asks[at].can_be_overridden() { fail Rejection.cannot_override }
