@@ -76,7 +76,7 @@ A request is `open`, `applied`, `refused`, `withdrawn` or `lapsed`. An error loo
 - A request is marked as applied only if each party that it asks has consented, or has been overridden over worse spacing.
 
 **Proved of the functions that the routes call.** That the routes call them, with the right arguments, is only checked or tested as below.
-- A pull, an advance, a swap or a reinstatement neither loses a car nor doubles one, and puts its cars where it was asked to.
+- A pull, an advance, a swap or a reinstatement neither loses a car nor doubles one, puts its cars where it was asked to, and leaves the others in their order. It's found to be impossible only if its car isn't upcoming (or on hold, to be reinstated), or its position is on the line, past the end or, for an advance, no earlier.
 - A change's `moves` give each moved car's true old and new place, and the other cars keep their order.
 - The count of violations is the sum of each window's excess.
 - The parties found for a change are exactly those whose frozen stretch it reaches or whose violations it raises, going by the stored parties, the stored options and the whole line. A station is shown just the limits that get worse, each with the true number of added violations. No car moves ahead of the place that a change is said to reach. That the car at that place does change is only tested.

@@ -39,6 +39,13 @@ pub fn Change.step(self, plan: Plan<CarId>, on_line: Size) -> Step {
     plan.allows(result) and @is_made(plan, rearranged(plan, result), on_line)
   }
 
+  // No other car is moved. With the claim of `moves`, that means that the rest keep their order.
+  claim if succeeds {
+    every move in moves(plan, on_line, result) { @names(move.car) }
+  }
+
+  claim succeeds == @is_possible(plan, on_line)
+
   match self {
     :pull(Pull { car }) => :pull(index_of_car(plan, car))
     :swap(Swap { car, other }) => :swap(index_of_car(plan, car), index_of_car(plan, other))
@@ -67,6 +74,30 @@ spec fn Change.is_made(self, before: Plan<CarId>, after: Plan<CarId>, on_line: I
       and after.upcoming.get(one) == some(other)
       and after.upcoming.get(two) == some(car)
   }
+}
+
+spec fn Change.names(self, named: CarId) -> Bool {
+  match self {
+    :pull(Pull { car }) | :advance(Placement { car, .. }) | :reinstate(Placement { car, .. }) =>
+      named == car
+    :swap(Swap { car, other }) => named == car or named == other
+  }
+}
+
+spec fn Change.is_possible(self, plan: Plan<CarId>, on_line: Int) -> Bool {
+  match self {
+    :pull(Pull { car }) => is_upcoming(plan, car)
+    :swap(Swap { car, other }) => is_upcoming(plan, car) and is_upcoming(plan, other)
+    :advance(Placement { car, to }) => is_upcoming(plan, car)
+      and plan.upcoming.find(car) is some(ahead)
+      and on_line < to <= on_line + ahead
+    :reinstate(Placement { car, to }) =>
+      plan.held.has(car) and on_line < to <= on_line + plan.upcoming.size + 1
+  }
+}
+
+spec fn is_upcoming(plan: Plan<CarId>, car: CarId) -> Bool {
+  plan.upcoming.has(car) and not plan.held.has(car)
 }
 
 fn index_of_car(plan: Plan<CarId>, car: CarId) -> Size {
