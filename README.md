@@ -79,7 +79,7 @@ A request is `open`, `applied`, `refused`, `withdrawn` or `lapsed`. An error loo
 - A pull, an advance, a swap or a reinstatement neither loses a car nor doubles one, puts its cars where it was asked to, and leaves the others in their order. It's found to be impossible only if its car isn't upcoming (or on hold, to be reinstated), or its position is on the line, past the end or, for an advance, no earlier.
 - A change's `moves` give each moved car's true old and new place, and the other cars keep their order.
 - The count of violations is the sum of each window's excess.
-- The parties found for a change are exactly those whose frozen stretch it reaches or whose violations it raises, going by the stored parties, the stored options and the whole line. A station is shown just the limits that get worse, each with the true number of added violations. No car moves ahead of the place that a change is said to reach. That the car at that place does change is only tested.
+- The parties found for a change are exactly those whose frozen stretch it reaches or whose violations it raises, going by the stored parties, the stored options and the whole line. A station is shown just the limits that get worse, each with the true number of added violations. A change reaches a stretch exactly when one of its positions gets a different car, given that no car appears twice.
 - An answer or an override is accepted only for an open request's latest revision, and is recorded as it was given, for that party alone. A refusal is never what completes a request's approval. A revision keeps an answer or an override only if the moves and that party's impact are the same.
 - Each suggestion can be made, does the same thing to the same car, comes with its true impacts, and is gentler than the change. Finding any is only tested.
 - Asking for a request by its id tells a representative nothing of the requests that don't ask their party, even by a refusal, and tells someone with no role nothing of any request. This leaves out timing, and lists are only tested.

@@ -78,3 +78,21 @@ pub proof fn undisturbed_cars_stay(plan: Plan<CarId>, step: Step, at: Size) {
   require plan.allows(step), at < step.undisturbed()
   claim rearranged(plan, step).upcoming[at] == plan.upcoming[at]
 }
+
+spec fn has_no_car_twice(plan: Plan<CarId>) -> Bool {
+  cars = plan.upcoming + plan.held
+  every later in 0..cars.size {
+    every earlier in 0..later { cars[earlier] != cars[later] }
+  }
+}
+
+// A step is said to reach a frozen stretch exactly when one of its positions gets a different car.
+pub proof fn reached_stretches_change(plan: Plan<CarId>, step: Step, frozen_cars: Int) {
+  require plan.allows(step), has_no_car_twice(plan)
+  claim (step.undisturbed() < frozen_cars) == any at in 0..frozen_cars {
+    order_after(plan.upcoming, plan.held, step).get(at) != plan.upcoming.get(at)
+  }
+
+  first = step.undisturbed()
+  prove order_after(plan.upcoming, plan.held, step).get(first) != plan.upcoming.get(first)
+}
