@@ -1,8 +1,13 @@
 # Notes
 
 ## Open questions
-- **How far does the manager's override reach?** The spec gives it only for spacing. So it takes the place of the consent of a station whose spacing gets worse, even if that station's frozen stretch is touched too. It never replaces a supplier's consent, or that of a station whose spacing is no worse.
+- **How far does the manager's override reach?** The spec gives it only for spacing. So it takes the place of the consent of a station whose spacing gets worse, even if that station's frozen stretch is touched too. It never replaces a supplier's consent, or that of a station whose spacing is no worse. So a station can veto a plain car in its frozen stretch, but not a sunroof that also crowds it. The alternative is that a frozen stretch always needs consent.
 - **Is ordering new cars a "change"?** It's taken not to be. New cars join the end of the sequence and need nobody's consent, even if they break a spacing limit there.
+- **Is spacing worse if a violation only moves?** Only the count matters, so it isn't. A scheduler can thus order two sunroofs in a row, and then advance one to crowd the cars just behind the station's frozen stretch, unasked. The alternative is to ask whenever any one window gets worse.
+- **May a manager get round a supplier?** A manager can set its `frozen_cars` to 0, let a change that it refused go through with no notice, and set them back. They can also appoint an account of their own to answer for it. The alternative is to have a party agree to such edits, or be told of them.
+- **Does a consent or an override outlast its giver's role?** It does, and an override can't be taken back, except by withdrawing the request. The alternative is to drop a dismissed person's from open requests.
+- **May a suggestion disturb someone new?** It may, so one can trade a station's violation for a place in a supplier's frozen stretch. The alternative is to offer only those that ask no new party.
+- **Must the gentlest position be found?** It can be missed. With stretches of 30, 40, 50, 60, 100 and 1,000 cars, an advance from 500 to 5 is offered 61, but not 101. A swap whose `car` is the frozen one gets no way out of that stretch. The alternative is a slower preview that tries every position, and both cars.
 - **How does a pulled car come back?** The spec doesn't say, so there's a fourth kind of request, `reinstate`, which is reviewed like the others.
 
 ## Rules that must always hold
