@@ -2,13 +2,7 @@
 
 ## Open questions
 - **How far does the manager's override reach?** The spec gives it only for spacing. So it takes the place of the consent of a station whose spacing gets worse, even if that station's frozen stretch is touched too. It never replaces a supplier's consent, or that of a station whose spacing is no worse. So a station can veto a plain car in its frozen stretch, but not a sunroof that also crowds it. The alternative is that a frozen stretch always needs consent.
-- **Is ordering new cars a "change"?** It's taken not to be. New cars join the end of the sequence and need nobody's consent, even if they break a spacing limit there.
-- **Is spacing worse if a violation only moves?** Only the count matters, so it isn't. A scheduler can thus order two sunroofs in a row, and then advance one to crowd the cars just behind the station's frozen stretch, unasked. The alternative is to ask whenever any one window gets worse.
-- **May a manager get round a supplier?** A manager can set its `frozen_cars` to 0, let a change that it refused go through with no notice, and set them back. They can also appoint an account of their own to answer for it. The alternative is to have a party agree to such edits, or be told of them.
-- **Does a consent or an override outlast its giver's role?** It does, and an override can't be taken back, except by withdrawing the request. The alternative is to drop a dismissed person's from open requests.
-- **May a suggestion disturb someone new?** It may, so one can trade a station's violation for a place in a supplier's frozen stretch. The alternative is to offer only those that ask no new party.
 - **Must the gentlest position be found?** It can be missed. With stretches of 30, 40, 50, 60, 100 and 1,000 cars, an advance from 500 to 5 is offered 61, but not 101. A swap whose `car` is the frozen one gets no way out of that stretch. The alternative is a slower preview that tries every position, and both cars.
-- **How does a pulled car come back?** The spec doesn't say, so there's a fourth kind of request, `reinstate`, which is reviewed like the others.
 
 ## Rules that must always hold
 1. Every ordered car appears exactly once, in the sequence or on hold.
@@ -24,12 +18,15 @@
 - A frozen stretch is the next `frozen_cars` cars to go on the line. It's touched if any of its positions gets a different car.
 - Each window of `in_any` positions counts one violation for each car too many. That includes windows that reach back onto the line or hang over an end of the sequence, so three sunroofs in a row are three violations of "two in five".
 - A station's spacing is worse if the count rises for any one of its limits. Moving a violation elsewhere doesn't make it worse.
+- Ordering new cars needs no consent, even if they break a spacing limit at the end of the sequence.
 - A refusal ends a request, unless it's from a station that the manager could override. While a request is open, a party may change its answer.
 - Open requests are reviewed again whenever the sequence, the line or a party changes. If the request's cars have shifted, everyone is asked again. Otherwise only parties whose impact has changed are. Answers that no longer count aren't kept.
 - A station's refusal doesn't undo the manager's override, whichever came first.
+- A consent or an override outlasts its giver's role. An override can't be taken back, except by withdrawing the request.
 - A request lapses as soon as it can't be made, as when its car goes on the line.
 - An advance has to go to an earlier position.
-- A suggestion asks no more parties and adds no more violations than the change did, and does better on at least one of those. The search covers 20 positions on each side, and the 10 behind the four nearest frozen stretches and the longest, so it can miss one. A swap keeps its `car` and gets another `other`. A pull gets none.
+- A pulled car comes back by `reinstate`, which is reviewed like any other change.
+- A suggestion asks no more parties and adds no more violations than the change did, and does better on at least one of those. It may ask a party that the change didn't. The search covers 20 positions on each side, and the 10 behind the four nearest frozen stretches and the longest, so it can miss one. A swap keeps its `car` and gets another `other`. A pull gets none.
 - A car's id can't be used twice, its options can't be edited, and its order can't be canceled. An option that it lists twice counts once.
 - Options and parties have lower-case names. A party can't be deleted or change its kind, and is retired by giving it no frozen cars and no limits.
 - A person has one role, and a manager can't change their own.

@@ -56,6 +56,8 @@ call $sid GET /sequence
 
 Anyone can join under any free name, even one that looks like someone else's or like an e-mail address. So a manager should ask a person what name they joined with before giving it a role.
 
+A manager is trusted with parties and roles, and that lets one get round a party. They can set its `frozen_cars` to 0, let a change that it refused go through with no notice, and set them back. They can also appoint an account of their own to answer for it.
+
 A change is one of these:
 
     {"kind":"pull","car":"D"}
