@@ -30,8 +30,12 @@ fn appoint(manager: TestClient, name: Str, role: Str) -> TestClient {
 
 // Orders a car for each word. Those whose ids begin with "s" have a sunroof.
 fn order(scheduler: TestClient, ids: Str) -> Reply {
+  order_with(scheduler, ids, id => id.starts_with("s"))
+}
+
+fn order_with(scheduler: TestClient, ids: Str, has_sunroof: fn(Str) -> Bool) -> Reply {
   cars = ids.words().map(id => {
-    options: List<Text> = if id.starts_with("s") { ["sunroof"] } else { [] }
+    options: List<Text> = if has_sunroof(id) { ["sunroof"] } else { [] }
     "{json.object().put("id", id).put("options", options).finish()}"
   })
 
@@ -360,6 +364,69 @@ test "the manager can override a station over its spacing, and nothing else" {
     expect applied.text_at("asks.0.decision") == "refuse"
     expect applied.text_at("asks.0.overridden.by") == "meg"
   })
+}
+
+// Of the cars A to H, A, D and G have a sunroof. The roof station freezes three cars, and takes one
+// sunroof in any two. The supplier of seats is never asked, unless it's given some frozen cars.
+fn with_small_plant(frozen_seats: Int, scene: fn(Plant)) {
+  with_server(() => {
+    manager = log_in("meg")
+    roof = `{"frozen_cars":3,"limits":[{"option":"sunroof","at_most":1,"in_any":2}]}`
+    expect manager.put("/stations/roof", roof).status() == 204
+    freeze(manager, "seats", frozen_seats)
+    scheduler = appoint(manager, "sam", `{"role":"scheduler"}`)
+    expect order_with(scheduler, "A B C D E F G H", id => id is "A" | "D" | "G").status() == 201
+    scene(Plant {
+      manager,
+      scheduler,
+      roof: represent(manager, "rosa", "roof"),
+      seats: represent(manager, "sid", "seats"),
+    })
+  })
+}
+
+fn freeze(manager: TestClient, supplier: Str, frozen_cars: Int) {
+  body = json.object().put("frozen_cars", frozen_cars).finish()
+  expect manager.put("/suppliers/{supplier}", body).status() == 204
+}
+
+test "a station's frozen stretch needs its consent, even if its spacing gets worse too" {
+  with_small_plant(frozen_seats: 0, plant => {
+    request = submit(plant, advance("G", 2))
+    turned_down = override(plant.manager, request, "roof")
+    expect turned_down.status() == 409 and turned_down.text_at("error") == "cannot_override"
+    expect turned_down.text_at("message").contains("frozen stretch")
+    expect answer(plant.roof, request, "refuse").text_at("status") == "refused"
+
+    _ = answer(plant.roof, submit(plant, advance("G", 2)), "consent")
+    expect whole_sequence(plant.roof) == "A G B C D E F H"
+  })
+}
+
+test "behind its frozen stretch, a station's refusal can be overridden" {
+  with_small_plant(frozen_seats: 0, plant => {
+    request = submit(plant, advance("G", 5))
+    expect answer(plant.roof, request, "refuse").text_at("status") == "open"
+    _ = override(plant.manager, request, "roof")
+    expect whole_sequence(plant.roof) == "A B C D G E F H"
+  })
+}
+
+test "an override lasts until the line brings the change into the station's frozen stretch" {
+  with_small_plant(frozen_seats: 8, plant => {
+    request = override(plant.manager, submit(plant, advance("G", 5)), "roof")
+    _ = launch(plant.scheduler, "A")
+    expect progress(reread(plant, request)) == `open 1 ["seats"]`
+    _ = launch(plant.scheduler, "B")
+    revised = reread(plant, request)
+    expect progress(revised) == `open 2 ["roof","seats"]`
+    expect refusal(override(plant.manager, revised, "roof")) == "409 cannot_override"
+  })
+}
+
+// A request's status, its revision and whom it's waiting for.
+fn progress(request: Reply) -> Text {
+  "{request.text_at("status")} {request.int_at("revision")} {request.json_at("waiting_for")}"
 }
 
 test "a request that no longer disturbs anyone waits for a scheduler to apply it" {
