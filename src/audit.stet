@@ -141,6 +141,14 @@ pub fn has_approval(before: State, after: State, impacts: [Impact]) -> Bool {
   impacts.all(impact => review.asks.any(ask => ask.impact == impact and ask.is_settled()))
 }
 
+// Whether the request isn't applied, or else each party whose frozen stretch it touches has
+// consented.
+pub fn respects_frozen_stretches(after: Review?) -> Bool {
+  review = after else return true
+  review.status is not :applied(_)
+    or review.asks.all(ask => not ask.impact.touches_frozen or ask.answer?.decision == :consent)
+}
+
 // Whether this write applies no request, or else gives it a consent or an override that it was
 // waiting for.
 pub fn applies_only_by_settling(before: State, after: State) -> Bool {

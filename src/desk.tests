@@ -18,6 +18,8 @@ pub data Question {
   overridden: Signer? = none,
 }
 
+fn Question.needs_consent(self) -> Bool { @touches_frozen or @worsened.is_empty() }
+
 pub data Case {
   change: Change,
   status: Text = "open",
@@ -48,7 +50,7 @@ pub fn Desk.answer(edit self, at: Size, revision: Int, party: Str, decision: Dec
   if revision != case.revision { return "outdated" }
   ask.decision = decision
   ask.answered = Signer { by: party }
-  if decision is :refuse and ask.worsened.is_empty() { case.status = "refused" }
+  if decision is :refuse and ask.needs_consent() { case.status = "refused" }
   is_last_consent = decision is :consent and case.waiting_for == [party]
   @review_again()
   if is_last_consent { _ = @apply(at) }
@@ -60,7 +62,7 @@ pub fn Desk.override(edit self, at: Size, revision: Int, station: Str, manager: 
   if case.status != "open" { return "closed" }
   if revision != case.revision { return "outdated" }
   edit ask = case.asks.first_where(ask => ask.party == station) else return "not_asked"
-  if ask.worsened.is_empty() { return "cannot_override" }
+  if ask.needs_consent() { return "cannot_override" }
   ask.overridden = Signer { by: manager }
   is_last = case.waiting_for == [station]
   @review_again()

@@ -72,10 +72,17 @@ pub fn Review.answer(edit self, revision: Int, party: Str, answer: Answer) {
       and revision == old @revision
       and (old @asks).any(ask => ask.impact.party == party))
 
-  // The answer is recorded as it was given, for that party and no other.
+  // The answer is recorded as it was given, for that party and no other. A refusal is final unless
+  // it's over spacing alone.
   claim if succeeds {
     any i, ask in old @asks {
-      ask.impact.party == party and @asks == (old @asks).with_item_at(i, Ask { ..ask, answer })
+      ask.impact.party == party
+        and @asks == (old @asks).with_item_at(i, Ask { ..ask, answer })
+        and if answer.decision is :consent or is_only_spacing(ask.impact) {
+          @status is :open
+        } else {
+          @status is :refused
+        }
     }
   }
 
@@ -92,7 +99,7 @@ pub fn Review.override(edit self, revision: Int, station: Str, signature: Signat
   claim if succeeds {
     any i, ask in old @asks {
       ask.impact.party == station
-        and ask.impact.worsened.size > 0
+        and is_only_spacing(ask.impact)
         and @asks == (old @asks).with_item_at(i, Ask { ..ask, override: signature })
     }
   }
@@ -100,6 +107,10 @@ pub fn Review.override(edit self, revision: Int, station: Str, signature: Signat
   at = @find_ask(revision, station)
   if not @asks[at].can_be_overridden() { fail Rejection.cannot_override }
   @asks[at].override = signature
+}
+
+spec fn is_only_spacing(impact: Impact) -> Bool {
+  impact.worsened.size > 0 and not impact.touches_frozen
 }
 
 // Brings the review up to date. An answer or an override is kept only if the moves and that

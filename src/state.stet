@@ -229,5 +229,12 @@ pub State is saved_state.Stored {
       "only a scheduler, or the last consent or override, applies a request",
       role is some(:scheduler) or audit.applies_only_by_settling(before, after),
     )
+
+    // This can't be a claim on `Review`, since some requests that are stored as applied break it.
+    stretches_are_respected = tx.keeps_rule(
+      "a frozen stretch is touched only with its owner's consent",
+      requests.all_changes(before.requests, (_, _, now) => audit.respects_frozen_stretches(now)),
+    )
+    proved require stretches_are_respected
   }
 }
