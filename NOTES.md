@@ -1,14 +1,13 @@
 # Notes
 
 ## Open questions
-- **How far does the manager's override reach?** The spec gives it only for spacing. So it takes the place of the consent of a station whose spacing gets worse, even if that station's frozen stretch is touched too. It never replaces a supplier's consent, or that of a station whose spacing is no worse. So a station can veto a plain car in its frozen stretch, but not a sunroof that also crowds it. The alternative is that a frozen stretch always needs consent.
 - **Must the gentlest position be found?** It can be missed. With stretches of 30, 40, 50, 60, 100 and 1,000 cars, an advance from 500 to 5 is offered 61, but not 101. A swap whose `car` is the frozen one gets no way out of that stretch. The alternative is a slower preview that tries every position, and both cars.
 
 ## Rules that must always hold
 1. Every ordered car appears exactly once, in the sequence or on hold.
 2. Cars already on the line never move.
 3. No change worsens a station's spacing without that station's consent or the plant manager's override.
-4. No change touches a station's or a supplier's frozen stretch unasked.
+4. No change touches a station's or a supplier's frozen stretch without that party's own consent.
 5. A consent counts only for what was shown to whoever gave it, and nobody answers for someone else.
 6. Everyone whom a change disturbs gets a correction notice. Replaying its moves on the old sequence gives the new one.
 7. A representative sees only the requests that ask their party, and only its notices.
@@ -19,6 +18,8 @@
 - Each window of `in_any` positions counts one violation for each car too many. That includes windows that reach back onto the line or hang over an end of the sequence, so three sunroofs in a row are three violations of "two in five".
 - A station's spacing is worse if the count rises for any one of its limits. Moving a violation elsewhere doesn't make it worse.
 - Ordering new cars needs no consent, even if they break a spacing limit at the end of the sequence.
+- A station can be overridden only if its spacing gets worse and its frozen stretch isn't touched.
+- Older data may have an open request in which a station whose stretch is touched was overridden, or had refused. Both are still shown, but the override doesn't count. The request waits for that station's consent, and a new refusal ends it.
 - A refusal ends a request, unless it's from a station that the manager could override. While a request is open, a party may change its answer.
 - Open requests are reviewed again whenever the sequence, the line or a party changes. If the request's cars have shifted, everyone is asked again. Otherwise only parties whose impact has changed are. Answers that no longer count aren't kept.
 - A station's refusal doesn't undo the manager's override, whichever came first.

@@ -49,7 +49,7 @@ call $sid GET /sequence
 | `POST /requests` | scheduler | Submits a `change`, with an optional `comment` |
 | `GET /requests?status=&from=&limit=`, `/requests/:id` | any role | A representative sees only those that ask their party. `from` is the last page's `next` |
 | `POST /requests/:id/answer` | representative | Takes the `revision` that was read, a `decision` (`consent` or `refuse`) and an optional `comment` |
-| `POST /requests/:id/override` | manager | Takes the `revision`, a `station` and a `comment` |
+| `POST /requests/:id/override` | manager | Takes the `revision`, a `station` and a `comment`. It's only for worse spacing, and gets 409 `cannot_override` if the party's frozen stretch is touched |
 | `POST /requests/:id/withdraw` | scheduler | Ends an open request |
 | `POST /requests/:id/apply` | scheduler | Applies an open request whose `waiting_for` was emptied by other changes |
 | `GET /parties/:name/notices?after=&limit=` | its representatives, schedulers, managers | The party's notices after a version, oldest first |
@@ -75,7 +75,7 @@ A request is `open`, `applied`, `refused`, `withdrawn` or `lapsed`. An error loo
 - A car on the line is never moved or removed, and a launched car takes the next position.
 - A version, a notice or a closed request never changes.
 - Only a manager sets up parties or gives out roles, except that a manager who is named in the server's settings takes their own.
-- A request is marked as applied only if each party that it asks has consented, or has been overridden over worse spacing.
+- A request is marked as applied only if each party that it asks has consented, or has been overridden over worse spacing. A party whose frozen stretch it shows as touched must have consented.
 
 **Proved of the functions that the routes call.** That the routes call them, with the right arguments, is only checked or tested as below.
 - A pull, an advance, a swap or a reinstatement neither loses a car nor doubles one, puts its cars where it was asked to, and leaves the others in their order. It's found to be impossible only if its car isn't upcoming (or on hold, to be reinstated), or its position is on the line, past the end or, for an advance, no earlier.

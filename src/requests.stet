@@ -121,7 +121,7 @@ fn explain(rejection: Rejection) -> error.Error {
       error.conflict("That isn't this request's latest revision. Read it again.", code: "outdated")
     :not_asked => error.conflict("This request doesn't disturb that party.", code: "not_asked")
     :cannot_override => error.conflict(
-      "Only a station whose spacing gets worse can be overridden.",
+      "This change touches that party's frozen stretch, which always needs its own consent.",
       code: "cannot_override",
     )
     :still_waiting =>

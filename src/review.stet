@@ -12,11 +12,14 @@ pub data Answer { decision: Decision, signature: Signature }
 // One party's part in a review.
 pub data Ask { impact: Impact, answer: Answer? = none, override: Signature? = none }
 
+// Older data may hold an override of a touched frozen stretch. That's kept, but doesn't count.
 pub fn Ask.is_settled(self) -> Bool {
   @answer?.decision == :consent or (@can_be_overridden() and @override is not none)
 }
 
-fn Ask.can_be_overridden(self) -> Bool { not @impact.worsened.is_empty() }
+fn Ask.can_be_overridden(self) -> Bool {
+  not @impact.touches_frozen and not @impact.worsened.is_empty()
+}
 
 pub type Status = open | applied(version: Int) | refused | withdrawn | lapsed(Obstacle)
 

@@ -1,6 +1,14 @@
-import ./change { Pull }
+import error
+import server/saved_state
+import ./access { Representative }
+import ./audit
+import ./change { Placement, Pull }
+import ./model { Model }
+import ./request_view { RequestView }
 import ./spacing { Limit }
+import ./state { Party, State }
 import ./survey { Worsening }
+import ./workflow
 
 const signature = Signature { name: "someone", at: Moment.epoch(), comment: "" }
 const yes = Answer { decision: :consent, signature }
@@ -68,4 +76,67 @@ test "everyone is asked again if the moves have changed" {
   review.answer(1, "seats", yes)
   review.revise(pulled_from(2), [roof(1), seats])
   expect review.revision == 2 and review.asks.all(ask => ask.answer is none)
+}
+
+// A plant as an older release stored it. Request 1 would advance G into the roof station's frozen
+// stretch, and the manager has overridden that station.
+fn older_state() -> State {
+  var model = Model { cars: ["A", "B", "C", "D", "E", "F", "G", "H"] }
+  for car in model.cars {
+    model.options[car] = if car is "A" | "D" | "G" { ["sunroof"] } else { [] }
+  }
+
+  limit = Limit { option: "sunroof", at_most: 1, in_any: 2 }
+  model.parties["roof"] = Party { kind: :station, frozen_cars: 3, limits: [limit] }
+  model.parties["seats"] = Party { kind: :supplier, frozen_cars: 8, limits: [] }
+
+  var state = model.state()
+  state.roles.put("roof", :representative(Representative { party: "roof" }))
+  state.roles.put("seats", :representative(Representative { party: "seats" }))
+  workflow.submit(edit state, "1", :advance(Placement { car: "G", to: 2 }), signature)
+  _ = state.requests.update("1", review => review.asks[0].override = signature)
+  state
+}
+
+// The party answers request 1, in a write that has to pass the rules.
+fn respond(edit state: State, party: Str, answer: Answer) {
+  before = copy state
+  var review = error.found(state.requests.get("1")), tx = saved_state.fake_tx(party, signature.at)
+  review.answer(1, party, answer)
+  workflow.save_or_apply(edit state, "1", review, signature.at)
+  saved_state.run_rules(before, state, edit tx)
+  expect tx.broken_rule is none
+}
+
+fn shown(state: State) -> RequestView { RequestView("1", error.found(state.requests.get("1"))) }
+
+test "an older override of a frozen stretch is still shown, but the station has to consent" {
+  var state = older_state()
+  if each(false, true) {
+    _ = state.requests.update("1", review => review.asks[0].answer = no)
+  }
+
+  workflow.revise_open_requests(edit state)
+  expect shown(state).status == "open" and shown(state).waiting_for == ["roof", "seats"]
+
+  respond(edit state, "seats", yes)
+  expect state.plan().upcoming.join(" ") == "A B C D E F G H"
+  respond(edit state, "roof", yes)
+  expect state.plan().upcoming.join(" ") == "A G B C D E F H"
+  expect shown(state).status == "applied" and shown(state).asks[0].overridden is not none
+}
+
+test "an older override of a frozen stretch doesn't stop the station from ending the request" {
+  var state = older_state()
+  respond(edit state, "roof", no)
+  expect shown(state).status == "refused"
+}
+
+test "a request that an older override applied reads as it did, though no write may make another" {
+  var review = error.found(older_state().requests.get("1"))
+  review.answer(1, "seats", yes)
+  review.status = :applied(1)
+  view = RequestView("1", review)
+  expect view.status == "applied" and view.waiting_for == [] and view.asks[0].overridden is not none
+  expect not audit.respects_frozen_stretches(review)
 }

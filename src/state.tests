@@ -236,10 +236,16 @@ fn revise_sample(edit state: State, moves: [Move], impacts: [Impact]) {
 
 test "an answer counts only for what was shown" {
   rule = "an answer counts only for what was shown"
-  user_id = each("rosa", "meg")
-  (from, touches_frozen) = each((5, false), (4, true))  // It showed (4, false).
-  moves = [Move { car: "d", from, to: 2 }]
-  impacts = sample_impacts().map(impact => Impact { ..impact, touches_frozen })
+  shown = sample_impacts()[0]  // for a move from 4
+  crowded = Impact { ..shown, worsened: [Worsening { ..shown.worsened[0], added_violations: 2 }] }
+  (user_id, from, impact) = each(
+    ("rosa", 5, shown),
+    ("rosa", 4, crowded),
+    ("rosa", 4, Impact { ..shown, touches_frozen: true }),
+    ("meg", 5, shown),
+    ("meg", 4, crowded),
+  )
+  (moves, impacts) = ([Move { car: "d", from, to: 2 }], [impact])
 
   expect broken_rule(user_id, state => settle_roof(edit state, user_id)) is none
   expect broken_rule(user_id, state => revise_sample(edit state, moves, impacts)) is none
@@ -294,6 +300,13 @@ test "a consent or an override doesn't cover harm that wasn't shown" {
 test "an override doesn't cover a station whose spacing is only said to get worse" {
   var before = sample_state()
   before.parties.put("roof", Party { kind: :station, frozen_cars: 1, limits: [] })
+  expect rule_broken_from(before, "meg", override_roof)
+    == "nobody is disturbed without consent or an override"
+}
+
+test "an override doesn't cover a frozen stretch that's only said to be untouched" {
+  var before = sample_state()
+  _ = before.parties.update("roof", roof => roof.frozen_cars = 1)
   expect rule_broken_from(before, "meg", override_roof)
     == "nobody is disturbed without consent or an override"
 }
