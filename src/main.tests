@@ -524,6 +524,25 @@ test "a preview's suggestion can be submitted as it is" {
   })
 }
 
+// The cars C1 to C1200 have no options, and there are six suppliers. The scene gets a scheduler.
+fn with_long_plant(scene: fn(TestClient)) {
+  with_server(() => {
+    manager = log_in("meg")
+    for cars in [30, 40, 50, 60, 100, 1_000] { freeze(manager, "supplier-{cars}", cars) }
+    scheduler = appoint(manager, "sam", `{"role":"scheduler"}`)
+    expect order(scheduler, List.filled_by(1_200, at => "C{at + 1}").join(" ")).status() == 201
+    scene(scheduler)
+  })
+}
+
+test "a preview offers the position behind each frozen stretch" {
+  with_long_plant(scheduler => {
+    preview = scheduler.post("/previews", advance("C500", 5))
+    expect column(preview, "suggestions", "change.to") == "31 41 51 61 101"
+    expect column(preview, "suggestions", "impacts.size") == "5 4 3 2 1"
+  })
+}
+
 test "a write that would go over a quota is refused" {
   with_plant(plant => {
     cars = List.filled_by(10_000 - 12, number => "{number}")
