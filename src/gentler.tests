@@ -1,6 +1,6 @@
 import random
 import ./change { Pull }
-import ./model { lone_sunroof, Model, random_plant }
+import ./model { lone_sunroof, Model, random_options, random_plant }
 import ./names { CarId }
 import ./plan { Plan, Position }
 import ./spacing { Limit }
@@ -103,4 +103,60 @@ test "by the model, each suggestion is possible, true and gentler, and none near
       expect offered.any(found => is_no_worse(found, cost))
     }
   }
+}
+
+// A plant with some 400 cars upcoming, and up to 60 more suppliers. Some of their stretches are
+// equally long, and some go past the last car.
+fn random_long_plant(edit rng: random.Rng) -> Model {
+  var model = random_plant(edit rng, most_on_line: 20, windows: [2, 3, 5, 12])
+  for _ in 0..370 { _ = model.order(random_options(edit rng)) }
+  for number in 0..rng.below(61) {
+    model.parties["{number}"] = Party {
+      kind: :supplier,
+      frozen_cars: 7 * rng.below(60),
+      limits: [],
+    }
+  }
+
+  model
+}
+
+// Whether README.md says that the upcoming car's place at `index` is tried.
+fn is_searched(model: Model, wanted: Int, index: Int) -> Bool {
+  lengths = Set.of(model.parties.values().map(party => party.frozen_cars))
+    .keys()
+    .filter(length => wanted < length <= model.cars.size - model.on_line)
+  (index - wanted).abs() <= 20 or lengths.any(length => {
+    gets_ten = lengths.count(other => other <= length) <= 20 or lengths.max() == length
+    index == length or (gets_ten and length < index < length + 10)
+  })
+}
+
+// What should be offered in place of a change that takes its `car` to `position`.
+fn gentler_than(model: Model, change: Change, position: Position) -> List<Change> {
+  original = harm(model, change) else panic("it can be made")
+  wanted = position - model.on_line - 1
+  indexes = List.filled_by(model.cars.size - model.on_line + 1, index => index)
+  var offers = List<Change>(), costs: List<(Int, Int)> = [original]
+  for index in indexes.sorted_by(index => (index - wanted).abs()) {
+    if not is_searched(model, wanted, index) { continue }
+    offer = shifted(model, change, index - wanted) else continue
+    cost = harm(model, offer) else continue
+    if is_no_worse(cost, original) and not costs.any(nearer => is_no_worse(nearer, cost)) {
+      offers.push(offer)
+      costs.push(cost)
+    }
+  }
+
+  offers
+}
+
+test "among many frozen stretches, the suggestions are just the model's" (seed: u64) {
+  var rng = random.new(seed)
+  model = random_long_plant(edit rng)
+  change = model.random_change(edit rng)
+  position = model.moves(change, model.after(change) else return)[0].to else return
+  survey = Survey(model.state())
+  offers = suggest(survey, change, change.step(survey.plan, survey.on_line))
+  expect offers.map(offer => offer.change) == gentler_than(model, change, position)
 }
