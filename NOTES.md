@@ -1,7 +1,7 @@
 # Notes
 
 ## Open questions
-- **Must the gentlest position be found?** It can be missed. With stretches of 30, 40, 50, 60, 100 and 1,000 cars, an advance from 500 to 5 is offered 61, but not 101. A swap whose `car` is the frozen one gets no way out of that stretch. The alternative is a slower preview that tries every position, and both cars.
+- **In the search for suggestions, is a stretch that runs past the last car "the longest"?** It's taken not to be, since it has no position behind it. The 10 tries go to the longest that the sequence has room for.
 
 ## Rules that must always hold
 1. Every ordered car appears exactly once, in the sequence or on hold.
@@ -27,7 +27,7 @@
 - A request lapses as soon as it can't be made, as when its car goes on the line.
 - An advance has to go to an earlier position.
 - A pulled car comes back by `reinstate`, which is reviewed like any other change.
-- A suggestion asks no more parties and adds no more violations than the change did, and does better on at least one of those. It may ask a party that the change didn't. The search covers 20 positions on each side, and the 10 behind the four nearest frozen stretches and the longest, so it can miss one. A swap keeps its `car` and gets another `other`. A pull gets none.
+- A suggestion asks no more parties and adds no more violations than the change did, and does better on at least one of those. It may ask a party that the change didn't. A swap keeps its `car` and gets another `other`. A pull gets none.
 - A car's id can't be used twice, its options can't be edited, and its order can't be canceled. An option that it lists twice counts once.
 - Options and parties have lower-case names. A party can't be deleted or change its kind, and is retired by giving it no frozen cars and no limits.
 - A person has one role, and a manager can't change their own.

@@ -67,6 +67,8 @@ A change is one of these:
 
 Positions count from 1, and include the cars on the line. A notice's `moves` give each moved car's `from` and `to`, where null means on hold. The other cars keep their order, and close up or make room.
 
+A preview's search for gentler `suggestions` has a limit, so it can miss one. It tries the 20 positions on each side of the one asked for. Of the frozen stretches that cover that position, counting equal lengths once, it tries the 10 positions behind each of the 20 shortest and the longest, and the first position behind every other. The nearest suggestion comes first, and a farther one is listed only if it's better in some way than each nearer one.
+
 A request is `open`, `applied`, `refused`, `withdrawn` or `lapsed`. An error looks like `{"error":"car_on_line","message":"…"}`. Send an `Idempotency-Key` header to make a write safe to retry. NOTES.md has the finer rules and the quotas.
 
 ## What's proved, checked and tested

@@ -7,7 +7,9 @@ import ./survey { Impact, Survey }
 // How many positions are tried on each side of the one asked for, and behind a frozen stretch.
 const tries_each_side = 20
 const tries_behind_stretch = 10
-const nearest_stretches = 4
+
+// Only these and the longest get that many tries. Any other stretch gets one.
+const shortest_stretches = 20
 
 pub data Suggestion { change: Change, impacts: List<Impact> }
 pub Suggestion is Json
@@ -105,9 +107,13 @@ fn candidates(survey: Survey, wanted: Size) -> List<Int> {
   var indexes = List<Int>()
   for index in wanted - tries_each_side..=wanted + tries_each_side { indexes.push(index) }
   for rank, end in ends {
-    if rank < nearest_stretches or rank == ends.size - 1 {
-      for index in end..end + tries_behind_stretch { indexes.push_unique(index) }
+    tries = if rank < shortest_stretches or rank == ends.size - 1 {
+      tries_behind_stretch
+    } else {
+      1
     }
+
+    for index in end..end + tries { indexes.push_unique(index) }
   }
 
   indexes.filter(index => 0 <= index <= size).sorted_by(index => (index - wanted).abs())

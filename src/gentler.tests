@@ -56,6 +56,36 @@ test "the search goes 20 positions back, where each is a little better than the 
     == List.filled_by(20, at => advance(model.cars[101], 3 + at))
 }
 
+test "10 positions are tried behind the 20 shortest stretches and the longest, and 1 behind others" {
+  (rank, tries) = each((1, 10), (20, 10), (21, 1), (22, 1), (23, 10))
+  behind = each(0, 1, 9, 10)
+
+  // Every other car has a sunroof, so the one on hold is well spaced only in the gap.
+  var model = Model {}
+  gap = rank * 30 + behind
+  for at in 0..720 {
+    distance = if at < gap { gap - 1 - at } else { at - gap }
+    _ = model.order(if distance % 2 == 1 { ["sunroof"] } else { [] })
+  }
+
+  model.options["held"] = ["sunroof"]
+  limit = Limit { option: "sunroof", at_most: 1, in_any: 2 }
+  model.parties["roof"] = Party { kind: :station, frozen_cars: 0, limits: [limit] }
+
+  // There are 23 lengths, and two suppliers have each.
+  for number in 0..46 {
+    model.parties["{number}"] = Party {
+      kind: :supplier,
+      frozen_cars: (number / 2 + 1) * 30,
+      limits: [],
+    }
+  }
+
+  (survey, change) = (Survey(model.state()), Change.reinstate(Placement { car: "held", to: 5 }))
+  offers = suggest(survey, change, change.step(survey.plan, 0)).map(offer => offer.change)
+  expect offers.has(:reinstate(Placement { car: "held", to: gap + 1 })) == (behind < tries)
+}
+
 // How many parties are asked, and how many violations are added.
 fn harm(model: Model, change: Change) -> (Int, Int)? {
   impacts = model.impacts(try model.after(change))
