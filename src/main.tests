@@ -543,6 +543,29 @@ test "a preview offers the position behind each frozen stretch" {
   })
 }
 
+test "a swap is offered a way out of a frozen stretch, whichever car is named first" {
+  with_long_plant(scheduler => {
+    preview = scheduler.post("/previews", each(swap_cars("C500", "C5"), swap_cars("C5", "C500")))
+    expect column(preview, "suggestions", "change.car") == "C500 C500 C500 C500 C500"
+    expect column(preview, "suggestions", "change.other") == "C31 C41 C51 C61 C101"
+  })
+}
+
+test "a swap's suggestions keep its first car, and then its second" {
+  with_small_plant(frozen_seats: 0, plant => {
+    preview = plant.scheduler.post("/previews", swap_cars("B", "G"))
+    expect column(preview, "suggestions", "change.car") == "B G G"
+    expect column(preview, "suggestions", "change.other") == "F A D"
+    touched = `[{"party":"roof","touches_frozen":true,"worsened":[]}]`
+    expect [0, 1, 2].map(at => preview.json_at("suggestions.{at}.impacts"))
+      == [touched, touched, "[]"]
+
+    reversed = plant.scheduler.post("/previews", swap_cars("G", "B"))
+    expect column(reversed, "suggestions", "change.car") == "G G B"
+    expect column(reversed, "suggestions", "change.other") == "A D F"
+  })
+}
+
 test "a write that would go over a quota is refused" {
   with_plant(plant => {
     cars = List.filled_by(10_000 - 12, number => "{number}")
