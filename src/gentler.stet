@@ -49,6 +49,15 @@ pub fn suggest(survey: Survey, change: Change, step: Step) -> List<Suggestion> {
   found
 }
 
+// A swap gets the same suggestions whichever car is named first.
+pub proof fn either_car_may_come_first(survey: Survey, one: Swap, other: Swap) {
+  require one.car == other.other, one.other == other.car
+  claim if Change.swap(one).step(survey.plan, survey.on_line) returns step
+      and Change.swap(other).step(survey.plan, survey.on_line) returns other_step {
+    is_permutation(suggest(survey, :swap(one), step), suggest(survey, :swap(other), other_step))
+  }
+}
+
 // Whether the change can be made, and would have just the impacts that come with it.
 spec fn Suggestion.is_honest(self, survey: Survey) -> Bool {
   @change.step(survey.plan, survey.on_line) returns step

@@ -118,19 +118,24 @@ test "by the model, each suggestion is possible, true and gentler, and none near
   survey = Survey(model.state())
   offers = suggest(survey, change, change.step(survey.plan, survey.on_line))
 
-  var offered = List<(Int, Int)>()
-  for offer in offers {
-    expect model.after(offer.change) is some(after) and offer.impacts == model.impacts(after)
-    cost = harm(model, offer.change) else panic("it can be made")
-    expect cost != original and is_no_worse(cost, original)
-    expect not offered.any(nearer => is_no_worse(nearer, cost))
-    offered.push(cost)
-  }
+  groups = wordings(change)
+    .map(wording => (wording, offers.filter(offer => offer.change.cars()[0] == wording.cars()[0])))
+  expect groups.flat_map(((_, group)) => group) == offers
+  for (wording, group) in groups {
+    var offered = List<(Int, Int)>()
+    for offer in group {
+      expect model.after(offer.change) is some(after) and offer.impacts == model.impacts(after)
+      cost = harm(model, offer.change) else panic("it can be made")
+      expect cost != original and is_no_worse(cost, original)
+      expect not offered.any(nearer => is_no_worse(nearer, cost))
+      offered.push(cost)
+    }
 
-  for offset in -20..=20 {
-    cost = harm(model, shifted(model, change, offset) else continue) else continue
-    if cost != original and is_no_worse(cost, original) {
-      expect offered.any(found => is_no_worse(found, cost))
+    for offset in -20..=20 {
+      cost = harm(model, shifted(model, wording, offset) else continue) else continue
+      if cost != original and is_no_worse(cost, original) {
+        expect offered.any(found => is_no_worse(found, cost))
+      }
     }
   }
 }
@@ -162,9 +167,17 @@ fn is_searched(model: Model, wanted: Int, index: Int) -> Bool {
   })
 }
 
-// What should be offered in place of a change that takes its `car` to `position`.
-fn gentler_than(model: Model, change: Change, position: Position) -> List<Change> {
-  original = harm(model, change) else panic("it can be made")
+// Each way to ask for the change, beginning with its own.
+fn wordings(change: Change) -> List<Change> {
+  :swap(Swap { car, other }) = change else return [change]
+  [change, :swap(Swap { car: other, other: car })]
+}
+
+// The other places that should be offered for the change's `car`.
+fn gentler_than(model: Model, change: Change) -> List<Change> {
+  (some(after), some(original)) =
+    (model.after(change), harm(model, change)) else panic("it can be made")
+  position = model.moves(change, after)[0].to else return []
   wanted = position - model.on_line - 1
   indexes = List.filled_by(model.cars.size - model.on_line + 1, index => index)
   var offers = List<Change>(), costs: List<(Int, Int)> = [original]
@@ -185,8 +198,9 @@ test "among many frozen stretches, the suggestions are just the model's" (seed: 
   var rng = random.new(seed)
   model = random_long_plant(edit rng)
   change = model.random_change(edit rng)
-  position = model.moves(change, model.after(change) else return)[0].to else return
+  if model.after(change) is none { return }
   survey = Survey(model.state())
   offers = suggest(survey, change, change.step(survey.plan, survey.on_line))
-  expect offers.map(offer => offer.change) == gentler_than(model, change, position)
+  expect offers.map(offer => offer.change)
+    == wordings(change).flat_map(wording => gentler_than(model, wording))
 }
