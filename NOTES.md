@@ -12,6 +12,7 @@
 6. Everyone whom a change disturbs gets a correction notice. Replaying its moves on the old sequence gives the new one.
 7. A representative sees only the requests that ask their party, and only its notices.
 8. A request is applied only by a scheduler, or by the last consent or override that it was waiting for. A refusal never moves a car.
+9. A swap gets the same suggestions, apart from their order, whichever car is named first.
 
 ## Other rules
 - A frozen stretch is the next `frozen_cars` cars to go on the line. It's touched if any of its positions gets a different car.
@@ -27,7 +28,7 @@
 - A request lapses as soon as it can't be made, as when its car goes on the line.
 - An advance has to go to an earlier position.
 - A pulled car comes back by `reinstate`, which is reviewed like any other change.
-- A suggestion asks no more parties and adds no more violations than the change did, and does better on at least one of those. It may ask a party that the change didn't. A swap keeps its `car` and gets another `other`. A pull gets none.
+- A suggestion asks no more parties and adds no more violations than the change did, and does better on at least one of those. It may ask a party that the change didn't. A pull gets none.
 - A car's id can't be used twice, its options can't be edited, and its order can't be canceled. An option that it lists twice counts once.
 - Options and parties have lower-case names. A party can't be deleted or change its kind, and is retired by giving it no frozen cars and no limits.
 - A person has one role, and a manager can't change their own.

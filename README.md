@@ -67,7 +67,7 @@ A change is one of these:
 
 Positions count from 1, and include the cars on the line. A notice's `moves` give each moved car's `from` and `to`, where null means on hold. The other cars keep their order, and close up or make room.
 
-A preview's search for gentler `suggestions` has a limit, so it can miss one. It tries the 20 positions on each side of the one asked for. Of the frozen stretches that cover that position, counting equal lengths once, it tries the 10 positions behind each of the 20 shortest and the longest, and the first position behind every other. The nearest suggestion comes first, and a farther one is listed only if it's better in some way than each nearer one.
+A preview's search for gentler `suggestions` has a limit, so it can miss one. It tries the 20 positions on each side of the one asked for. Of the frozen stretches that cover that position, counting equal lengths once, it tries the 10 positions behind each of the 20 shortest and the longest, and the first position behind every other. The nearest suggestion comes first, and a farther one is listed only if it's better in some way than each nearer one. For a swap, it looks for another partner for `car`, and then, separately, for `other`. Each suggestion names the car that it keeps as its `car`.
 
 A request is `open`, `applied`, `refused`, `withdrawn` or `lapsed`. An error looks like `{"error":"car_on_line","message":"…"}`. Send an `Idempotency-Key` header to make a write safe to retry. NOTES.md has the finer rules and the quotas.
 
@@ -85,7 +85,7 @@ A request is `open`, `applied`, `refused`, `withdrawn` or `lapsed`. An error loo
 - The count of violations is the sum of each window's excess.
 - The parties found for a change are exactly those whose frozen stretch it reaches or whose violations it raises, going by the stored parties, the stored options and the whole line. A station is shown just the limits that get worse, each with the true number of added violations. A change reaches a stretch exactly when one of its positions gets a different car, given that no car appears twice.
 - An answer or an override is accepted only for an open request's latest revision, and is recorded as it was given, for that party alone. A refusal is never what completes a request's approval. A revision keeps an answer or an override only if the moves and that party's impact are the same.
-- Each suggestion can be made, does the same thing to the same car, comes with its true impacts, and is gentler than the change. Finding any is only tested.
+- Each suggestion can be made, does the same thing to the same car (either one, in a swap), comes with its true impacts, and is gentler than the change. A swap gets the same ones, apart from their order, whichever car is named first. Finding any is only tested.
 - Asking for a request by its id tells a representative nothing of the requests that don't ask their party, even by a refusal, and tells someone with no role nothing of any request. This leaves out timing, and lists are only tested.
 
 **Checked on every write,** which is thrown away if it fails. These checks compare the old sequence with the new, and count violations in a way of their own.

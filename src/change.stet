@@ -15,6 +15,8 @@ pub Pull is Json
 pub Placement is Json
 pub Swap is Json
 
+pub fn Swap.reversed(self) -> Swap { Swap { car: @other, other: @car } }
+
 pub fn Change.cars(self) -> List<CarId> {
   match self {
     :pull(Pull { car }) | :advance(Placement { car, .. }) | :reinstate(Placement { car, .. }) => [
@@ -45,6 +47,11 @@ pub fn Change.step(self, plan: Plan<CarId>, on_line: Size) -> Step {
   }
 
   claim succeeds == @is_possible(plan, on_line)
+  claim if succeeds and self is :swap(Swap { car, other }) {
+    result is :swap(car_at, other_at)
+      and plan.upcoming.find(car) == car_at
+      and plan.upcoming.find(other) == other_at
+  }
 
   match self {
     :pull(Pull { car }) => :pull(index_of_car(plan, car))

@@ -2,7 +2,7 @@
 import json { Json }
 import ./change { Change, Placement, Swap }
 import ./plan { Step }
-import ./survey { Impact, Survey }
+import ./survey { Impact, Survey, swap_is_symmetric }
 
 // How many positions are tried on each side of the one asked for, and behind a frozen stretch.
 const tries_each_side = 20
@@ -14,9 +14,27 @@ const shortest_stretches = 20
 pub data Suggestion { change: Change, impacts: List<Impact> }
 pub Suggestion is Json
 
-// The nearest comes first, and a farther one is offered only if it's better in some way than each
-// nearer one. `step` is the change's own.
+// A swap gets new partners for its `car`, and then for its `other`. `step` is the change's own.
 pub fn suggest(survey: Survey, change: Change, step: Step) -> List<Suggestion> {
+  claim identical(result[..], match (change, step) {
+    (:swap(cars), :swap(car_at, other_at)) =>
+      search(survey, change, step) + search(survey, :swap(cars.reversed()), :swap(other_at, car_at))
+    else => search(survey, change, step)[..]
+  })
+
+  claim if survey.impacts(step) returns asked {
+    every offer in result { is_gentler(offer.impacts, asked) }
+  }
+
+  for_car = search(survey, change, step)
+  (:swap(cars), :swap(car_at, other_at)) = (change, step) else return for_car
+  proof swap_is_symmetric(survey, car_at, other_at)
+  for_car + search(survey, :swap(cars.reversed()), :swap(other_at, car_at))
+}
+
+// Finds other places for the change's `car`. The nearest comes first, and a farther one is offered
+// only if it's better in some way than each nearer one.
+fn search(survey: Survey, change: Change, step: Step) -> List<Suggestion> {
   claim every offer in result {
     offer.is_honest(survey) and is_same_wish(offer.change, change)
   }
@@ -53,8 +71,10 @@ pub fn suggest(survey: Survey, change: Change, step: Step) -> List<Suggestion> {
 pub proof fn either_car_may_come_first(survey: Survey, one: Swap, other: Swap) {
   require one.car == other.other, one.other == other.car
   claim if Change.swap(one).step(survey.plan, survey.on_line) returns step
-      and Change.swap(other).step(survey.plan, survey.on_line) returns other_step {
-    is_permutation(suggest(survey, :swap(one), step), suggest(survey, :swap(other), other_step))
+      and Change.swap(other).step(survey.plan, survey.on_line) returns other_step
+      and suggest(survey, :swap(one), step) returns offers
+      and suggest(survey, :swap(other), other_step) returns other_offers {
+    is_permutation(offers, other_offers)
   }
 }
 

@@ -39,7 +39,11 @@ test "positions on both sides are offered, while each is better in some way than
 
 test "a swap is offered another partner, and a held car another place" {
   expect suggested(:swap(Swap { car: "150", other: "104" }))
-    == ["105", "102"].map(other => Change.swap(Swap { car: "150", other }))
+    == [
+      Swap { car: "150", other: "105" },
+      Swap { car: "150", other: "102" },
+      Swap { car: "104", other: "149" },
+    ].map(cars => Change.swap(cars))
   expect suggested(:reinstate(Placement { car: "0", to: 104 }))
     == [105, 106].map(to => Change.reinstate(Placement { car: "0", to }))
 }

@@ -67,16 +67,9 @@ fn Stake.impact(self, step: Step) -> Impact {
   claim @is_told(result, step)
   claim result.worsened.is_empty() == not @tracks.any(track => track.is_worsened(step))
 
-  var worsened = List<Worsening>()
-  for done, track in @tracks {
-    invariant lists_worsened(worsened, @tracks[..done], step)
-
-    added_violations = track.added_violations(step)
-    if added_violations > 0 {
-      worsened.push(Worsening { limit: track.limit, added_violations })
-    }
-  }
-
+  worsened = @tracks
+    .map(track => Worsening { limit: track.limit, added_violations: track.added_violations(step) })
+    .filter(one => one.added_violations > 0)
   Impact { party: @party, touches_frozen: step.undisturbed() < @frozen_cars, worsened }
 }
 

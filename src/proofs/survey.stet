@@ -105,3 +105,32 @@ proof fn track_sees_true_rise(track: Track, state: State, plan: Plan<CarId>, ste
     )
   }
 }
+
+pub proof fn swap_is_symmetric(survey: Survey, one: Size, other: Size) {
+  claim if survey.impacts(:swap(one, other)) returns forward
+      and survey.impacts(:swap(other, one)) returns backward {
+    forward == backward
+  }
+
+  unfold Survey.impacts
+  prove every stake in survey.stakes {
+    if stake.impact(:swap(one, other)) returns forward
+        and stake.impact(:swap(other, one)) returns backward {
+      forward == backward
+    }
+  } by {
+    stake_is_symmetric(stake, one, other)
+  }
+}
+
+proof fn stake_is_symmetric(stake: Stake, one: Size, other: Size) {
+  claim if stake.impact(:swap(one, other)) returns forward
+      and stake.impact(:swap(other, one)) returns backward {
+    forward == backward
+  }
+
+  unfold Stake.impact
+  prove every track in stake.tracks {
+    track.rise(:swap(one, other)) == track.rise(:swap(other, one))
+  }
+}
