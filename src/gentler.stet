@@ -125,7 +125,7 @@ fn target(step: Step) -> Size? {
   }
 }
 
-// The indexes worth trying, nearest first. Each try reads the whole sequence once for each limit,
+// The indexes worth trying, nearest first. A try may read the whole sequence once for each limit,
 // so these are just the ones around `wanted`, and those where frozen stretches run out.
 fn candidates(survey: Survey, wanted: Size) -> List<Int> {
   size = survey.plan.upcoming.size

@@ -37,6 +37,27 @@ pub fn violations(limit: Limit, has_option: [Bool], on_line: Size) -> Int {
   total
 }
 
+// Puts another car at index `at`, and returns how many violations that adds. It reads only the cars
+// that share a window with that one.
+pub fn replace_car(
+  limit: Limit,
+  edit has_option: [Bool],
+  on_line: Size,
+  at: Size,
+  car: Bool,
+) -> Int {
+  require on_line <= at < has_option.size
+  claim has_option == (old has_option).with_item_at(at, car)
+  claim result
+    == total_excess(limit, has_option, on_line) - total_excess(limit, old has_option, on_line)
+
+  (start, end) = (max(at - limit.in_any, 0), min(at + limit.in_any, has_option.size))
+  proof only_near_cars_matter(limit, has_option, on_line, at, car, has_option.size + limit.in_any)
+  before = violations(limit, has_option[start..end], 0)
+  has_option[at] = car
+  violations(limit, has_option[start..end], 0) - before
+}
+
 pub spec fn total_excess(limit: Limit, has_option: [Bool], on_line: Int) -> Int {
   range_list(0, has_option.size + limit.in_any).sum(at => excess(limit, has_option, on_line, at))
 }

@@ -4,7 +4,9 @@ part proofs/survey
 import json { Json }
 import ./names { CarId }
 import ./plan { order_after, Plan, rearranged, Step }
-import ./spacing { Limit, longest_window, older_cars_are_history, total_excess, violations }
+import ./spacing {
+  Limit, longest_window, older_cars_are_history, replace_car, total_excess, violations,
+}
 import ./state { Party, State }
 
 pub data Worsening { limit: Limit, added_violations: Int }
@@ -89,6 +91,14 @@ fn Track.new(limit: Limit, has_option: [Bool], first_upcoming: Size, first_held:
 
 fn Track.added_violations(self, step: Step) -> Int {
   claim result == @rise(step)
+
+  // A preview tries twice as many swaps as other steps, so they don't recount the whole sequence.
+  if step is :swap(one, other) {
+    var cars = @recent + @plan.upcoming
+    added = replace_car(@limit, edit cars, @recent.size, @recent.size + one, @plan.upcoming[other])
+    return added
+      + replace_car(@limit, edit cars, @recent.size, @recent.size + other, @plan.upcoming[one])
+  }
 
   violations(@limit, @recent + rearranged(@plan, step).upcoming, @recent.size) - @violations
 }

@@ -42,12 +42,14 @@ fn sign_in(route: Url, name: Str) -> web.Client {
 // Names are as long as they can be, and differ only at the end, which makes them slow to compare.
 fn name(number: Int) -> Text { number.zero_pad(40) }
 
+// No two stretches are equally long, so a preview has to look behind each one.
 fn set_up_parties(manager: web.Client) {
   for number in 0..100 {
     limit = json.object().put("option", name(number)).put("at_most", 40).put("in_any", 100).finish()
     station = "\{\"frozen_cars\":{100 + number * 90},\"limits\":[{limit}]\}"
     _ = call(manager, "PUT", "/stations/{name(number)}", station)
-    _ = call(manager, "PUT", "/suppliers/{name(100 + number)}", `{"frozen_cars":9000}`)
+    supplier = json.object().put("frozen_cars", 9_011 + number).finish()
+    _ = call(manager, "PUT", "/suppliers/{name(100 + number)}", supplier)
   }
 }
 
@@ -62,6 +64,17 @@ fn order_cars(scheduler: web.Client, first: Int, count: Size) {
 
 fn advance(car: Int, to: Int) -> Text {
   json.object().put("kind", "advance").put("car", name(car)).put("to", to).finish()
+}
+
+fn swap_cars(car: Int, other: Int) -> Text {
+  json.object().put("kind", "swap").put("car", name(car)).put("other", name(other)).finish()
+}
+
+fn check_preview(scheduler: web.Client, change: Str) {
+  started = Clock.monotonic()
+  preview = call(scheduler, "POST", "/previews", change)
+  if Clock.monotonic() - started >= 3s { panic("a preview took 3 seconds or more") }
+  if preview.at("impacts").items().count() != 199 { panic("a party wasn't asked") }
 }
 
 fn submit(scheduler: web.Client, change: Str) -> json.Doc {
@@ -84,8 +97,9 @@ fn main() {
     submit(scheduler, json.object().put("kind", "pull").put("car", name(car_count + 1)).finish())
   if pulled.at("status").text() != "applied" { panic("a harmless change wasn't applied") }
 
-  preview = call(scheduler, "POST", "/previews", advance(car_count, 50))
-  if preview.at("impacts").items().count() != 199 { panic("a party wasn't asked") }
+  check_preview(scheduler, advance(car_count, 50))
+  check_preview(scheduler, swap_cars(50, car_count))
+  check_preview(scheduler, swap_cars(30, 60))  // Every stretch covers both, which is the most work.
   _ = call(scheduler, "GET", "/spacing")
   _ = call(scheduler, "GET", "/parties")
 
