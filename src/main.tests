@@ -424,6 +424,29 @@ test "an override lasts until the line brings the change into the station's froz
   })
 }
 
+test "a consent outlasts its giver's role, and the scheduler's" {
+  with_small_plant(frozen_seats: 8, plant => {
+    request = answer(plant.seats, submit(plant, advance("G", 5)), "consent")
+    for name in ["sid", "sam"] {
+      expect plant.manager.delete("/people/{name}/role").status() == 204
+    }
+
+    later = plant.manager.get(path_of(request))
+    expect progress(later) == `open 1 ["roof"]`
+    expect later.text_at("asks.1.decision") == "consent" and later.body == request.body
+  })
+}
+
+test "an override outlasts its giver's role, and another manager's override" {
+  with_small_plant(frozen_seats: 8, plant => {
+    request = override(plant.manager, submit(plant, advance("G", 5)), "roof")
+    deputy = appoint(plant.manager, "max", `{"role":"manager"}`)
+    expect deputy.delete("/people/meg/role").status() == 204
+    expect reread(plant, request).body == request.body
+    expect override(deputy, request, "roof").text_at("asks.0.overridden.by") == "meg"
+  })
+}
+
 // A request's status, its revision and whom it's waiting for.
 fn progress(request: Reply) -> Text {
   "{request.text_at("status")} {request.int_at("revision")} {request.json_at("waiting_for")}"
