@@ -4,7 +4,7 @@
 import ./access { Role }
 import ./change { Move }
 import ./names { CarId }
-import ./review { Review }
+import ./review { Ask, Review }
 import ./spacing { Limit }
 import ./state { State }
 import ./survey { Impact, Worsening }
@@ -199,4 +199,25 @@ pub fn has_only_informed_answers(before: Review?, after: Review?) -> Bool {
 
   review.revision > earlier.revision
     and answered.all(ask => earlier.moves == review.moves and shown.has(ask.impact))
+}
+
+// Whether each override is still there, and each party that had answered still has an answer,
+// unless the moves or its impact have changed. `has_only_own_answers` says who may replace one.
+pub fn keeps_answers(before: Review?, after: Review?) -> Bool {
+  earlier = before else return true
+  review = after else return false
+  earlier.moves != review.moves or earlier.asks.all(ask => {
+    (ask.answer is none and ask.override is none)
+      or is_kept(ask_about(earlier, ask.impact), ask_about(review, ask.impact))
+  })
+}
+
+fn ask_about(review: Review, impact: Impact) -> read Ask? {
+  review.asks.first_where(ask => ask.impact == impact)
+}
+
+fn is_kept(before: read Ask?, after: read Ask?) -> Bool {
+  (some(was), some(now)) = (before, after) else return true
+  (was.answer is none or now.answer is not none)
+    and (was.override is none or now.override == was.override)
 }

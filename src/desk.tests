@@ -63,7 +63,7 @@ pub fn Desk.override(edit self, at: Size, revision: Int, station: Str, manager: 
   if revision != case.revision { return "outdated" }
   edit ask = case.asks.first_where(ask => ask.party == station) else return "not_asked"
   if ask.needs_consent() { return "cannot_override" }
-  ask.overridden = Signer { by: manager }
+  if ask.overridden is none { ask.overridden = Signer { by: manager } }
   is_last = case.waiting_for == [station]
   @review_again()
   if is_last { _ = @apply(at) }

@@ -236,5 +236,11 @@ pub State is saved_state.Stored {
       requests.all_changes(before.requests, (_, _, now) => audit.respects_frozen_stretches(now)),
     )
     proved require stretches_are_respected
+
+    answers_are_kept = tx.keeps_rule(
+      "an answer or an override stays while what it was given for does",
+      requests.all_changes(before.requests, (_, was, now) => audit.keeps_answers(was, now)),
+    )
+    proved require answers_are_kept
   }
 }

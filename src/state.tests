@@ -272,6 +272,27 @@ test "a consent isn't carried over to other moves by someone else's write" {
   }) == "an answer counts only for what was shown"
 }
 
+test "an answer or an override stays while what it was given for does" {
+  rule = "an answer or an override stays while what it was given for does"
+  var before = sample_state()
+  settle_roof(edit before, each("rosa", "meg"))
+  (user_id, moves) = (each("rosa", "meg", "sam"), [Move { car: "d", from: 4, to: 2 }])
+
+  // It makes no difference whether another party is now asked too.
+  var impacts = sample_impacts()
+  if each(false, true) {
+    impacts.push(Impact { party: "seats", touches_frozen: true, worsened: [] })
+  }
+
+  expect rule_broken_from(before, user_id, state => revise_sample(edit state, moves, impacts))
+    is none
+  expect rule_broken_from(before, user_id, state => state.requests.remove("1")) == rule
+  expect rule_broken_from(before, user_id, state => {
+    revise_sample(edit state, [], [])
+    revise_sample(edit state, moves, impacts)
+  }) == rule
+}
+
 test "a request never goes back to a revision that it has had" {
   var before = sample_state()
   moves = [Move { car: "d", from: 5, to: 2 }]
