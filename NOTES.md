@@ -13,6 +13,7 @@
 7. A representative sees only the requests that ask their party, and only its notices.
 8. A request is applied only by a scheduler, or by the last consent or override that it was waiting for. A refusal never moves a car.
 9. A swap gets the same suggestions, apart from their order, whichever car is named first.
+10. An answer or an override stays until the request's moves or that party's impact change, or, for an answer, until the party gives another.
 
 ## Other rules
 - A frozen stretch is the next `frozen_cars` cars to go on the line. It's touched if any of its positions gets a different car.
@@ -23,7 +24,7 @@
 - Older data may have an open request in which a station whose stretch is touched was overridden, or had refused. Both are still shown, but the override doesn't count. The request waits for that station's consent, and a new refusal ends it.
 - A refusal ends a request, unless it's from a station that the manager could override. While a request is open, a party may change its answer.
 - Open requests are reviewed again whenever the sequence, the line or a party changes. If the request's cars have shifted, everyone is asked again. Otherwise only parties whose impact has changed are. Answers that no longer count aren't kept.
-- A station's refusal doesn't undo the manager's override, whichever came first.
+- A station's refusal doesn't undo the manager's override, whichever came first. A second override of a station gets 200, and leaves the first as it is.
 - A consent or an override outlasts its giver's role. An override can't be taken back, except by withdrawing the request.
 - A request lapses as soon as it can't be made, as when its car goes on the line.
 - An advance has to go to an earlier position.

@@ -78,13 +78,14 @@ A request is `open`, `applied`, `refused`, `withdrawn` or `lapsed`. An error loo
 - A version, a notice or a closed request never changes.
 - Only a manager sets up parties or gives out roles, except that a manager who is named in the server's settings takes their own.
 - A request is marked as applied only if each party that it asks has consented, or has been overridden over worse spacing. A party whose frozen stretch it shows as touched must have consented.
+- No write erases an answer, or erases or replaces an override, unless it leaves the request showing other moves, or another impact on that party or none.
 
 **Proved of the functions that the routes call.** That the routes call them, with the right arguments, is only checked or tested as below.
 - A pull, an advance, a swap or a reinstatement neither loses a car nor doubles one, puts its cars where it was asked to, and leaves the others in their order. It's found to be impossible only if its car isn't upcoming (or on hold, to be reinstated), or its position is on the line, past the end or, for an advance, no earlier.
 - A change's `moves` give each moved car's true old and new place, and the other cars keep their order.
 - The count of violations is the sum of each window's excess.
 - The parties found for a change are exactly those whose frozen stretch it reaches or whose violations it raises, going by the stored parties, the stored options and the whole line. A station is shown just the limits that get worse, each with the true number of added violations. A change reaches a stretch exactly when one of its positions gets a different car, given that no car appears twice.
-- An answer or an override is accepted only for an open request's latest revision, and is recorded as it was given, for that party alone. A refusal is never what completes a request's approval. A revision keeps an answer or an override only if the moves and that party's impact are the same.
+- An answer or an override is accepted only for an open request's latest revision, and is recorded as it was given, for that party alone, except that a station's first override stands. An override is accepted only for worse spacing in a station whose frozen stretch isn't touched, and any other party's refusal ends the request. A refusal is never what completes a request's approval. A revision keeps an answer or an override exactly if the moves and that party's impact are the same.
 - Each suggestion can be made, does the same thing to the same car (either one, in a swap), comes with its true impacts, and is gentler than the change. A swap gets the same ones, apart from their order, whichever car is named first. Finding any is only tested.
 - Asking for a request by its id tells a representative nothing of the requests that don't ask their party, even by a refusal, and tells someone with no role nothing of any request. This leaves out timing, and lists are only tested.
 
@@ -98,6 +99,6 @@ A request is `open`, `applied`, `refused`, `withdrawn` or `lapsed`. An error loo
 - An answer or an override is to moves and an impact that the request already showed. Any edit of those makes a new revision.
 
 **Only tested:**
-- Against a plain model: that possible changes and valid answers are accepted, that open requests are kept up to date, which answers survive a revision, and what requests, notices and the sequence say in responses. Impacts are compared with up to 250 cars on the line and windows of up to 100, and no gentler position within 20 may be missed.
+- Against a plain model: that possible changes and valid answers are accepted, that open requests are kept up to date, and what requests, notices and the sequence say in responses. Impacts are compared with up to 250 cars on the line and windows of up to 100. So is which suggestions are found, and their order, with up to 64 parties.
 - That no response, including a list's, tells a party of an open request that doesn't ask it, and that a party can't read another's notices.
-- Each role's routes, races, crashes, the quotas and the largest plant allowed.
+- Each role's routes, races, crashes, the quotas and the largest plant allowed, including how long a preview takes there.

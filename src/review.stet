@@ -97,26 +97,28 @@ pub fn Review.answer(edit self, revision: Int, party: Str, answer: Answer) {
   if answer.decision is :refuse and not @asks[at].can_be_overridden() { @status = :refused }
 }
 
+// If the station has already been overridden, the first override stands.
 pub fn Review.override(edit self, revision: Int, station: Str, signature: Signature) {
   claim if succeeds { revision == old @revision and (old @status) is :open }
   claim if succeeds {
     any i, ask in old @asks {
       ask.impact.party == station
         and is_only_spacing(ask.impact)
-        and @asks == (old @asks).with_item_at(i, Ask { ..ask, override: signature })
+        and @asks
+          == (old @asks).with_item_at(i, Ask { ..ask, override: ask.override else signature })
     }
   }
 
   at = @find_ask(revision, station)
   if not @asks[at].can_be_overridden() { fail Rejection.cannot_override }
-  @asks[at].override = signature
+  if @asks[at].override is none { @asks[at].override = signature }
 }
 
 spec fn is_only_spacing(impact: Impact) -> Bool {
   impact.worsened.size > 0 and not impact.touches_frozen
 }
 
-// Brings the review up to date. An answer or an override is kept only if the moves and that
+// Brings the review up to date. An answer or an override is kept exactly if the moves and that
 // party's impact are still just what it was given for.
 pub fn Review.revise(edit self, moves: [Move], impacts: [Impact]) {
   require @status is :open
@@ -124,6 +126,13 @@ pub fn Review.revise(edit self, moves: [Move], impacts: [Impact]) {
   claim every ask in @asks {
     if ask.answer is not none or ask.override is not none {
       old @moves == moves and (old @asks).has(ask)
+    }
+  }
+
+  claim every impact in impacts {
+    if old @moves == moves
+        and (old @asks).first_where(ask => ask.impact == impact) is some(earlier) {
+      @asks.first_where(ask => ask.impact == impact) == some(earlier)
     }
   }
 

@@ -1,5 +1,6 @@
 // How requests act on the stored sequence, and how the sequence acts back on those still open.
 import error
+import ./audit
 import ./change { Change, moves }
 import ./names { CarId }
 import ./plan { Position, rearranged, Step }
@@ -84,6 +85,9 @@ pub fn revise_open_requests(edit state: State) {
 }
 
 fn brought_up_to_date(take review: Review, survey: Survey) -> Review {
+  claim (old review).status is :open and result.status is not :applied(_)
+  claim audit.keeps_answers(old review, result)
+
   step = review.change.step(survey.plan, survey.on_line) catch obstacle {
     review.lapse(obstacle)
     return review
