@@ -2,6 +2,7 @@
 
 ## Open questions
 - **In the search for suggestions, is a stretch that runs past the last car "the longest"?** It's taken not to be, since it has no position behind it. The 10 tries go to the longest that the sequence has room for.
+- **Should a second override of a station replace the first?** It's taken not to, since rule 10 lets only an answer be replaced. So a manager can't correct an override's comment.
 
 ## Rules that must always hold
 1. Every ordered car appears exactly once, in the sequence or on hold.

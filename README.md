@@ -78,7 +78,7 @@ A request is `open`, `applied`, `refused`, `withdrawn` or `lapsed`. An error loo
 - A version, a notice or a closed request never changes.
 - Only a manager sets up parties or gives out roles, except that a manager who is named in the server's settings takes their own.
 - A request is marked as applied only if each party that it asks has consented, or has been overridden over worse spacing. A party whose frozen stretch it shows as touched must have consented.
-- No write erases an answer, or erases or replaces an override, unless it leaves the request showing other moves, or another impact on that party or none.
+- No write erases an answer, or erases or replaces an override, while the request still shows the same moves and the same impact on that party.
 
 **Proved of the functions that the routes call.** That the routes call them, with the right arguments, is only checked or tested as below.
 - A pull, an advance, a swap or a reinstatement neither loses a car nor doubles one, puts its cars where it was asked to, and leaves the others in their order. It's found to be impossible only if its car isn't upcoming (or on hold, to be reinstated), or its position is on the line, past the end or, for an advance, no earlier.
@@ -99,6 +99,6 @@ A request is `open`, `applied`, `refused`, `withdrawn` or `lapsed`. An error loo
 - An answer or an override is to moves and an impact that the request already showed. Any edit of those makes a new revision.
 
 **Only tested:**
-- Against a plain model: that possible changes and valid answers are accepted, that open requests are kept up to date, and what requests, notices and the sequence say in responses. Impacts are compared with up to 250 cars on the line and windows of up to 100. So is which suggestions are found, and their order, with up to 64 parties.
+- Against a plain model: that possible changes and valid answers are accepted, that open requests are kept up to date, and what requests, notices and the sequence say in responses. Impacts are compared with up to 250 cars on the line and windows of up to 100. Suggestions and their order are compared with up to 64 parties.
 - That no response, including a list's, tells a party of an open request that doesn't ask it, and that a party can't read another's notices.
 - Each role's routes, races, crashes, the quotas and the largest plant allowed, including how long a preview takes there.
