@@ -1,8 +1,7 @@
 # Notes
 
 ## Open questions
-- **In the search for suggestions, is a stretch that runs past the last car "the longest"?** It's taken not to be, since it has no position behind it. The 10 tries go to the longest that the sequence has room for.
-- **Should a second override of a station replace the first?** It's taken not to, since rule 10 lets only an answer be replaced. So a manager can't correct an override's comment.
+None.
 
 ## Rules that must always hold
 1. Every ordered car appears exactly once, in the sequence or on hold.
@@ -15,6 +14,9 @@
 8. A request is applied only by a scheduler, or by the last consent or override that it was waiting for. A refusal never moves a car.
 9. A swap gets the same suggestions, apart from their order, whichever car is named first.
 10. An answer or an override stays until the request's moves or that party's impact change, or, for an answer, until the party gives another.
+11. A batch is applied whole or not at all. Nobody ever sees it half made, even after a crash.
+12. A batch leaves the sequence and the hold just as its changes would one after another, and replaying its moves gives that sequence.
+13. A batch asks exactly the parties that its net effect disturbs.
 
 ## Other rules
 - A frozen stretch is the next `frozen_cars` cars to go on the line. It's touched if any of its positions gets a different car.
@@ -25,13 +27,17 @@
 - Older data may have an open request in which a station whose stretch is touched was overridden, or had refused. Both are still shown, but the override doesn't count. The request waits for that station's consent, and a new refusal ends it.
 - A refusal ends a request, unless it's from a station that the manager could override. While a request is open, a party may change its answer.
 - Open requests are reviewed again whenever the sequence, the line or a party changes. If the request's cars have shifted, everyone is asked again. Otherwise only parties whose impact has changed are. Answers that no longer count aren't kept.
-- A station's refusal doesn't undo the manager's override, whichever came first. A second override of a station gets 200, and leaves the first as it is.
+- A station's refusal doesn't undo the manager's override, whichever came first. A station's first override stands: a second gets 200 and changes nothing, so a manager can't correct an override's comment.
 - A consent or an override outlasts its giver's role. An override can't be taken back, except by withdrawing the request.
-- A request lapses as soon as it can't be made, as when its car goes on the line.
+- A request lapses as soon as it can't be made, as when its car goes on the line. A batch lapses whole, even if that car would have ended up where it began.
+- A batch that would only reorder the hold leaves the sequence as it is, so it has no effect.
+- A held car that a batch reinstates and pulls again has a move from null to null, and goes to the end of the hold.
+- A batch of one change is still a batch, so its 409 says "change 1", and it can have a `lapsed_change`.
 - An advance has to go to an earlier position.
 - A pulled car comes back by `reinstate`, which is reviewed like any other change.
-- A suggestion asks no more parties and adds no more violations than the change did, and does better on at least one of those. It may ask a party that the change didn't. A pull gets none.
+- A suggestion asks no more parties and adds no more violations than the change did, and does better on at least one of those. It may ask a party that the change didn't. A pull gets none, and nor does a batch that ends in one.
+- In the search for suggestions, a stretch that runs past the last car isn't "the longest", since it has no position behind it. For a batch, that's the last car once its earlier changes are made.
 - A car's id can't be used twice, its options can't be edited, and its order can't be canceled. An option that it lists twice counts once.
 - Options and parties have lower-case names. A party can't be deleted or change its kind, and is retired by giving it no frozen cars and no limits.
 - A person has one role, and a manager can't change their own.
-- Quotas: 10,000 cars upcoming or on hold, 50 options a car, 200 parties, 100 limits in all, 100 cars in a limit's window, 100 open requests, 40 characters in an id or a name, 500 bytes in a comment, and 4 MiB in one order. At those sizes, a preview takes under 3 seconds.
+- Quotas: 10,000 cars upcoming or on hold, 50 options a car, 200 parties, 100 limits in all, 100 cars in a limit's window, 100 open requests, of which a batch is one, 100 changes in a batch, 40 characters in an id or a name, 500 bytes in a comment, and 4 MiB in one order. At those sizes, a preview or a write takes under 3 seconds.
