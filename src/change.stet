@@ -2,6 +2,7 @@
 part proofs/change
 
 import json { Json }
+import ./draft { Draft }
 import ./names { CarId }
 import ./plan { Plan, Position, rearranged, Step }
 
@@ -18,6 +19,8 @@ pub Swap is Json
 pub fn Swap.reversed(self) -> Swap { Swap { car: @other, other: @car } }
 
 pub fn Change.cars(self) -> List<CarId> {
+  claim every car: CarId { result.has(car) == @names(car) }
+
   match self {
     :pull(Pull { car }) | :advance(Placement { car, .. }) | :reinstate(Placement { car, .. }) => [
       car,
@@ -35,18 +38,19 @@ pub type Obstacle =
   | position_not_earlier
   | position_past_end
 
-// `on_line` is how many cars come before the plan. The change's cars must have been ordered.
-pub fn Change.step(self, plan: Plan<CarId>, on_line: Size) -> Step {
+// The change's cars must have been ordered.
+pub fn Change.step(self, draft: Draft) -> Step {
+  spec plan = draft.plan
   claim if succeeds {
-    plan.allows(result) and @is_made(plan, rearranged(plan, result), on_line)
+    plan.allows(result) and @is_made(plan, rearranged(plan, result), draft.on_line)
   }
 
-  // No other car is moved. With the claim of `moves`, that means that the rest keep their order.
-  claim if succeeds {
-    every move in moves(plan, on_line, result) { @names(move.car) }
+  // No other car is moved.
+  claim if succeeds { others_are_in_order(plan, rearranged(plan, result), @cars()) } by {
+    if succeeds { others_keep_order(plan, result, @cars()) }
   }
 
-  claim succeeds == @is_possible(plan, on_line)
+  claim succeeds == @is_possible(plan, draft.on_line)
   claim if succeeds and self is :swap(Swap { car, other }) {
     result is :swap(car_at, other_at)
       and plan.upcoming.find(car) == car_at
@@ -54,17 +58,18 @@ pub fn Change.step(self, plan: Plan<CarId>, on_line: Size) -> Step {
   }
 
   match self {
-    :pull(Pull { car }) => :pull(index_of_car(plan, car))
-    :swap(Swap { car, other }) => :swap(index_of_car(plan, car), index_of_car(plan, other))
+    :pull(Pull { car }) => :pull(index_of_car(draft, car))
+    :swap(Swap { car, other }) => :swap(index_of_car(draft, car), index_of_car(draft, other))
     :advance(placement) => {
-      (from, to) = (index_of_car(plan, placement.car), index_of_position(placement.to, on_line))
+      (from, to) =
+        (index_of_car(draft, placement.car), index_of_position(placement.to, draft.on_line))
       if to >= from { fail Obstacle.position_not_earlier }
       :advance(from, to)
     }
     :reinstate(placement) => {
-      held_at = plan.held.find(placement.car) else fail Obstacle.car_not_on_hold
-      to = index_of_position(placement.to, on_line)
-      if to > plan.upcoming.size { fail Obstacle.position_past_end }
+      held_at = draft.find_held(placement.car) else fail Obstacle.car_not_on_hold
+      to = index_of_position(placement.to, draft.on_line)
+      if to > draft.upcoming_count() { fail Obstacle.position_past_end }
       :reinstate(held_at, to)
     }
   }
@@ -107,9 +112,9 @@ spec fn is_upcoming(plan: Plan<CarId>, car: CarId) -> Bool {
   plan.upcoming.has(car) and not plan.held.has(car)
 }
 
-fn index_of_car(plan: Plan<CarId>, car: CarId) -> Size {
-  if plan.held.has(car) { fail Obstacle.car_on_hold }
-  plan.upcoming.find(car) else fail Obstacle.car_on_line
+fn index_of_car(draft: Draft, car: CarId) -> Size {
+  if draft.find_held(car) is not none { fail Obstacle.car_on_hold }
+  draft.find_upcoming(car) else fail Obstacle.car_on_line
 }
 
 fn index_of_position(position: Position, on_line: Size) -> Size {
@@ -122,46 +127,26 @@ fn index_of_position(position: Position, on_line: Size) -> Size {
 pub data Move { car: CarId, from: Position?, to: Position? }
 pub Move is Json { writes_null = true }
 
-pub fn moves(plan: Plan<CarId>, on_line: Size, step: Step) -> List<Move> {
-  require plan.allows(step)
-  claim tell_whole_change(result, plan, rearranged(plan, step), on_line) by {
-    others_keep_order(plan, step, result)
+pub fn Change.moves(self, before: Draft, after: Draft) -> List<Move> {
+  claim result.map(move => move.car) == @cars()
+  claim every move in result {
+    is_at(before.plan, before.on_line, move.car, move.from)
+      and is_at(after.plan, after.on_line, move.car, move.to)
   }
 
-  first = on_line + 1
-  match step {
-    :pull(from) => [Move { car: plan.upcoming[from], from: first + from, to: none }]
-    :advance(from, to) => [Move { car: plan.upcoming[from], from: first + from, to: first + to }]
-    :swap(one, other) => [
-      Move { car: plan.upcoming[one], from: first + one, to: first + other },
-      Move { car: plan.upcoming[other], from: first + other, to: first + one },
-    ]
-    :reinstate(held_at, to) => [Move { car: plan.held[held_at], from: none, to: first + to }]
-  }
-}
-
-// Whether someone who knows `before` can work out `after` from the moves: each car leaves and
-// arrives where its move says, and the others keep their order.
-spec fn tell_whole_change(
-  told: [Move],
-  before: Plan<CarId>,
-  after: Plan<CarId>,
-  on_line: Int,
-) -> Bool {
-  (every move in told {
-    is_at(before, on_line, move.car, move.from) and is_at(after, on_line, move.car, move.to)
-  })
-    and unmoved(after.upcoming, told) == unmoved(before.upcoming, told)
-    and unmoved(after.held, told) == unmoved(before.held, told)
+  @cars().map(car => Move { car, from: before.position_of(car), to: after.position_of(car) })
 }
 
 spec fn is_at(plan: Plan<CarId>, on_line: Int, car: CarId, place: Position?) -> Bool {
   match place {
     some(position) => plan.upcoming.get(position - on_line - 1) == some(car)
-    none => plan.held.has(car)
+    none => not plan.upcoming.has(car)
   }
 }
 
-spec fn unmoved(cars: [CarId], told: [Move]) -> [CarId] {
-  cars.filter(car => not told.any(move => move.car == car))
+spec fn others_are_in_order(before: Plan<CarId>, after: Plan<CarId>, moved: [CarId]) -> Bool {
+  unmoved(after.upcoming, moved) == unmoved(before.upcoming, moved)
+    and unmoved(after.held, moved) == unmoved(before.held, moved)
 }
+
+spec fn unmoved(cars: [CarId], moved: [CarId]) -> [CarId] { cars.filter(car => not moved.has(car)) }

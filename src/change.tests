@@ -1,9 +1,11 @@
 // Ten cars are on the line, so "a" is at position 11.
-const sample = Plan<CarId> { upcoming: ["a", "b", "c", "d"], held: ["x"] }
+fn sample() -> Draft {
+  Draft(Plan<CarId> { upcoming: ["a", "b", "c", "d"], held: ["x"] }, 10)
+}
 
 // The upcoming cars after a change, and then those on hold.
 fn after(change: Change) -> Text {
-  changed = rearranged(sample, change.step(sample, 10))
+  changed = sample().after(change.step(sample())).to_plan()
   "{changed.upcoming.join("")}/{changed.held.join("")}"
 }
 
@@ -32,10 +34,15 @@ test "a change that makes no sense says why" {
   })) fails :position_past_end
 }
 
+fn moves(change: Change) -> List<Move> {
+  change.moves(sample(), sample().after(change.step(sample())))
+}
+
 test "moves give positions in the whole sequence" {
-  expect moves(sample, 10, :pull(1)) == [Move { car: "b", from: 12, to: none }]
-  expect moves(sample, 10, :advance(2, 0)) == [Move { car: "c", from: 13, to: 11 }]
-  expect moves(sample, 10, :reinstate(0, 4)) == [Move { car: "x", from: none, to: 15 }]
-  expect moves(sample, 10, :swap(3, 0))
+  expect moves(:pull(Pull { car: "b" })) == [Move { car: "b", from: 12, to: none }]
+  expect moves(:advance(Placement { car: "c", to: 11 })) == [Move { car: "c", from: 13, to: 11 }]
+  expect moves(:reinstate(Placement { car: "x", to: 15 }))
+    == [Move { car: "x", from: none, to: 15 }]
+  expect moves(:swap(Swap { car: "d", other: "a" }))
     == [Move { car: "d", from: 14, to: 11 }, Move { car: "a", from: 11, to: 14 }]
 }

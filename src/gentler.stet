@@ -55,7 +55,7 @@ fn search(survey: Survey, change: Change, step: Step) -> List<Suggestion> {
     }
 
     other = retargeted(survey, change, index) else continue
-    other_step = other.step(survey.plan, survey.on_line) catch _ { continue }
+    other_step = other.step(survey.draft) catch _ { continue }
     impacts = survey.impacts(other_step)
     cost = burden(impacts)
     if cost == original or not cost.is_within(original) { continue }
@@ -70,8 +70,8 @@ fn search(survey: Survey, change: Change, step: Step) -> List<Suggestion> {
 // A swap gets the same suggestions whichever car is named first.
 pub proof fn either_car_may_come_first(survey: Survey, one: Swap, other: Swap) {
   require one.car == other.other, one.other == other.car
-  claim if Change.swap(one).step(survey.plan, survey.on_line) returns step
-      and Change.swap(other).step(survey.plan, survey.on_line) returns other_step
+  claim if Change.swap(one).step(survey.draft) returns step
+      and Change.swap(other).step(survey.draft) returns other_step
       and suggest(survey, :swap(one), step) returns offers
       and suggest(survey, :swap(other), other_step) returns other_offers {
     is_permutation(offers, other_offers)
@@ -80,7 +80,7 @@ pub proof fn either_car_may_come_first(survey: Survey, one: Swap, other: Swap) {
 
 // Whether the change can be made, and would have just the impacts that come with it.
 spec fn Suggestion.is_honest(self, survey: Survey) -> Bool {
-  @change.step(survey.plan, survey.on_line) returns step
+  @change.step(survey.draft) returns step
     and survey.impacts(step) returns _
     and survey.impacts(step) == @impacts
 }
@@ -128,7 +128,7 @@ fn target(step: Step) -> Size? {
 // The indexes worth trying, nearest first. A try may read the whole sequence once for each limit,
 // so these are just the ones around `wanted`, and those where frozen stretches run out.
 fn candidates(survey: Survey, wanted: Size) -> List<Int> {
-  size = survey.plan.upcoming.size
+  size = survey.draft.upcoming_count()
   var ends =
     survey.stakes.map(stake => stake.frozen_cars).filter(end => wanted < end <= size).sorted()
   ends.dedup()
@@ -150,13 +150,13 @@ fn candidates(survey: Survey, wanted: Size) -> List<Int> {
 
 // The same change with its car going to `index`. For a swap, that means another partner.
 fn retargeted(survey: Survey, change: Change, index: Size) -> Change? {
-  to = survey.on_line + index + 1
+  to = survey.draft.on_line + index + 1
   match change {
     :pull(_) => none
     :advance(placement) => :advance(Placement { car: placement.car, to })
     :reinstate(placement) => :reinstate(Placement { car: placement.car, to })
     :swap(Swap { car, .. }) => {
-      other = try survey.plan.upcoming.get(index)
+      other = try survey.draft.upcoming_car(index)
       if other == car { none } else { :swap(Swap { car, other }) }
     }
   }

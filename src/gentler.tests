@@ -24,7 +24,8 @@ fn suggested(change: Change) -> List<Change> {
   state.parties.put("roof", Party { kind: :station, frozen_cars: 0, limits: [limit] })
   state.parties.put("seats", Party { kind: :supplier, frozen_cars: 30, limits: [] })
   state.parties.put("dashboards", Party { kind: :supplier, frozen_cars: 100, limits: [] })
-  suggest(Survey(state), change, change.step(state.plan(), 0)).map(found => found.change)
+  survey = Survey(state)
+  suggest(survey, change, change.step(survey.draft)).map(found => found.change)
 }
 
 fn advance(car: CarId, to: Int) -> Change { :advance(Placement { car, to }) }
@@ -55,7 +56,7 @@ test "nothing is offered for a harmless change, a pull, or a car that would have
 test "the search goes 20 positions back, where each is a little better than the last" {
   model = lone_sunroof(on_line: 1, back: 1)
   (survey, change) = (Survey(model.state()), advance(model.cars[101], 2))
-  offers = suggest(survey, change, change.step(survey.plan, 1))
+  offers = suggest(survey, change, change.step(survey.draft))
   expect offers.map(offer => offer.change)
     == List.filled_by(20, at => advance(model.cars[101], 3 + at))
 }
@@ -86,7 +87,7 @@ test "10 positions are tried behind the 20 shortest stretches and the longest, a
   }
 
   (survey, change) = (Survey(model.state()), Change.reinstate(Placement { car: "held", to: 5 }))
-  offers = suggest(survey, change, change.step(survey.plan, 0)).map(offer => offer.change)
+  offers = suggest(survey, change, change.step(survey.draft)).map(offer => offer.change)
   expect offers.has(:reinstate(Placement { car: "held", to: gap + 1 })) == (behind < tries)
 }
 
@@ -120,7 +121,7 @@ test "by the model, each suggestion is possible, true and gentler, and none near
   change = model.random_change(edit rng)
   original = harm(model, change) else return
   survey = Survey(model.state())
-  offers = suggest(survey, change, change.step(survey.plan, survey.on_line))
+  offers = suggest(survey, change, change.step(survey.draft))
 
   groups = wordings(change)
     .map(wording => (wording, offers.filter(offer => offer.change.cars()[0] == wording.cars()[0])))
@@ -204,7 +205,7 @@ test "among many frozen stretches, the suggestions are just the model's" (seed: 
   change = model.random_change(edit rng)
   if model.after(change) is none { return }
   survey = Survey(model.state())
-  offers = suggest(survey, change, change.step(survey.plan, survey.on_line))
+  offers = suggest(survey, change, change.step(survey.draft))
   expect offers.map(offer => offer.change)
     == wordings(change).flat_map(wording => gentler_than(model, wording))
 }

@@ -25,14 +25,6 @@ pub fn Plan.allows(self, step: Step) -> Bool {
   }
 }
 
-// How many upcoming cars come before the first that the step disturbs.
-pub fn Step.undisturbed(self) -> Size {
-  match self {
-    :pull(at) | :advance(_, at) | :reinstate(_, at) => at
-    :swap(one, other) => min(one, other)
-  }
-}
-
 pub fn rearranged<T: Copy + Owned>(plan: Plan<T>, step: Step) -> Plan<T> {
   require plan.allows(step)
   claim identical(result.upcoming[..], order_after(plan.upcoming, plan.held, step))
@@ -74,11 +66,6 @@ pub proof fn no_car_is_lost_or_doubled(plan: Plan<CarId>, step: Step, car: CarId
   claim appearances(rearranged(plan, step), car) == appearances(plan, car)
 }
 
-pub proof fn undisturbed_cars_stay(plan: Plan<CarId>, step: Step, at: Size) {
-  require plan.allows(step), at < step.undisturbed()
-  claim rearranged(plan, step).upcoming[at] == plan.upcoming[at]
-}
-
 spec fn has_no_car_twice(plan: Plan<CarId>) -> Bool {
   cars = plan.upcoming + plan.held
   every later in 0..cars.size {
@@ -86,13 +73,13 @@ spec fn has_no_car_twice(plan: Plan<CarId>) -> Bool {
   }
 }
 
-// A step is said to reach a frozen stretch exactly when one of its positions gets a different car.
-pub proof fn reached_stretches_change(plan: Plan<CarId>, step: Step, frozen_cars: Int) {
+pub proof fn every_step_has_an_effect(plan: Plan<CarId>, step: Step) {
   require plan.allows(step), has_no_car_twice(plan)
-  claim (step.undisturbed() < frozen_cars) == any at in 0..frozen_cars {
-    order_after(plan.upcoming, plan.held, step).get(at) != plan.upcoming.get(at)
+  claim order_after(plan.upcoming, plan.held, step) != plan.upcoming
+
+  first = match step {
+    :pull(at) | :advance(_, at) | :reinstate(_, at) | :swap(at, _) => at
   }
 
-  first = step.undisturbed()
   prove order_after(plan.upcoming, plan.held, step).get(first) != plan.upcoming.get(first)
 }

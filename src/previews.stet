@@ -3,7 +3,7 @@ import json { Json }
 import server/http { Request, SignedIn }
 import server/verbs { Verbs }
 import ./access
-import ./change { Change, Move, moves }
+import ./change { Change, Move }
 import ./gentler { suggest, Suggestion }
 import ./spacing { Limit }
 import ./state { database }
@@ -34,9 +34,10 @@ data Preview is Json { moves: List<Move>, impacts: List<Impact>, suggestions: Li
 fn preview(caller: SignedIn<Text>, request: Request, change: Change) -> Preview {
   database.read(request, state => {
     access.permit(state, caller.id, :look)
-    (step, survey) = (step_for(state, change), Survey(state))
+    survey = Survey(state)
+    step = step_for(state, survey.draft, change)
     Preview {
-      moves: moves(survey.plan, survey.on_line, step),
+      moves: change.moves(survey.draft, survey.draft.after(step)),
       impacts: survey.impacts(step),
       suggestions: suggest(survey, change, step),
     }

@@ -2,6 +2,7 @@
 part proofs/survey
 
 import json { Json }
+import ./draft { Draft, is_touched }
 import ./names { CarId }
 import ./plan { order_after, Plan, rearranged, Step }
 import ./spacing {
@@ -18,7 +19,7 @@ pub data Impact { party: Text, touches_frozen: Bool, worsened: List<Worsening> }
 pub Impact is Json
 
 // The plant at one moment, laid out so that many steps can be tried against it.
-pub data Survey { plan: Plan<CarId>, on_line: Size, stakes: List<Stake> }
+pub data Survey { draft: Draft, stakes: List<Stake> }
 
 // What one party has to lose.
 pub data Stake { party: Text, frozen_cars: Int, tracks: List<Track> }
@@ -35,7 +36,7 @@ pub type Track {
 pub fn Survey.new(state: State) -> Survey {
   claim result.mirrors(state)
 
-  (plan, on_line) = (state.plan(), state.line.size())
+  plan = state.plan()
   recent = state.end_of_line(longest_window)
   columns = state.limited_options(recent + plan.upcoming + plan.held)
   stakes = state.parties.all().to_list().map(((name, party)) => {
@@ -47,32 +48,37 @@ pub fn Survey.new(state: State) -> Survey {
     Stake { party: name, frozen_cars: party.frozen_cars, tracks }
   })
 
-  Survey { plan, on_line, stakes }
+  Survey { draft: Draft(plan, state.line.size()), stakes }
 }
 
 // Returns an impact for each party whose consent the step needs.
 pub fn Survey.impacts(self, step: Step) -> List<Impact> {
   claim every stake in @stakes {
-    if stake.is_disturbed(step) { result.any(impact => impact.party == stake.party) }
+    if stake.is_disturbed(@draft, step) { result.any(impact => impact.party == stake.party) }
   }
 
   claim every impact in result {
-    any stake in @stakes { stake.is_disturbed(step) and stake.is_told(impact, step) }
+    any stake in @stakes {
+      stake.is_disturbed(@draft, step) and stake.is_told(impact, @draft, step)
+    }
   }
 
+  first_difference = @draft.after(step).first_difference()
   @stakes
-    .map(stake => stake.impact(step))
+    .map(stake => stake.impact(step, first_difference))
     .filter(impact => impact.touches_frozen or not impact.worsened.is_empty())
 }
 
-fn Stake.impact(self, step: Step) -> Impact {
-  claim @is_told(result, step)
+fn Stake.impact(self, step: Step, first_difference: Size?) -> Impact {
+  claim result.party == @party and lists_worsened(result.worsened, @tracks, step)
+  claim result.touches_frozen == (first_difference is some(at) and at < @frozen_cars)
   claim result.worsened.is_empty() == not @tracks.any(track => track.is_worsened(step))
 
   worsened = @tracks
     .map(track => Worsening { limit: track.limit, added_violations: track.added_violations(step) })
     .filter(one => one.added_violations > 0)
-  Impact { party: @party, touches_frozen: step.undisturbed() < @frozen_cars, worsened }
+  touches_frozen = first_difference is some(at) and at < @frozen_cars
+  Impact { party: @party, touches_frozen, worsened }
 }
 
 fn Track.new(limit: Limit, has_option: [Bool], first_upcoming: Size, first_held: Size) -> Track {
@@ -103,8 +109,13 @@ fn Track.added_violations(self, step: Step) -> Int {
   violations(@limit, @recent + rearranged(@plan, step).upcoming, @recent.size) - @violations
 }
 
-spec fn Stake.is_disturbed(self, step: Step) -> Bool {
-  step.undisturbed() < @frozen_cars or @tracks.any(track => track.is_worsened(step))
+spec fn touches(frozen_cars: Int, draft: Draft, step: Step) -> Bool {
+  after = order_after(draft.plan.upcoming, draft.plan.held, step)
+  is_touched(frozen_cars, draft.stored.upcoming, after)
+}
+
+spec fn Stake.is_disturbed(self, draft: Draft, step: Step) -> Bool {
+  touches(@frozen_cars, draft, step) or @tracks.any(track => track.is_worsened(step))
 }
 
 spec fn Track.is_worsened(self, step: Step) -> Bool { @rise(step) > 0 }
@@ -114,9 +125,9 @@ spec fn Track.rise(self, step: Step) -> Int {
     - total_excess(@limit, @recent + @plan.upcoming, @recent.size)
 }
 
-spec fn Stake.is_told(self, impact: Impact, step: Step) -> Bool {
+spec fn Stake.is_told(self, impact: Impact, draft: Draft, step: Step) -> Bool {
   impact.party == @party
-    and impact.touches_frozen == (step.undisturbed() < @frozen_cars)
+    and impact.touches_frozen == touches(@frozen_cars, draft, step)
     and lists_worsened(impact.worsened, @tracks, step)
 }
 
@@ -136,11 +147,11 @@ spec fn lists_worsened(listed: [Worsening], tracks: [Track], step: Step) -> Bool
 // Whether each stored party has a stake, and each of its limits a track of the stored cars.
 pub spec fn Survey.mirrors(self, state: State) -> Bool {
   parties = state.parties.entries()
-  @plan == state.plan()
-    and @on_line == state.line.size()
+  @draft.stored == state.plan()
+    and @draft.on_line == state.line.size()
     and @stakes.size == parties.size
     and every at in 0..parties.size {
-      @stakes[at].mirrors(state, @plan, parties[at].0, parties[at].1)
+      @stakes[at].mirrors(state, @draft.plan, parties[at].0, parties[at].1)
     }
 }
 

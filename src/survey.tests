@@ -4,7 +4,7 @@ import ./model { lone_sunroof, Model, random_plant }
 
 fn surveyed(model: Model, change: Change) -> List<Impact> {
   survey = Survey(model.state())
-  survey.impacts(change.step(survey.plan, survey.on_line))
+  survey.impacts(change.step(survey.draft))
 }
 
 test "on a long line, the impacts agree with the model" (seed: u64) {

@@ -1,9 +1,10 @@
 // How requests act on the stored sequence, and how the sequence acts back on those still open.
 import error
 import ./audit
-import ./change { Change, moves }
+import ./change { Change }
+import ./draft { Draft }
 import ./names { CarId }
-import ./plan { Position, rearranged, Step }
+import ./plan { Position, Step }
 import ./review { Review, Signature }
 import ./state { Notice, State }
 import ./survey { Survey }
@@ -12,8 +13,10 @@ const max_open_requests = 100
 
 pub fn submit(edit state: State, id: Str, change: Change, signature: Signature) {
   if state.requests.has(id) { panic("each request gets a new id") }
-  (step, survey) = (step_for(state, change), Survey(state))
-  review = Review(change, signature, moves(survey.plan, survey.on_line, step), survey.impacts(step))
+  survey = Survey(state)
+  step = step_for(state, survey.draft, change)
+  moves = change.moves(survey.draft, survey.draft.after(step))
+  review = Review(change, signature, moves, survey.impacts(step))
   if not review.is_approved() and state.open_requests().size >= max_open_requests {
     fail error.conflict(
       "At most {max_open_requests} requests can be open.",
@@ -40,11 +43,10 @@ pub fn apply(edit state: State, id: Str, take review: Review, now: Moment) {
 
   version = state.versions.size() + 1
   review.mark_applied(version)
-  step = review.change.step(state.plan(), state.line.size()) catch _ {
-    panic("a request lapses as soon as it can't be made")
-  }
+  draft = Draft(state.plan(), state.line.size())
+  step = review.change.step(draft) catch _ { panic("a request lapses as soon as it can't be made") }
 
-  state.set_plan(rearranged(state.plan(), step))
+  state.set_plan(draft.after(step).to_plan())
   state.versions.insert(version, id)
   for ask in review.asks {
     state.notices.insert((ask.impact.party, version), Notice {
@@ -88,22 +90,22 @@ fn brought_up_to_date(take review: Review, survey: Survey) -> Review {
   claim (old review).status is :open and result.status is not :applied(_)
   claim audit.keeps_answers(old review, result)
 
-  step = review.change.step(survey.plan, survey.on_line) catch obstacle {
+  step = review.change.step(survey.draft) catch obstacle {
     review.lapse(obstacle)
     return review
   }
 
-  review.revise(moves(survey.plan, survey.on_line, step), survey.impacts(step))
+  review.revise(review.change.moves(survey.draft, survey.draft.after(step)), survey.impacts(step))
   review
 }
 
 // Fails with the response for a change that can't be made.
-pub fn step_for(state: State, change: Change) -> Step {
+pub fn step_for(state: State, draft: Draft, change: Change) -> Step {
   if not change.cars().all(car => state.cars.has(car)) {
     fail error.conflict("No such car has been ordered.", code: "unknown_car")
   }
 
-  change.step(state.plan(), state.line.size()) catch obstacle {
+  change.step(draft) catch obstacle {
     fail error.conflict(
       "That change can't be made to the sequence as it is now.",
       code: "{obstacle}",
