@@ -18,7 +18,8 @@ pub Worsening is Json
 pub data Impact { party: Text, touches_frozen: Bool, worsened: List<Worsening> }
 pub Impact is Json
 
-// The plant at one moment, laid out so that many steps can be tried against it.
+// The plant at one moment, laid out so that many steps can be tried on a draft of its plan. A step
+// is judged by the net effect: the stored sequence, against the draft once that step is made too.
 pub data Survey { draft: Draft, stakes: List<Stake> }
 
 // What one party has to lose.
@@ -28,13 +29,16 @@ pub data Stake { party: Text, frozen_cars: Int, tracks: List<Track> }
 pub type Track {
   pub readonly limit: Limit,
   recent: List<Bool>,
-  plan: Plan<Bool>,
+  stored: Frozen<Plan<Bool>>,
+  drafted: Frozen<Plan<Bool>>,
   pub readonly violations: Int,
+  drafted_violations: Int,
 }
-  claim @violations == total_excess(@limit, @recent + @plan.upcoming, @recent.size)
+  claim @violations == total_excess(@limit, @recent + @stored.upcoming, @recent.size)
+  claim @drafted_violations == total_excess(@limit, @recent + @drafted.upcoming, @recent.size)
 
 pub fn Survey.new(state: State) -> Survey {
-  claim result.mirrors(state)
+  claim result.mirrors(state) and result.draft.plan == state.plan()
 
   plan = state.plan()
   recent = state.end_of_line(longest_window)
@@ -49,6 +53,13 @@ pub fn Survey.new(state: State) -> Survey {
   })
 
   Survey { draft: Draft(plan, state.line.size()), stakes }
+}
+
+// The same plant, with another draft of its plan.
+pub fn Survey.on(self, draft: Draft) -> Survey {
+  stakes =
+    @stakes.map(stake => Stake { ..stake, tracks: stake.tracks.map(track => track.on(draft)) })
+  Survey { draft, stakes }
 }
 
 // Returns an impact for each party whose consent the step needs.
@@ -83,16 +94,24 @@ fn Stake.impact(self, step: Step, first_difference: Size?) -> Impact {
 
 fn Track.new(limit: Limit, has_option: [Bool], first_upcoming: Size, first_held: Size) -> Track {
   claim result.limit == limit and result.recent == has_option[..first_upcoming]
-  claim result.plan.upcoming == has_option[first_upcoming..first_held]
-    and result.plan.held == has_option[first_held..]
+  claim result.stored.upcoming == has_option[first_upcoming..first_held]
+    and result.stored.held == has_option[first_held..]
+  claim result.drafted == result.stored
 
   recent = copy has_option[..first_upcoming]
-  plan = Plan<Bool> {
+  stored = Frozen.of(Plan<Bool> {
     upcoming: has_option[first_upcoming..first_held],
     held: has_option[first_held..],
-  }
+  })
 
-  Track { limit, recent, plan, violations: violations(limit, recent + plan.upcoming, recent.size) }
+  count = violations(limit, recent + stored.upcoming, recent.size)
+  Track { limit, recent, stored, drafted: stored, violations: count, drafted_violations: count }
+}
+
+fn Track.on(self, draft: Draft) -> Track {
+  drafted = Frozen.of(draft.arranged(@stored.value))
+  drafted_violations = violations(@limit, @recent + drafted.upcoming, @recent.size)
+  Track { ..self, drafted, drafted_violations }
 }
 
 fn Track.added_violations(self, step: Step) -> Int {
@@ -100,13 +119,26 @@ fn Track.added_violations(self, step: Step) -> Int {
 
   // A preview tries twice as many swaps as other steps, so they don't recount the whole sequence.
   if step is :swap(one, other) {
-    var cars = @recent + @plan.upcoming
-    added = replace_car(@limit, edit cars, @recent.size, @recent.size + one, @plan.upcoming[other])
+    var cars = @recent + @drafted.upcoming, added = @drafted_violations - @violations
+    added += replace_car(
+      @limit,
+      edit cars,
+      @recent.size,
+      @recent.size + one,
+      @drafted.upcoming[other],
+    )
+    added += replace_car(
+      @limit,
+      edit cars,
+      @recent.size,
+      @recent.size + other,
+      @drafted.upcoming[one],
+    )
     return added
-      + replace_car(@limit, edit cars, @recent.size, @recent.size + other, @plan.upcoming[one])
   }
 
-  violations(@limit, @recent + rearranged(@plan, step).upcoming, @recent.size) - @violations
+  violations(@limit, @recent + rearranged(@drafted.value, step).upcoming, @recent.size)
+    - @violations
 }
 
 spec fn touches(frozen_cars: Int, draft: Draft, step: Step) -> Bool {
@@ -121,8 +153,8 @@ spec fn Stake.is_disturbed(self, draft: Draft, step: Step) -> Bool {
 spec fn Track.is_worsened(self, step: Step) -> Bool { @rise(step) > 0 }
 
 spec fn Track.rise(self, step: Step) -> Int {
-  total_excess(@limit, @recent + order_after(@plan.upcoming, @plan.held, step), @recent.size)
-    - total_excess(@limit, @recent + @plan.upcoming, @recent.size)
+  total_excess(@limit, @recent + order_after(@drafted.upcoming, @drafted.held, step), @recent.size)
+    - total_excess(@limit, @recent + @stored.upcoming, @recent.size)
 }
 
 spec fn Stake.is_told(self, impact: Impact, draft: Draft, step: Step) -> Bool {
@@ -151,25 +183,27 @@ pub spec fn Survey.mirrors(self, state: State) -> Bool {
     and @draft.on_line == state.line.size()
     and @stakes.size == parties.size
     and every at in 0..parties.size {
-      @stakes[at].mirrors(state, @draft.plan, parties[at].0, parties[at].1)
+      @stakes[at].mirrors(state, @draft, parties[at].0, parties[at].1)
     }
 }
 
-spec fn Stake.mirrors(self, state: State, plan: Plan<CarId>, name: Str, party: Party) -> Bool {
+spec fn Stake.mirrors(self, state: State, draft: Draft, name: Str, party: Party) -> Bool {
   @party == name
     and @frozen_cars == party.frozen_cars
     and @tracks.size == party.limits.size
     and every at in 0..@tracks.size {
-      @tracks[at].limit == party.limits[at] and @tracks[at].mirrors(state, plan)
+      @tracks[at].limit == party.limits[at] and @tracks[at].mirrors(state, draft)
     }
 }
 
-spec fn Track.mirrors(self, state: State, plan: Plan<CarId>) -> Bool {
+spec fn Track.mirrors(self, state: State, draft: Draft) -> Bool {
   line = launched_with(state, @limit.option)
   min(@limit.in_any - 1, line.size) <= @recent.size <= line.size
     and @recent == line[line.size - @recent.size..]
-    and @plan.upcoming == having(state, plan.upcoming, @limit.option)
-    and @plan.held == having(state, plan.held, @limit.option)
+    and @stored.upcoming == having(state, draft.stored.upcoming, @limit.option)
+    and @stored.held == having(state, draft.stored.held, @limit.option)
+    and @drafted.upcoming == having(state, draft.plan.upcoming, @limit.option)
+    and @drafted.held == having(state, draft.plan.held, @limit.option)
 }
 
 // For each car that was ever launched, whether it has the option.

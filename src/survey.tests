@@ -16,6 +16,20 @@ test "on a long line, the impacts agree with the model" (seed: u64) {
   }
 }
 
+test "after earlier changes, the impacts are those of the net effect" (seed: u64) {
+  var rng = random.new(seed)
+  model = random_plant(edit rng)
+  survey = Survey(model.state())
+  var midway = copy model, draft = copy survey.draft
+  for _ in 0..8 {
+    change = midway.random_change(edit rng)
+    midway.cars = midway.after(change) else continue
+    step = change.step(draft)
+    expect survey.on(draft).impacts(step) == model.impacts(midway.cars)
+    draft = draft.after(step)
+  }
+}
+
 test "a window of 100 reaches back 99 cars onto the line, and no further" {
   (on_line, back) = (each(100, 101, 250), each(98, 99, 100))
   model = lone_sunroof(on_line, back)

@@ -71,7 +71,7 @@ proof fn stake_sees_the_truth(
   draft: Draft,
   step: Step,
 ) {
-  require stake.mirrors(state, draft.plan, name, party)
+  require stake.mirrors(state, draft, name, party)
   claim sees_the_truth(stake, party, state, draft, step)
 
   prove every at in 0..stake.tracks.size {
@@ -82,12 +82,12 @@ proof fn stake_sees_the_truth(
 }
 
 proof fn track_sees_true_rise(track: Track, state: State, draft: Draft, step: Step) {
-  require track.mirrors(state, draft.plan)
+  require track.mirrors(state, draft)
   claim track.rise(step) == true_rise(track.limit, state, draft, step)
 
   line = launched_with(state, track.limit.option)
   older = line[..line.size - track.recent.size]
-  after = order_after(track.plan.upcoming, track.plan.held, step)
+  after = order_after(track.drafted.upcoming, track.drafted.held, step)
   prove after
     == having(state, order_after(draft.plan.upcoming, draft.plan.held, step), track.limit.option)
 
@@ -96,7 +96,7 @@ proof fn track_sees_true_rise(track: Track, state: State, draft: Draft, step: St
     older_cars_are_history(
       track.limit,
       older,
-      track.recent + track.plan.upcoming,
+      track.recent + track.stored.upcoming,
       track.recent.size,
     )
   }
