@@ -6,19 +6,56 @@ import ./draft { Draft }
 import ./names { CarId }
 import ./plan { Plan, Position, rearranged, Step }
 
-pub type Change = pull(Pull) | advance(Placement) | swap(Swap) | reinstate(Placement)
+pub type Change = pull(Pull) | advance(Placement) | swap(Swap) | reinstate(Placement) | batch(Batch)
+
+// Any change but a batch.
+pub type Single = pull(Pull) | advance(Placement) | swap(Swap) | reinstate(Placement)
+
+pub data Batch { changes: List<Single> } where 1 <= changes.size <= 100, "needs 1 to 100 changes"
 pub data Pull { car: CarId }
 pub data Placement { car: CarId, to: Position }
 pub data Swap { car: CarId, other: CarId } where car != other, "needs two different cars"
 
 pub Change is Json { tag = :member("kind") }
+pub Single is Json { tag = :member("kind") }
+pub Batch is Json
 pub Pull is Json
 pub Placement is Json
 pub Swap is Json
 
 pub fn Swap.reversed(self) -> Swap { Swap { car: @other, other: @car } }
 
+// The changes to make, in order.
+pub fn Change.singles(self) -> List<Single> {
+  claim result.size >= 1
+
+  match self {
+    :pull(pull) => [:pull(pull)]
+    :advance(placement) => [:advance(placement)]
+    :swap(cars) => [:swap(cars)]
+    :reinstate(placement) => [:reinstate(placement)]
+    :batch(batch) => batch.changes
+  }
+}
+
+// The same change, with `last` in place of its last or only one.
+pub fn Change.ending_with(self, last: Single) -> Change {
+  match (self, last) {
+    (:batch(Batch { changes }), _) =>
+      :batch(Batch { changes: changes[..changes.size - 1] + [last] })
+    (_, :pull(pull)) => :pull(pull)
+    (_, :advance(placement)) => :advance(placement)
+    (_, :swap(cars)) => :swap(cars)
+    (_, :reinstate(placement)) => :reinstate(placement)
+  }
+}
+
+// Each car that the change names, once, in the order first named.
 pub fn Change.cars(self) -> List<CarId> {
+  Set.of(@singles().flat_map(single => single.cars())).keys()
+}
+
+pub fn Single.cars(self) -> List<CarId> {
   claim every car: CarId { result.has(car) == @names(car) }
 
   match self {
@@ -37,9 +74,10 @@ pub type Obstacle =
   | position_on_line
   | position_not_earlier
   | position_past_end
+  | no_effect
 
 // The change's cars must have been ordered.
-pub fn Change.step(self, draft: Draft) -> Step {
+pub fn Single.step(self, draft: Draft) -> Step {
   spec plan = draft.plan
   claim if succeeds {
     plan.allows(result) and @is_made(plan, rearranged(plan, result), draft.on_line)
@@ -76,7 +114,7 @@ pub fn Change.step(self, draft: Draft) -> Step {
 }
 
 // Whether the change's cars have ended up where it asked for them.
-spec fn Change.is_made(self, before: Plan<CarId>, after: Plan<CarId>, on_line: Int) -> Bool {
+spec fn Single.is_made(self, before: Plan<CarId>, after: Plan<CarId>, on_line: Int) -> Bool {
   match self {
     :pull(Pull { car }) => after.held.has(car)
     :advance(Placement { car, to }) | :reinstate(Placement { car, to }) =>
@@ -88,7 +126,7 @@ spec fn Change.is_made(self, before: Plan<CarId>, after: Plan<CarId>, on_line: I
   }
 }
 
-spec fn Change.names(self, named: CarId) -> Bool {
+spec fn Single.names(self, named: CarId) -> Bool {
   match self {
     :pull(Pull { car }) | :advance(Placement { car, .. }) | :reinstate(Placement { car, .. }) =>
       named == car
@@ -96,7 +134,7 @@ spec fn Change.names(self, named: CarId) -> Bool {
   }
 }
 
-spec fn Change.is_possible(self, plan: Plan<CarId>, on_line: Int) -> Bool {
+spec fn Single.is_possible(self, plan: Plan<CarId>, on_line: Int) -> Bool {
   match self {
     :pull(Pull { car }) => is_upcoming(plan, car)
     :swap(Swap { car, other }) => is_upcoming(plan, car) and is_upcoming(plan, other)

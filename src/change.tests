@@ -4,7 +4,7 @@ fn sample() -> Draft {
 }
 
 // The upcoming cars after a change, and then those on hold.
-fn after(change: Change) -> Text {
+fn after(change: Single) -> Text {
   changed = sample().after(change.step(sample())).to_plan()
   "{changed.upcoming.join("")}/{changed.held.join("")}"
 }
@@ -35,7 +35,7 @@ test "a change that makes no sense says why" {
 }
 
 fn moves(change: Change) -> List<Move> {
-  change.moves(sample(), sample().after(change.step(sample())))
+  change.moves(sample(), sample().after(change.singles()[0].step(sample())))
 }
 
 test "moves give positions in the whole sequence" {

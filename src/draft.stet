@@ -76,6 +76,9 @@ pub fn Draft.after(self, step: Step) -> Draft {
   }
 }
 
+// Both drafts must have begun as the same one.
+pub fn Draft.has_plan_of(self, other: Draft) -> Bool { @numbers == other.numbers }
+
 // The first index at which the upcoming cars aren't the stored ones, or none if they all are.
 pub fn Draft.first_difference(self) -> Size? {
   claim (result is none) == (@plan.upcoming == @stored.upcoming)

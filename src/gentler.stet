@@ -1,6 +1,5 @@
 // Looks for positions that would disturb the plant less than the one that was asked for.
-import json { Json }
-import ./change { Change, Placement, Swap }
+import ./change { Placement, Single, Swap }
 import ./plan { Step }
 import ./survey { Impact, Survey, swap_is_symmetric }
 
@@ -11,11 +10,10 @@ const tries_behind_stretch = 10
 // Only these and the longest get that many tries. Any other stretch gets one.
 const shortest_stretches = 20
 
-pub data Suggestion { change: Change, impacts: List<Impact> }
-pub Suggestion is Json
+pub data Suggestion { change: Single, impacts: List<Impact> }
 
 // A swap gets new partners for its `car`, and then for its `other`. `step` is the change's own.
-pub fn suggest(survey: Survey, change: Change, step: Step) -> List<Suggestion> {
+pub fn suggest(survey: Survey, change: Single, step: Step) -> List<Suggestion> {
   claim identical(result[..], match (change, step) {
     (:swap(cars), :swap(car_at, other_at)) =>
       search(survey, change, step) + search(survey, :swap(cars.reversed()), :swap(other_at, car_at))
@@ -34,7 +32,7 @@ pub fn suggest(survey: Survey, change: Change, step: Step) -> List<Suggestion> {
 
 // Finds other places for the change's `car`. The nearest comes first, and a farther one is offered
 // only if it's better in some way than each nearer one.
-fn search(survey: Survey, change: Change, step: Step) -> List<Suggestion> {
+fn search(survey: Survey, change: Single, step: Step) -> List<Suggestion> {
   claim every offer in result {
     offer.is_honest(survey) and is_same_wish(offer.change, change)
   }
@@ -70,8 +68,8 @@ fn search(survey: Survey, change: Change, step: Step) -> List<Suggestion> {
 // A swap gets the same suggestions whichever car is named first.
 pub proof fn either_car_may_come_first(survey: Survey, one: Swap, other: Swap) {
   require one.car == other.other, one.other == other.car
-  claim if Change.swap(one).step(survey.draft) returns step
-      and Change.swap(other).step(survey.draft) returns other_step
+  claim if Single.swap(one).step(survey.draft) returns step
+      and Single.swap(other).step(survey.draft) returns other_step
       and suggest(survey, :swap(one), step) returns offers
       and suggest(survey, :swap(other), other_step) returns other_offers {
     is_permutation(offers, other_offers)
@@ -86,7 +84,7 @@ spec fn Suggestion.is_honest(self, survey: Survey) -> Bool {
 }
 
 // Whether they do the same thing to the same car.
-spec fn is_same_wish(offered: Change, wanted: Change) -> Bool {
+spec fn is_same_wish(offered: Single, wanted: Single) -> Bool {
   match (offered, wanted) {
     (:advance(one), :advance(other)) | (:reinstate(one), :reinstate(other)) => one.car == other.car
     (:swap(one), :swap(other)) => one.car == other.car
@@ -149,7 +147,7 @@ fn candidates(survey: Survey, wanted: Size) -> List<Int> {
 }
 
 // The same change with its car going to `index`. For a swap, that means another partner.
-fn retargeted(survey: Survey, change: Change, index: Size) -> Change? {
+fn retargeted(survey: Survey, change: Single, index: Size) -> Single? {
   to = survey.draft.on_line + index + 1
   match change {
     :pull(_) => none

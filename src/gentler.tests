@@ -1,10 +1,20 @@
 import random
-import ./change { Pull }
+import ./change { Change, Pull }
 import ./model { lone_sunroof, Model, random_options, random_plant }
 import ./names { CarId }
+import ./outcome { Outcome }
 import ./plan { Plan, Position }
 import ./spacing { Limit }
 import ./state { Car, Options, Party, State }
+
+data Offer { change: Change, impacts: List<Impact> }
+
+fn offers_for(state: State, change: Change) -> List<Offer> {
+  survey = Survey(state)
+  outcome = Outcome(change, survey.draft)
+  suggest(survey.on(outcome.midway), outcome.last, outcome.last_step)
+    .map(found => Offer { change: change.ending_with(found.change), impacts: found.impacts })
+}
 
 // Cars "1" to "200" are in order, and "0" is on hold. Suppliers freeze 30 and 100 cars. The roof
 // station takes two sunroofs in any five, and cars 101 and 102 already have them.
@@ -24,8 +34,7 @@ fn suggested(change: Change) -> List<Change> {
   state.parties.put("roof", Party { kind: :station, frozen_cars: 0, limits: [limit] })
   state.parties.put("seats", Party { kind: :supplier, frozen_cars: 30, limits: [] })
   state.parties.put("dashboards", Party { kind: :supplier, frozen_cars: 100, limits: [] })
-  survey = Survey(state)
-  suggest(survey, change, change.step(survey.draft)).map(found => found.change)
+  offers_for(state, change).map(found => found.change)
 }
 
 fn advance(car: CarId, to: Int) -> Change { :advance(Placement { car, to }) }
@@ -55,8 +64,8 @@ test "nothing is offered for a harmless change, a pull, or a car that would have
 
 test "the search goes 20 positions back, where each is a little better than the last" {
   model = lone_sunroof(on_line: 1, back: 1)
-  (survey, change) = (Survey(model.state()), advance(model.cars[101], 2))
-  offers = suggest(survey, change, change.step(survey.draft))
+  change = advance(model.cars[101], 2)
+  offers = offers_for(model.state(), change)
   expect offers.map(offer => offer.change)
     == List.filled_by(20, at => advance(model.cars[101], 3 + at))
 }
@@ -86,8 +95,8 @@ test "10 positions are tried behind the 20 shortest stretches and the longest, a
     }
   }
 
-  (survey, change) = (Survey(model.state()), Change.reinstate(Placement { car: "held", to: 5 }))
-  offers = suggest(survey, change, change.step(survey.draft)).map(offer => offer.change)
+  change = Change.reinstate(Placement { car: "held", to: 5 })
+  offers = offers_for(model.state(), change).map(offer => offer.change)
   expect offers.has(:reinstate(Placement { car: "held", to: gap + 1 })) == (behind < tries)
 }
 
@@ -102,7 +111,7 @@ fn is_no_worse(one: (Int, Int), other: (Int, Int)) -> Bool { one.0 <= other.0 an
 // The same change, with its car going `offset` places further back.
 fn shifted(model: Model, change: Change, offset: Int) -> Change? {
   match change {
-    :pull(_) => none
+    :pull(_) | :batch(_) => none
     :advance(Placement { car, to }) => advance(car, try Position.of(to + offset))
     :reinstate(Placement { car, to }) =>
       :reinstate(Placement { car, to: try Position.of(to + offset) })
@@ -120,8 +129,7 @@ test "by the model, each suggestion is possible, true and gentler, and none near
   model = random_plant(edit rng, most_on_line: 20, windows: [2, 3, 5, 12])
   change = model.random_change(edit rng)
   original = harm(model, change) else return
-  survey = Survey(model.state())
-  offers = suggest(survey, change, change.step(survey.draft))
+  offers = offers_for(model.state(), change)
 
   groups = wordings(change)
     .map(wording => (wording, offers.filter(offer => offer.change.cars()[0] == wording.cars()[0])))
@@ -204,8 +212,7 @@ test "among many frozen stretches, the suggestions are just the model's" (seed: 
   model = random_long_plant(edit rng)
   change = model.random_change(edit rng)
   if model.after(change) is none { return }
-  survey = Survey(model.state())
-  offers = suggest(survey, change, change.step(survey.draft))
+  offers = offers_for(model.state(), change)
   expect offers.map(offer => offer.change)
     == wordings(change).flat_map(wording => gentler_than(model, wording))
 }

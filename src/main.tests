@@ -60,6 +60,8 @@ fn reinstate(car: Str, to: Int) -> Text {
   json.object().put("kind", "reinstate").put("car", car).put("to", to).finish()
 }
 
+fn batch(changes: [Text]) -> Text { `{"kind":"batch","changes":[` + changes.join(",") + "]}" }
+
 // One field of each item of a reply's list, joined by spaces.
 fn column(reply: Reply, list: Str, field: Str) -> Text {
   List.filled_by(reply.int_at("{list}.size"), i => reply.text_at("{list}.{i}.{field}")).join(" ")
@@ -589,6 +591,185 @@ test "a swap's suggestions keep its first car, and then its second" {
   })
 }
 
+// The small plant, where the roof station freezes no cars, and the supplier of seats three.
+fn with_batch_plant(scene: fn(Plant)) {
+  with_small_plant(frozen_seats: 3, plant => {
+    roof = `{"frozen_cars":0,"limits":[{"option":"sunroof","at_most":1,"in_any":2}]}`
+    expect plant.manager.put("/stations/roof", roof).status() == 204
+    scene(plant)
+  })
+}
+
+// The version, the sequence and the hold.
+fn line_up(plant: Plant) -> Text {
+  page = plant.scheduler.get("/sequence?from=1")
+  "{page.int_at("version")}: {column(page, "cars", "car")} {page.json_at("on_hold")}"
+}
+
+fn notices_of(plant: Plant, party: Str) -> Reply { plant.manager.get("/parties/{party}/notices") }
+
+// As in "B 2>null, D 4>3".
+fn moves_in(reply: Reply, list: Str = "moves") -> Text {
+  List
+    .filled_by(reply.int_at("{list}.size"), at => {
+      move = "{list}.{at}"
+      "{reply.text_at("{move}.car")} {reply.json_at("{move}.from")}>{reply.json_at("{move}.to")}"
+    })
+    .join(", ")
+}
+
+test "a batch asks each party once, and makes one version with one notice for each" {
+  with_batch_plant(plant => {
+    request = submit(plant, batch([pull("B"), pull("C")]))
+    expect request.json_at("change") == batch([pull("B"), pull("C")])
+    expect moves_in(request) == "B 2>null, C 3>null"
+    expect column(request, "asks", "party") == "roof seats"
+    expect request.int_at("asks.0.worsened.0.added_violations") == 1
+    expect request.json_at("asks.1.touches_frozen") == "true"
+    expect progress(answer(plant.seats, request, "consent")) == `open 1 ["roof"]`
+    expect line_up(plant) == "0: A B C D E F G H []"
+
+    expect override(plant.manager, request, "roof").text_at("status") == "applied"
+    expect line_up(plant) == `1: A D E F G H ["B","C"]`
+    for party in ["roof", "seats"] {
+      notices = notices_of(plant, party)
+      expect notices.int_at("notices.size") == 1
+      expect moves_in(notices, "notices.0.moves") == "B 2>null, C 3>null"
+    }
+  })
+}
+
+test "spacing that's worse only midway asks nobody, and a refusal ends the whole batch" {
+  with_batch_plant(plant => {
+    change = batch([pull("B"), pull("C"), swap_cars("D", "E")])
+    request = submit(plant, change)
+    expect column(request, "asks", "party") == "seats"
+    expect moves_in(request) == "B 2>null, C 3>null, D 4>3, E 5>2"
+    expect plant.roof.get(path_of(request)).status() == 404
+    expect answer(plant.seats, request, "refuse").text_at("status") == "refused"
+    expect line_up(plant) == "0: A B C D E F G H []"
+
+    _ = answer(plant.seats, submit(plant, change), "consent")
+    expect line_up(plant) == `1: A E D F G H ["B","C"]`
+    expect notices_of(plant, "roof").int_at("notices.size") == 0
+  })
+}
+
+test "a stretch that's touched only midway asks nobody" {
+  with_batch_plant(plant => {
+    request = submit(plant, batch([pull("B"), swap_cars("E", "F"), reinstate("B", 2)]))
+    expect request.text_at("status") == "applied" and line_up(plant) == "1: A B C D F E G H []"
+    expect moves_in(request) == "B 2>2, E 5>6, F 6>5"
+    for party in ["roof", "seats"] { expect notices_of(plant, party).int_at("notices.size") == 0 }
+  })
+}
+
+test "a car that a batch names has a move, even to the position that it had" {
+  with_batch_plant(plant => {
+    request = submit(plant, batch([pull("D"), pull("F"), reinstate("F", 6)]))
+    expect request.text_at("status") == "applied" and line_up(plant) == `1: A B C E G F H ["D"]`
+    expect moves_in(request) == "D 4>null, F 6>6"
+  })
+}
+
+test "pulled cars join the hold in the order of their last pulls" {
+  with_batch_plant(plant => {
+    _ = submit(plant, batch([pull("H"), pull("G")]))
+    again = [reinstate("H", 1), pull("H")]
+    expect refusal(submit(plant, batch(again))) == "409 no_effect"
+
+    request = submit(plant, batch([pull("E"), pull("F")] + again + [reinstate("E", 1), pull("E")]))
+    expect moves_in(request) == "E 5>null, F 6>null, H null>null"
+    expect line_up(plant) == `2: A B C D ["G","F","H","E"]`
+  })
+}
+
+// What a preview of the change gets, and what a request for it gets.
+fn both_replies(plant: Plant, change: Str) -> List<Reply> {
+  [plant.scheduler.post("/previews", change), submit(plant, change)]
+}
+
+fn expect_nothing_saved(plant: Plant) {
+  expect plant.manager.get("/requests").int_at("requests.size") == 0
+  expect line_up(plant) == "0: A B C D E F G H []"
+}
+
+test "a batch gets the 409 of its first change that can't be made" {
+  with_batch_plant(plant => {
+    for (changes, code, number) in [
+      (batch([pull("E"), swap_cars("E", "F"), pull("Z")]), "car_on_hold", 2),
+      (batch([pull("E"), swap_cars("E", "Z"), pull("E")]), "unknown_car", 2),
+      (batch([pull("E"), pull("F"), reinstate("E", 8)]), "position_past_end", 3),
+      (batch([pull("B"), advance("E", 4)]), "position_not_earlier", 2),
+      (batch([reinstate("E", 1)]), "car_not_on_hold", 1),
+      (batch([reinstate("Z", 1)]), "unknown_car", 1),
+    ] {
+      for reply in both_replies(plant, changes) {
+        expect refusal(reply) == "409 {code}"
+          and reply.text_at("message").contains("change {number} ")
+      }
+    }
+
+    expect_nothing_saved(plant)
+  })
+}
+
+test "a batch has to have an effect, and 1 to 100 changes of the other kinds" {
+  with_batch_plant(plant => {
+    swap = swap_cars("E", "F")
+    for count in [2, 100] {
+      for reply in both_replies(plant, batch(List.filled(count, swap))) {
+        expect refusal(reply) == "409 no_effect"
+      }
+    }
+
+    for change in [
+      batch([]),
+      batch(List.filled(101, swap)),
+      batch([batch([swap])]),
+      batch([pull("Z"), swap_cars("E", "E")]),
+      `{"kind":"batch"}`,
+    ] {
+      for reply in both_replies(plant, change) { expect reply.status() == 400 }
+    }
+
+    expect_nothing_saved(plant)
+  })
+}
+
+test "an open batch keeps its answers, and lapses whole once a change can't be made" {
+  with_batch_plant(plant => {
+    (request, single) = (submit(plant, batch([pull("C"), pull("B")])), submit(plant, pull("B")))
+    _ = answer(plant.seats, request, "consent")
+    expect submit(plant, pull("H")).text_at("status") == "applied"
+    _ = launch(plant.scheduler, "A")
+    expect progress(reread(plant, request)) == `open 1 ["roof"]`
+
+    _ = launch(plant.scheduler, "B")
+    lapsed = reread(plant, request)
+    expect lapsed.text_at("status") == "lapsed"
+      and lapsed.text_at("lapsed_because") == "car_on_line"
+    expect lapsed.int_at("lapsed_change") == 2 and line_up(plant) == `1: A B C D E F G ["H"]`
+
+    lapsed_single = reread(plant, single)
+    expect lapsed_single.contains("lapsed_because") and not lapsed_single.contains("lapsed_change")
+  })
+}
+
+test "a batch lapses once it would change nothing" {
+  with_batch_plant(plant => {
+    change = batch([pull("B"), reinstate("B", 3)])
+    preview = plant.scheduler.post("/previews", change)
+    expect column(preview, "impacts", "party") == "seats" and preview.json_at("suggestions") == "[]"
+
+    request = submit(plant, change)
+    _ = answer(plant.seats, submit(plant, swap_cars("B", "C")), "consent")
+    lapsed = reread(plant, request)
+    expect lapsed.text_at("status") == "lapsed" and lapsed.text_at("lapsed_because") == "no_effect"
+    expect not lapsed.contains("lapsed_change")
+  })
+}
+
 test "a write that would go over a quota is refused" {
   with_plant(plant => {
     cars = List.filled_by(10_000 - 12, number => "{number}")
@@ -698,6 +879,12 @@ fn set_up_crew(name: Str) -> Customer {
     reinstate("c-{name}", 20),
     pull("backlog-19"),
     swap_cars("d-{name}", "backlog-19"),
+    batch([
+      movable,
+      pull("d-{name}"),
+      reinstate("d-{name}", 20),
+      swap_cars("d-{name}", "backlog-19"),
+    ]),
   ] {
     _ = scheduler.post("/previews", change)
     _ = submit(plant, change)
@@ -718,7 +905,8 @@ fn set_up_crew(name: Str) -> Customer {
 test "every kind of change needs a role to preview, and a scheduler to submit" {
   with_plant(plant => {
     _ = submit(plant, pull("i"))
-    change = each(pull("a"), advance("d", 1), swap_cars("a", "d"), reinstate("i", 1))
+    single = each(pull("a"), advance("d", 1), swap_cars("a", "d"), reinstate("i", 1))
+    change = each(single, batch([single]))
     stranger = sign_up("stranger")
     expect refusal(stranger.post("/previews", change)) == "403 no_role"
     expect refusal(submit_as(stranger, change)) == "403 no_role"

@@ -1,7 +1,7 @@
 // A plain model of the plant, for tests to compare against. It keeps the whole sequence in one
 // list, counts every window afresh, and uses the real code's records but none of its functions.
 import random
-import ./change { Change, Move, Placement, Pull, Swap }
+import ./change { Change, Move, Placement, Pull, Single, Swap }
 import ./names { CarId, Name }
 import ./plan { Plan }
 import ./spacing { Limit }
@@ -26,6 +26,16 @@ pub fn Model.held(self) -> List<CarId> {
   @options.keys().filter(car => not @cars.has(car)).sorted()
 }
 
+// A batch's change, as it would be asked for by itself.
+pub fn alone(single: Single) -> Change {
+  match single {
+    :pull(pull) => :pull(pull)
+    :advance(placement) => :advance(placement)
+    :swap(cars) => :swap(cars)
+    :reinstate(placement) => :reinstate(placement)
+  }
+}
+
 // The sequence after a change, or none if it can't be made.
 pub fn Model.after(self, change: Change) -> List<CarId>? {
   cars = match change {
@@ -42,19 +52,29 @@ pub fn Model.after(self, change: Change) -> List<CarId>? {
       if not @held().has(car) or to > @cars.size + 1 { return none }
       @cars[..to - 1] + [car] + @cars[to - 1..]
     }
+    :batch(batch) => {
+      var midway = copy self
+      for single in batch.changes { midway.cars = try midway.after(alone(single)) }
+      midway.cars
+    }
   }
 
   if cars != @cars and cars.first_items(@on_line) == @cars[..@on_line] { cars } else { none }
 }
 
-pub fn Model.moves(self, change: Change, after: [CarId]) -> List<Move> {
-  named: List<CarId> = match change {
+fn named_cars(change: Change) -> List<CarId> {
+  match change {
     :swap(Swap { car, other }) => [car, other]
     :pull(Pull { car }) | :advance(Placement { car, .. }) | :reinstate(Placement { car, .. }) => [
       car,
     ]
+    :batch(batch) => batch.changes.flat_map(single => named_cars(alone(single)))
   }
+}
 
+pub fn Model.moves(self, change: Change, after: [CarId]) -> List<Move> {
+  var named = List<CarId>()
+  for car in named_cars(change) { named.push_unique(car) }
   named.map(car => Move {
     car,
     from: @cars.find(car).map(at => at + 1),

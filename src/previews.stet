@@ -4,11 +4,11 @@ import server/http { Request, SignedIn }
 import server/verbs { Verbs }
 import ./access
 import ./change { Change, Move }
-import ./gentler { suggest, Suggestion }
+import ./gentler { suggest }
 import ./spacing { Limit }
 import ./state { database }
 import ./survey { Impact, Survey }
-import ./workflow { step_for }
+import ./workflow { outcome_for }
 
 pub fn add_routes(edit router: http.Router<Text>) {
   router.read("GET /spacing", show_spacing)
@@ -29,17 +29,28 @@ fn show_spacing(caller: SignedIn<Text>, request: Request) -> Spacing {
   })
 }
 
-data Preview is Json { moves: List<Move>, impacts: List<Impact>, suggestions: List<Suggestion> }
+data SuggestionView { change: Change, impacts: List<Impact> }
+data Preview is Json { moves: List<Move>, impacts: List<Impact>, suggestions: List<SuggestionView> }
 
 fn preview(caller: SignedIn<Text>, request: Request, change: Change) -> Preview {
   database.read(request, state => {
     access.permit(state, caller.id, :look)
     survey = Survey(state)
-    step = step_for(state, survey.draft, change)
+    outcome = outcome_for(state, survey.draft, change)
+    midway = survey.on(outcome.midway)
+    found: List<gentler.Suggestion> = if change is :batch(_) {
+      []
+    } else {
+      suggest(midway, outcome.last, outcome.last_step)
+    }
+
     Preview {
-      moves: change.moves(survey.draft, survey.draft.after(step)),
-      impacts: survey.impacts(step),
-      suggestions: suggest(survey, change, step),
+      moves: outcome.moves,
+      impacts: midway.impacts(outcome.last_step),
+      suggestions: found.map(offer => SuggestionView {
+        change: change.ending_with(offer.change),
+        impacts: offer.impacts,
+      }),
     }
   })
 }

@@ -15,6 +15,7 @@ pub data RequestView {
   waiting_for: List<Text>,
   version: Int?,
   lapsed_because: Obstacle?,
+  lapsed_change: Int?,
 }
 
 pub RequestView is Json
@@ -43,6 +44,7 @@ pub fn RequestView.new(id: Str, review: Review) -> RequestView {
     waiting_for: waiting.map(ask => ask.impact.party),
     version: if review.status is :applied(version) { version } else { none },
     lapsed_because: if review.status is :lapsed(obstacle) { obstacle } else { none },
+    lapsed_change: review.lapsed_change,
   }
 }
 

@@ -1,6 +1,7 @@
 // A request for a change, from its submission to its end: who is asked, and what they've said.
 import server/store
 import ./change { Change, Move, Obstacle }
+import ./outcome { Blocked }
 import ./survey { Impact }
 
 pub type Comment = Text where it.size <= 500
@@ -42,6 +43,7 @@ pub type Review {
   pub readonly asks: List<Ask>,
   pub readonly revision: Int = 1,
   pub readonly status: Status = :open,
+  pub readonly lapsed_change: Int? = none,  // the number of the change that made a batch lapse
 }
   claim if @status is :applied(_) {
     every ask in @asks {
@@ -164,10 +166,11 @@ pub fn Review.withdraw(edit self) {
   @status = :withdrawn
 }
 
-pub fn Review.lapse(edit self, obstacle: Obstacle) {
+pub fn Review.lapse(edit self, blocked: Blocked) {
   require @status is :open
 
-  @status = :lapsed(obstacle)
+  @status = :lapsed(blocked.obstacle)
+  @lapsed_change = blocked.change_number
 }
 
 fn Review.check_open(self) {

@@ -57,6 +57,8 @@ pub fn Survey.new(state: State) -> Survey {
 
 // The same plant, with another draft of its plan.
 pub fn Survey.on(self, draft: Draft) -> Survey {
+  // A single change has no earlier steps, and so needs no recount.
+  if draft.has_plan_of(@draft) { return Survey { draft, stakes: @stakes } }
   stakes =
     @stakes.map(stake => Stake { ..stake, tracks: stake.tracks.map(track => track.on(draft)) })
   Survey { draft, stakes }

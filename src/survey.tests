@@ -1,10 +1,11 @@
 import random
 import ./change { Change, Placement }
+import ./outcome { Outcome }
 import ./model { lone_sunroof, Model, random_plant }
 
 fn surveyed(model: Model, change: Change) -> List<Impact> {
   survey = Survey(model.state())
-  survey.impacts(change.step(survey.draft))
+  survey.impacts(Outcome(change, survey.draft).last_step)
 }
 
 test "on a long line, the impacts agree with the model" (seed: u64) {
@@ -24,7 +25,7 @@ test "after earlier changes, the impacts are those of the net effect" (seed: u64
   for _ in 0..8 {
     change = midway.random_change(edit rng)
     midway.cars = midway.after(change) else continue
-    step = change.step(draft)
+    step = change.singles()[0].step(draft)
     expect survey.on(draft).impacts(step) == model.impacts(midway.cars)
     draft = draft.after(step)
   }

@@ -4,7 +4,8 @@ import ./audit
 import ./change { Change }
 import ./draft { Draft }
 import ./names { CarId }
-import ./plan { Position, Step }
+import ./outcome { Blocked, Outcome }
+import ./plan { Position }
 import ./review { Review, Signature }
 import ./state { Notice, State }
 import ./survey { Survey }
@@ -14,9 +15,9 @@ const max_open_requests = 100
 pub fn submit(edit state: State, id: Str, change: Change, signature: Signature) {
   if state.requests.has(id) { panic("each request gets a new id") }
   survey = Survey(state)
-  step = step_for(state, survey.draft, change)
-  moves = change.moves(survey.draft, survey.draft.after(step))
-  review = Review(change, signature, moves, survey.impacts(step))
+  outcome = outcome_for(state, survey.draft, change)
+  impacts = survey.on(outcome.midway).impacts(outcome.last_step)
+  review = Review(change, signature, outcome.moves, impacts)
   if not review.is_approved() and state.open_requests().size >= max_open_requests {
     fail error.conflict(
       "At most {max_open_requests} requests can be open.",
@@ -43,10 +44,11 @@ pub fn apply(edit state: State, id: Str, take review: Review, now: Moment) {
 
   version = state.versions.size() + 1
   review.mark_applied(version)
-  draft = Draft(state.plan(), state.line.size())
-  step = review.change.step(draft) catch _ { panic("a request lapses as soon as it can't be made") }
+  outcome = Outcome(review.change, Draft(state.plan(), state.line.size())) catch _ {
+    panic("a request lapses as soon as it can't be made")
+  }
 
-  state.set_plan(draft.after(step).to_plan())
+  state.set_plan(outcome.after.to_plan())
   state.versions.insert(version, id)
   for ask in review.asks {
     state.notices.insert((ask.impact.party, version), Notice {
@@ -90,24 +92,39 @@ fn brought_up_to_date(take review: Review, survey: Survey) -> Review {
   claim (old review).status is :open and result.status is not :applied(_)
   claim audit.keeps_answers(old review, result)
 
-  step = review.change.step(survey.draft) catch obstacle {
-    review.lapse(obstacle)
+  outcome = Outcome(review.change, survey.draft) catch blocked {
+    review.lapse(blocked)
     return review
   }
 
-  review.revise(review.change.moves(survey.draft, survey.draft.after(step)), survey.impacts(step))
+  review.revise(outcome.moves, survey.on(outcome.midway).impacts(outcome.last_step))
   review
 }
 
 // Fails with the response for a change that can't be made.
-pub fn step_for(state: State, draft: Draft, change: Change) -> Step {
-  if not change.cars().all(car => state.cars.has(car)) {
-    fail error.conflict("No such car has been ordered.", code: "unknown_car")
+pub fn outcome_for(state: State, start: Draft, change: Change) -> Outcome {
+  Outcome(change, start) catch blocked { fail explain(state, change, blocked) }
+}
+
+fn explain(state: State, change: Change, blocked: Blocked) -> error.Error {
+  Blocked { obstacle, change_number } = blocked
+  if obstacle is :no_effect {
+    return error.conflict("That would leave the sequence just as it is.", code: "no_effect")
   }
 
-  change.step(draft) catch obstacle {
-    fail error.conflict(
-      "That change can't be made to the sequence as it is now.",
+  // A car that was never ordered is in no plan, so it blocks the first change that names it.
+  at_fault = change.singles()[(change_number else 1) - 1]
+  is_ordered = at_fault.cars().all(car => state.cars.has(car))
+  match (change_number, is_ordered) {
+    (none, false) => error.conflict("No such car has been ordered.", code: "unknown_car")
+    (none, true) =>
+      error.conflict("That change can't be made to the sequence as it is now.", code: "{obstacle}")
+    (some(number), false) => error.conflict(
+      "The batch's change {number} names a car that hasn't been ordered.",
+      code: "unknown_car",
+    )
+    (some(number), true) => error.conflict(
+      "The batch's change {number} can't be made to the sequence as it would be by then.",
       code: "{obstacle}",
     )
   }
