@@ -40,6 +40,9 @@ pub fn Change.singles(self) -> List<Single> {
 
 // The same change, with `last` in place of its last or only one.
 pub fn Change.ending_with(self, last: Single) -> Change {
+  claim result.singles() == @singles().with_item_at(@singles().size - 1, last)
+  claim (result is :batch(_)) == (self is :batch(_))
+
   match (self, last) {
     (:batch(Batch { changes }), _) =>
       :batch(Batch { changes: changes[..changes.size - 1] + [last] })

@@ -1,6 +1,6 @@
 // Looks for positions that would disturb the plant less than the one that was asked for.
 import ./change { Placement, Single, Swap }
-import ./plan { Step }
+import ./plan { order_after, Step }
 import ./survey { Impact, Survey, swap_is_symmetric }
 
 // How many positions are tried on each side of the one asked for, and behind a frozen stretch.
@@ -12,6 +12,7 @@ const shortest_stretches = 20
 
 pub data Suggestion { change: Single, impacts: List<Impact> }
 
+// `change` is a batch's last, or else the only one, and the survey's draft has any earlier ones.
 // A swap gets new partners for its `car`, and then for its `other`. `step` is the change's own.
 pub fn suggest(survey: Survey, change: Single, step: Step) -> List<Suggestion> {
   claim identical(result[..], match (change, step) {
@@ -54,6 +55,7 @@ fn search(survey: Survey, change: Single, step: Step) -> List<Suggestion> {
 
     other = retargeted(survey, change, index) else continue
     other_step = other.step(survey.draft) catch _ { continue }
+    if survey.draft.after(other_step).first_difference() is none { continue }
     impacts = survey.impacts(other_step)
     cost = burden(impacts)
     if cost == original or not cost.is_within(original) { continue }
@@ -76,9 +78,11 @@ pub proof fn either_car_may_come_first(survey: Survey, one: Swap, other: Swap) {
   }
 }
 
-// Whether the change can be made, and would have just the impacts that come with it.
+// Whether the change can be made, has an effect, and would have just the impacts that come with it.
 spec fn Suggestion.is_honest(self, survey: Survey) -> Bool {
   @change.step(survey.draft) returns step
+    and order_after(survey.draft.plan.upcoming, survey.draft.plan.held, step)
+      != survey.draft.stored.upcoming
     and survey.impacts(step) returns _
     and survey.impacts(step) == @impacts
 }

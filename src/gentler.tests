@@ -1,6 +1,6 @@
 import random
-import ./change { Change, Pull }
-import ./model { lone_sunroof, Model, random_options, random_plant }
+import ./change { Batch, Change, Pull }
+import ./model { alone, lone_sunroof, Model, random_options, random_plant }
 import ./names { CarId }
 import ./outcome { Outcome }
 import ./plan { Plan, Position }
@@ -108,11 +108,27 @@ fn harm(model: Model, change: Change) -> (Int, Int)? {
 
 fn is_no_worse(one: (Int, Int), other: (Int, Int)) -> Bool { one.0 <= other.0 and one.1 <= other.1 }
 
+// The plant as a batch's earlier changes leave it, and the last change, or the only one.
+fn last_of(model: Model, change: Change) -> (Model, Single) {
+  singles = change.singles()
+  var midway = copy model
+  for single in singles[..singles.size - 1] {
+    midway.cars = midway.after(alone(single)) else panic("it can be made")
+  }
+
+  (midway, singles[singles.size - 1])
+}
+
+fn with_last(change: Change, last: Single) -> Change {
+  :batch(Batch { changes }) = change else return alone(last)
+  :batch(Batch { changes: changes[..changes.size - 1] + [last] })
+}
+
 // The same change, with its car going `offset` places further back.
-fn shifted(model: Model, change: Change, offset: Int) -> Change? {
-  match change {
-    :pull(_) | :batch(_) => none
-    :advance(Placement { car, to }) => advance(car, try Position.of(to + offset))
+fn shifted(model: Model, single: Single, offset: Int) -> Single? {
+  match single {
+    :pull(_) => none
+    :advance(Placement { car, to }) => :advance(Placement { car, to: try Position.of(to + offset) })
     :reinstate(Placement { car, to }) =>
       :reinstate(Placement { car, to: try Position.of(to + offset) })
     :swap(Swap { car, other }) => {
@@ -131,8 +147,11 @@ test "by the model, each suggestion is possible, true and gentler, and none near
   original = harm(model, change) else return
   offers = offers_for(model.state(), change)
 
-  groups = wordings(change)
-    .map(wording => (wording, offers.filter(offer => offer.change.cars()[0] == wording.cars()[0])))
+  (midway, last) = last_of(model, change)
+  groups = wordings(last).map(wording => {
+    (wording, offers.filter(offer => last_of(model, offer.change).1.cars()[0] == wording.cars()[0]))
+  })
+
   expect groups.flat_map(((_, group)) => group) == offers
   for (wording, group) in groups {
     var offered = List<(Int, Int)>()
@@ -145,7 +164,8 @@ test "by the model, each suggestion is possible, true and gentler, and none near
     }
 
     for offset in -20..=20 {
-      cost = harm(model, shifted(model, wording, offset) else continue) else continue
+      other = shifted(midway, wording, offset) else continue
+      cost = harm(model, with_last(change, other)) else continue
       if cost != original and is_no_worse(cost, original) {
         expect offered.any(found => is_no_worse(found, cost))
       }
@@ -181,22 +201,23 @@ fn is_searched(model: Model, wanted: Int, index: Int) -> Bool {
 }
 
 // Each way to ask for the change, beginning with its own.
-fn wordings(change: Change) -> List<Change> {
+fn wordings(change: Single) -> List<Single> {
   :swap(Swap { car, other }) = change else return [change]
   [change, :swap(Swap { car: other, other: car })]
 }
 
-// The other places that should be offered for the change's `car`.
+// The other places that should be offered for the last change's `car`.
 fn gentler_than(model: Model, change: Change) -> List<Change> {
+  (midway, last) = last_of(model, change)
   (some(after), some(original)) =
     (model.after(change), harm(model, change)) else panic("it can be made")
-  position = model.moves(change, after)[0].to else return []
+  position = midway.moves(alone(last), after)[0].to else return []
   wanted = position - model.on_line - 1
-  indexes = List.filled_by(model.cars.size - model.on_line + 1, index => index)
+  indexes = List.filled_by(midway.cars.size - model.on_line + 1, index => index)
   var offers = List<Change>(), costs: List<(Int, Int)> = [original]
   for index in indexes.sorted_by(index => (index - wanted).abs()) {
-    if not is_searched(model, wanted, index) { continue }
-    offer = shifted(model, change, index - wanted) else continue
+    if not is_searched(midway, wanted, index) { continue }
+    offer = with_last(change, shifted(midway, last, index - wanted) else continue)
     cost = harm(model, offer) else continue
     if is_no_worse(cost, original) and not costs.any(nearer => is_no_worse(nearer, cost)) {
       offers.push(offer)
@@ -213,6 +234,6 @@ test "among many frozen stretches, the suggestions are just the model's" (seed: 
   change = model.random_change(edit rng)
   if model.after(change) is none { return }
   offers = offers_for(model.state(), change)
-  expect offers.map(offer => offer.change)
-    == wordings(change).flat_map(wording => gentler_than(model, wording))
+  expect offers.map(offer => offer.change) == wordings(last_of(model, change).1)
+    .flat_map(last => gentler_than(model, with_last(change, last)))
 }

@@ -770,6 +770,34 @@ test "a batch lapses once it would change nothing" {
   })
 }
 
+test "a batch is offered other ends, which are judged by the whole batch's net effect" {
+  with_batch_plant(plant => {
+    pulls = [pull("B"), pull("C")]
+    preview = plant.scheduler.post("/previews", batch(pulls + [swap_cars("H", "D")]))
+    expect column(preview, "impacts", "party") == "roof seats"
+    expect preview.int_at("suggestions.size") == 1
+    expect preview.json_at("suggestions.0.change") == batch(pulls + [swap_cars("D", "E")])
+    expect column(preview, "suggestions.0.impacts", "party") == "seats"
+
+    later = plant.scheduler.post("/previews", batch([pull("D"), reinstate("D", 7)]))
+    expect column(later, "impacts", "party") == "roof"
+    expect later.int_at("suggestions.size") == 1 and later.json_at("suggestions.0.impacts") == "[]"
+    expect later.json_at("suggestions.0.change") == batch([pull("D"), reinstate("D", 8)])
+    expect submit(plant, later.json_at("suggestions.0.change")).text_at("status") == "applied"
+  })
+}
+
+test "the search goes on past an end that would have no effect, and a pull has no other ends" {
+  with_batch_plant(plant => {
+    // Position 4 is nearer, and would put D back where it was.
+    preview = plant.scheduler.post("/previews", batch([pull("D"), reinstate("D", 3)]))
+    expect column(preview, "suggestions", "change.changes.1.to") == "5"
+
+    pulled = plant.scheduler.post("/previews", batch([advance("G", 2), pull("H")]))
+    expect pulled.int_at("impacts.size") == 2 and pulled.json_at("suggestions") == "[]"
+  })
+}
+
 test "a write that would go over a quota is refused" {
   with_plant(plant => {
     cars = List.filled_by(10_000 - 12, number => "{number}")

@@ -1,7 +1,7 @@
 // A plain model of the plant, for tests to compare against. It keeps the whole sequence in one
 // list, counts every window afresh, and uses the real code's records but none of its functions.
 import random
-import ./change { Change, Move, Placement, Pull, Single, Swap }
+import ./change { Batch, Change, Move, Placement, Pull, Single, Swap }
 import ./names { CarId, Name }
 import ./plan { Plan }
 import ./spacing { Limit }
@@ -177,7 +177,7 @@ pub fn random_plant(
 }
 
 // This can usually be made, but may reach one place onto the line or past the end.
-pub fn Model.random_change(self, edit rng: random.Rng) -> Change {
+pub fn Model.random_single(self, edit rng: random.Rng) -> Single {
   (first, held) = (max(@on_line - 1, 0), @held())
   cars = @cars[first..] + held
   (car, other) = (cars[rng.below(cars.size)], cars[rng.below(cars.size)])
@@ -187,5 +187,36 @@ pub fn Model.random_change(self, edit rng: random.Rng) -> Change {
     1 => :reinstate(Placement { car: rng.choice(held) else car, to })
     2 | 3 if car != other => :swap(Swap { car, other })
     else => :advance(Placement { car, to })
+  }
+}
+
+// Half of these are batches. Few of a batch's changes are impossible when it's drawn, and many go
+// back to a car that it has named, so as to undo part of it.
+pub fn Model.random_change(self, edit rng: random.Rng) -> Change {
+  if rng.below(2) == 0 { return alone(@random_single(edit rng)) }
+  count = 1 + rng.below(5)
+  var midway = copy self, changes = List<Single>()
+  while changes.size < count {
+    single = if rng.below(3) == 0 and rng.choice(changes) is some(earlier) {
+      @random_return(edit rng, earlier)
+    } else {
+      midway.random_single(edit rng)
+    }
+
+    after = midway.after(alone(single))
+    if after is some(cars) { midway.cars = cars }
+    if after is not none or rng.below(12) == 0 { changes.push(single) }
+  }
+
+  :batch(Batch { changes })
+}
+
+// A change that takes the car of an earlier one back to about where it began.
+fn Model.random_return(self, edit rng: random.Rng, earlier: Single) -> Single {
+  match earlier {
+    :pull(Pull { car }) =>
+      :reinstate(Placement { car, to: 1 + (@cars.find(car) else @on_line) + rng.below(3) })
+    :swap(cars) => :swap(cars)
+    :advance(Placement { car, .. }) | :reinstate(Placement { car, .. }) => :pull(Pull { car })
   }
 }

@@ -38,16 +38,10 @@ fn preview(caller: SignedIn<Text>, request: Request, change: Change) -> Preview 
     survey = Survey(state)
     outcome = outcome_for(state, survey.draft, change)
     midway = survey.on(outcome.midway)
-    found: List<gentler.Suggestion> = if change is :batch(_) {
-      []
-    } else {
-      suggest(midway, outcome.last, outcome.last_step)
-    }
-
     Preview {
       moves: outcome.moves,
       impacts: midway.impacts(outcome.last_step),
-      suggestions: found.map(offer => SuggestionView {
+      suggestions: suggest(midway, outcome.last, outcome.last_step).map(offer => SuggestionView {
         change: change.ending_with(offer.change),
         impacts: offer.impacts,
       }),

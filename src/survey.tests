@@ -1,11 +1,12 @@
 import random
 import ./change { Change, Placement }
 import ./outcome { Outcome }
-import ./model { lone_sunroof, Model, random_plant }
+import ./model { alone, lone_sunroof, Model, random_plant }
 
 fn surveyed(model: Model, change: Change) -> List<Impact> {
   survey = Survey(model.state())
-  survey.impacts(Outcome(change, survey.draft).last_step)
+  outcome = Outcome(change, survey.draft)
+  survey.on(outcome.midway).impacts(outcome.last_step)
 }
 
 test "on a long line, the impacts agree with the model" (seed: u64) {
@@ -23,9 +24,9 @@ test "after earlier changes, the impacts are those of the net effect" (seed: u64
   survey = Survey(model.state())
   var midway = copy model, draft = copy survey.draft
   for _ in 0..8 {
-    change = midway.random_change(edit rng)
-    midway.cars = midway.after(change) else continue
-    step = change.singles()[0].step(draft)
+    single = midway.random_single(edit rng)
+    midway.cars = midway.after(alone(single)) else continue
+    step = single.step(draft)
     expect survey.on(draft).impacts(step) == model.impacts(midway.cars)
     draft = draft.after(step)
   }
