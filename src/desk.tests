@@ -28,6 +28,7 @@ pub data Case {
   asks: List<Question> = [],
   waiting_for: List<Text> = [],
   version: Int? = none,
+  lapsed_change: Int? = none,
 }
 
 pub Case is Json
@@ -84,7 +85,7 @@ pub fn Desk.apply(edit self, at: Size) -> Text {
   @version += 1
   case.status = "applied"
   case.version = @version
-  @plant.cars = @plant.after(case.change) else panic("it would have lapsed")
+  @plant.make(case.change)
   @review_again()
   ""
 }
@@ -101,6 +102,7 @@ pub fn Desk.review_again(edit self) {
 fn Case.review_again(edit self, plant: Model) {
   after = plant.after(@change) else {
     @status = "lapsed"
+    @lapsed_change = plant.first_impossible(@change)
     return
   }
 

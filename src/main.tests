@@ -852,6 +852,57 @@ test "whatever fails, a change and its notice are saved together, and once" {
   })
 }
 
+const whole_batch = `1: A E D F G H ["B","C"]`
+const no_batch = "0: A B C D E F G H []"
+
+fn submit_three(plant: Plant) -> Reply {
+  submit(plant, batch([pull("B"), pull("C"), swap_cars("D", "E")]))
+}
+
+test "whatever fails, a batch is saved whole with its notice, or not at all" {
+  with_batch_plant(plant => {
+    request = submit_three(plant)
+    seats = plant.seats.with_header("idempotency-key", "k")
+    reply = simulate(() => answer(seats, request, "consent"))
+
+    outcome = (
+      line_up(plant),
+      reread(plant, request).text_at("status"),
+      notices_of(plant, "seats").int_at("notices.size"),
+    )
+    expect outcome == (whole_batch, "applied", 1)
+      or (outcome == (no_batch, "open", 0) and reply.end is not :status(200))
+    expect answer(seats, request, "consent").int_at("version") == 1
+      and line_up(plant) == whole_batch
+  })
+}
+
+test "those who read the sequence while a batch is applied see all of it or none" {
+  with_batch_plant(plant => {
+    request = submit_three(plant)
+    seen = simulate(only: [], () => tasks.map_index(4, i => {
+      if i == 0 { _ = answer(plant.seats, request, "consent") }
+      line_up(plant)
+    }))
+
+    expect seen[0] == whole_batch and seen.all(each => each == whole_batch or each == no_batch)
+  })
+}
+
+test "of two batches that need the same car, one is applied and the other lapses whole" {
+  with_batch_plant(plant => {
+    requests = [submit_three(plant), submit(plant, batch([pull("H"), pull("C")]))]
+    _ = simulate(
+      only: [],
+      () => tasks.map_index(2, i => answer(plant.seats, requests[i], "consent")),
+    )
+    outcome =
+      (requests.map(request => reread(plant, request).text_at("status")).join(" "), line_up(plant))
+    expect outcome == ("applied lapsed", whole_batch)
+      or outcome == ("lapsed applied", `1: A B D E F G ["H","C"]`)
+  })
+}
+
 // A crew's set-up is replayed, and launches a car each time. These cars keep the line from reaching
 // the crew's own, and the position that it names.
 fn with_backlog(scene: fn()) {

@@ -13,6 +13,7 @@ pub data Model {
   on_line: Size = 0,
   options: Map<CarId, Options> = Map(),  // for every ordered car
   parties: Map<Text, Party> = Map(),
+  pulls: List<CarId> = [],  // the car of each pull that `make` has made, oldest first
 }
 
 pub fn Model.order(edit self, options: Options) -> CarId {
@@ -23,7 +24,26 @@ pub fn Model.order(edit self, options: Options) -> CarId {
 }
 
 pub fn Model.held(self) -> List<CarId> {
-  @options.keys().filter(car => not @cars.has(car)).sorted()
+  @options.keys()
+    .filter(car => not @cars.has(car))
+    .sorted_by(car => @pulls.find_last_where(pulled => pulled == car) else -1)
+}
+
+pub fn Model.make(edit self, change: Change) {
+  match change {
+    :batch(batch) => for single in batch.changes { @make(alone(single)) }
+    else => @cars = @after(change) else panic("it can be made")
+  }
+
+  if change is :pull(Pull { car }) { @pulls.push(car) }
+}
+
+// The number of a batch's first change that can't be made, if it has one.
+pub fn Model.first_impossible(self, change: Change) -> Int? {
+  :batch(batch) = change else return none
+  var midway = copy self
+  for at, single in batch.changes { midway.cars = midway.after(alone(single)) else return at + 1 }
+  none
 }
 
 // A batch's change, as it would be asked for by itself.

@@ -57,6 +57,10 @@ fn Shift.act(edit self, edit rng: random.Rng) {
 fn Shift.submit(edit self, edit rng: random.Rng) {
   change = @desk.plant.random_change(edit rng)
   reply = @scheduler.post("/requests", json.object().put("change", change).finish())
+  if @desk.plant.first_impossible(change) is some(number) {
+    expect reply.text_at("message").contains("change {number} ")
+  }
+
   is_possible = @desk.submit(change)
   expect reply.status() == if is_possible { 201 } else { 409 }
   if is_possible { @ids.push(reply.text_at("id")) }
@@ -134,7 +138,7 @@ data Page is Json { version: Int, on_line: Int, cars: List<Slot>, on_hold: List<
 fn Shift.expect_same_sequence(self) {
   page = json.decode<Page>(@scheduler.get("/sequence?from=1").body)
   expect page.cars.map(slot => slot.car) == @desk.plant.cars
-  expect page.on_hold.sorted() == @desk.plant.held()
+  expect page.on_hold == @desk.plant.held()
   expect page.version == @desk.version and page.on_line == @desk.plant.on_line
 }
 

@@ -1,6 +1,6 @@
 // Compares the workflow with the plain model, in thousands of short runs on one small plant.
-import ./change { Placement, Pull, Swap }
-import ./model { Model }
+import ./change { Batch, Placement, Pull, Single, Swap }
+import ./model { alone, Model }
 import ./review { Answer }
 import ./spacing { Limit }
 import ./state { Options, Party }
@@ -50,8 +50,9 @@ type Wish =
 
 fn id_of(car: Int) -> CarId { CarId("{car}") }
 
-fn change_for(wish: Wish) -> Change {
+fn single_for(wish: Wish) -> Single? {
   match wish {
+    :swap(a, b) if a == b => none  // A Swap can't hold this.
     :pull(car) => :pull(Pull { car: id_of(car) })
     :swap(a, b) => :swap(Swap { car: id_of(a), other: id_of(b) })
     :advance(car, to) => :advance(Placement { car: id_of(car), to: to + 1 })
@@ -59,9 +60,28 @@ fn change_for(wish: Wish) -> Change {
   }
 }
 
+fn change_for(event: Event) -> Change? {
+  match event {
+    :submit(wish) => alone(try single_for(wish))
+    :submit_two(first, second) =>
+      :batch(Batch { changes: [try single_for(first), try single_for(second)] })
+    :submit_return(car, wish, to) => {
+      (out, back) = (try single_for(:pull(car)), try single_for(:reinstate(car, to)))
+      :batch(Batch { changes: [out, try single_for(wish), back] })
+    }
+    :consent(_) | :launch => none
+  }
+}
+
+// `submit_return` pulls a car, makes another change and reinstates the car, all in one batch.
 // `consent` picks an open request, and the first party that it's waiting for consents. If there's
 // none, a scheduler applies it.
-type Event = submit(Wish) | consent(Number) | launch
+type Event =
+  | submit(Wish)
+  | submit_two(Wish, Wish)
+  | submit_return(Number, Wish, Number)
+  | consent(Number)
+  | launch
 
 test "the sequence, who is asked and who is notified all agree with the model" (
   events: [Event; 24],
@@ -77,16 +97,14 @@ test "the sequence, who is asked and who is notified all agree with the model" (
         _ = launch(edit state, model.cars.get(model.on_line) else continue)
         model.on_line += 1
       }
-      :submit(:swap(a, b)) if a == b => continue  // A Swap can't hold this.
-      :submit(wish) if model.after(change_for(wish)) is none => {
-        expect submit(edit state, id, change_for(wish), signature) fails error.Error {
-          status: 409,
-          ..,
+      :submit(_) | :submit_two(_, _) | :submit_return(_, _, _) => {
+        change = change_for(event) else continue
+        if model.after(change) is none {
+          expect submit(edit state, id, change, signature) fails error.Error { status: 409, .. }
+        } else {
+          submit(edit state, id, change, signature)
+          open[id] = change
         }
-      }
-      :submit(wish) => {
-        submit(edit state, id, change_for(wish), signature)
-        open[id] = change_for(wish)
       }
       :consent(pick) => {
         if open.is_empty() { continue }
@@ -102,10 +120,11 @@ test "the sequence, who is asked and who is notified all agree with the model" (
     }
 
     if state.requests.get(id)?.status is some(:applied(version)) {
-      after = error.found(model.after(error.found(open.swap_remove(id))))
+      change = error.found(open.swap_remove(id))
+      after = error.found(model.after(change))
       notified = parties.map(((name, _)) => name).filter(name => state.notices.has((name, version)))
       expect notified == model.impacts(after).map(impact => impact.party)
-      model.cars = after
+      model.make(change)
     }
 
     open.retain((_, change) => model.after(change) is not none)
@@ -115,10 +134,11 @@ test "the sequence, who is asked and who is notified all agree with the model" (
 
 fn expect_same(state: State, model: Model, open: Map<Text, Change>) {
   expect state.line.all().values() + state.plan().upcoming == model.cars
-  expect state.plan().held.sorted() == model.held()
+  expect state.plan().held == model.held()
   expect state.open_requests().size == open.size
   for (id, review) in state.open_requests() {
     after = error.found(model.after(error.found(open.get(id))))
     expect review.asks.map(ask => ask.impact) == model.impacts(after)
+    expect review.moves == model.moves(review.change, after)
   }
 }
