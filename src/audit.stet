@@ -2,8 +2,9 @@
 // and share no code with steps, surveys or the count of violations, so that a slip in those isn't
 // repeated here.
 import ./access { Role }
-import ./change { Move }
+import ./change { Move, Placement, Pull, Single, Swap }
 import ./names { CarId }
+import ./plan { Plan }
 import ./review { Ask, Review }
 import ./spacing { Limit }
 import ./state { State }
@@ -77,6 +78,36 @@ fn replayed(upcoming: [CarId], on_line: Size, moves: [Move]) -> List<CarId>? {
   }
 
   cars
+}
+
+// Whether this write applies no request, or else leaves the sequence and the hold just as all of
+// its changes would, one after another.
+pub fn makes_every_change(before: State, after: State) -> Bool {
+  (_, review) = applied_request(before, after) else return true
+  var plan = before.plan()
+  for single in review.change.singles() {
+    plan = changed(plan, before.line.size(), single) else return false
+  }
+
+  plan.upcoming == new_order(before, after) and plan.held == after.plan().held
+}
+
+// Returns none if the change doesn't fit these cars.
+fn changed(take plan: Plan<CarId>, on_line: Size, single: Single) -> Plan<CarId>? {
+  match single {
+    :pull(Pull { car }) => plan.held.push(plan.upcoming.remove(try plan.upcoming.find(car)))
+    :swap(Swap { car, other }) =>
+      plan.upcoming.swap(try plan.upcoming.find(car), try plan.upcoming.find(other))
+    :advance(Placement { car, to }) | :reinstate(Placement { car, to }) => {
+      edit source = if single is :advance(_) { plan.upcoming } else { plan.held }
+      _ = source.remove(try source.find(car))
+      at = to - on_line - 1
+      if not (0 <= at <= plan.upcoming.size) { return none }
+      plan.upcoming.insert(at, car)
+    }
+  }
+
+  plan
 }
 
 // What this write does to each party whose frozen stretch it touches, or whose spacing it worsens.

@@ -204,6 +204,11 @@ pub State is saved_state.Stored {
     )
 
     tx.guard_rule(
+      "a request's changes are all made, in order",
+      audit.makes_every_change(before, after),
+    )
+
+    tx.guard_rule(
       "a notice repeats its request's moves",
       audit.has_only_true_notices(before, after),
     )

@@ -1,6 +1,6 @@
 // These tests break each rule in `State.rules` on purpose. The routes never do, so nothing else
 // would notice if a rule were weakened or removed.
-import ./change { Change, Placement, Swap }
+import ./change { Batch, Change, Placement, Pull, Swap }
 import ./review { Answer, Signature }
 import ./survey { Impact, Worsening }
 import ./workflow
@@ -163,6 +163,27 @@ test "a request is applied and a version is made together, or not at all" {
     (keeps_plan, keeps_version) = each((true, false), (false, true), (false, false))
     if not keeps_plan { state.set_plan(unchanged) }
     if not keeps_version { state.versions.remove(1) }
+  }) == rule
+}
+
+test "a request's changes are all made, in order" {
+  rule = "a request's changes are all made, in order"
+  both = Change.batch(Batch { changes: [:pull(Pull { car: "d" }), :pull(Pull { car: "c" })] })
+  expect broken_rule("sam", state => workflow.submit(edit state, "2", both, signature)) is none
+
+  // The moves don't show the order of the hold.
+  expect broken_rule("sam", state => {
+    workflow.submit(edit state, "2", both, signature)
+    state.set_plan(Plan { upcoming: ["b"], held: ["e", "c", "d"] })
+  }) == rule
+
+  // This makes just the first change, and its moves say so.
+  expect broken_rule("sam", state => {
+    workflow.submit(edit state, "2", :pull(Pull { car: "d" }), signature)
+    var half = Review(both, signature, [Move { car: "d", from: 4, to: none }], [])
+    if not half.is_approved() { panic("it asks nobody") }
+    half.mark_applied(1)
+    state.requests.put("2", half)
   }) == rule
 }
 
