@@ -24,10 +24,12 @@ fn start() -> exec.Child {
   server
 }
 
-// Fails unless the response is a 2xx.
+// Fails unless the response is a 2xx, and comes within 3 seconds.
 fn call(client: web.Client, method: Str, path: Url, body: Str = "") -> json.Doc {
   sent: web.Body = if body.is_empty() { :empty } else { :bytes("application/json", body) }
+  started = Clock.monotonic()
   response = client.request(path, web.Request { method, body: sent, max_body: 64 << 20 })
+  if Clock.monotonic() - started >= 3s { panic("a call took 3 seconds or more") }
   json.parse(if response.body.is_empty() { "null" } else { response.body.utf8_lossy() })
 }
 
@@ -62,6 +64,10 @@ fn order_cars(scheduler: web.Client, first: Int, count: Size) {
   _ = call(scheduler, "POST", "/cars", `{"cars":[` + cars.join(",") + "]}")
 }
 
+fn pull(car: Int) -> Text {
+  json.object().put("kind", "pull").put("car", name(car)).finish()
+}
+
 fn advance(car: Int, to: Int) -> Text {
   json.object().put("kind", "advance").put("car", name(car)).put("to", to).finish()
 }
@@ -70,15 +76,55 @@ fn swap_cars(car: Int, other: Int) -> Text {
   json.object().put("kind", "swap").put("car", name(car)).put("other", name(other)).finish()
 }
 
+// A batch of 100 changes. All but the last name cars near the end, which take the longest to find.
+fn batch_ending(last: Text) -> Text {
+  swaps = List.filled_by(99, at => swap_cars(9_500 + 2 * at, 9_501 + 2 * at))
+  `{"kind":"batch","changes":[` + (swaps + [last]).join(",") + "]}"
+}
+
 fn check_preview(scheduler: web.Client, change: Str) {
-  started = Clock.monotonic()
   preview = call(scheduler, "POST", "/previews", change)
-  if Clock.monotonic() - started >= 3s { panic("a preview took 3 seconds or more") }
   if preview.at("impacts").items().count() != 199 { panic("a party wasn't asked") }
 }
 
 fn submit(scheduler: web.Client, change: Str) -> json.Doc {
   call(scheduler, "POST", "/requests", `{"change":` + change + "}")
+}
+
+fn open_ids(scheduler: web.Client) -> List<Text> {
+  var ids = List<Text>(), from = ""
+  loop {
+    page = call(scheduler, "GET", "/requests?status=open&from={from}")
+    for request in page.at("requests").items() { ids.push(request.at("id").text()) }
+    from = page.at("next").opt_text() else return ids
+  }
+}
+
+// Puts 100 batches in place of the open requests, and has each kind of write review them again.
+fn check_batches(manager: web.Client, scheduler: web.Client) {
+  for number, id in open_ids(scheduler) {
+    _ = call(scheduler, "POST", "/requests/{id}/withdraw")
+    _ = submit(scheduler, batch_ending(advance(car_count - number, 50)))
+  }
+
+  _ = call(scheduler, "POST", "/line", json.object().put("car", name(2)).finish())
+  order_cars(scheduler, car_count + 2, 1)
+  _ = call(manager, "PUT", "/suppliers/{name(101)}", `{"frozen_cars":9000}`)
+  for last in [advance(car_count, 50), swap_cars(50, car_count), swap_cars(30, 60)] {
+    check_preview(scheduler, batch_ending(last))
+  }
+
+  // The last consent applies this, which gives every open batch new moves.
+  _ = call(scheduler, "POST", "/requests/{open_ids(scheduler)[0]}/withdraw")
+  request = submit(scheduler, batch_ending(pull(20)))
+  (id, representative) = (request.at("id").text(), sign_in("/join", "sid"))
+  for party in request.at("waiting_for").items() {
+    role = json.object().put("role", "representative").put("party", party.text()).finish()
+    _ = call(manager, "PUT", "/people/sid/role", role)
+    _ = call(representative, "POST", "/requests/{id}/answer", `{"revision":1,"decision":"consent"}`)
+  }
+
+  if open_ids(scheduler).size != 99 { panic("a batch wasn't applied, or another has lapsed") }
 }
 
 fn main() {
@@ -93,8 +139,7 @@ fn main() {
   _ = call(scheduler, "POST", "/line", json.object().put("car", name(1)).finish())
   order_cars(scheduler, car_count + 1, 1)
   _ = call(manager, "PUT", "/suppliers/{name(100)}", `{"frozen_cars":0}`)
-  pulled =
-    submit(scheduler, json.object().put("kind", "pull").put("car", name(car_count + 1)).finish())
+  pulled = submit(scheduler, pull(car_count + 1))
   if pulled.at("status").text() != "applied" { panic("a harmless change wasn't applied") }
 
   check_preview(scheduler, advance(car_count, 50))
@@ -102,12 +147,14 @@ fn main() {
   check_preview(scheduler, swap_cars(30, 60))  // Every stretch covers both, which is the most work.
   _ = call(scheduler, "GET", "/spacing")
   _ = call(scheduler, "GET", "/parties")
+  check_batches(manager, scheduler)
 
   _ = exec.stop(server, :kill, 0s)
   server = start()
   sequence = call(scheduler, "GET", "/sequence?from=1&limit={car_count}")
   if sequence.at("cars").items().count() != car_count { panic("a car is lost") }
   if sequence.at("on_hold").item(0).text() != name(car_count + 1) { panic("the change is lost") }
+  if sequence.at("on_hold").item(1).text() != name(20) { panic("the batch is lost") }
   open = call(scheduler, "GET", "/requests?status=open&limit=200")
   if open.at("requests").item(0).at("waiting_for").items().count() != 199 {
     panic("a request is lost")
