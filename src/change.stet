@@ -55,7 +55,19 @@ pub fn Change.ending_with(self, last: Single) -> Change {
 
 // Each car that the change names, once, in the order first named.
 pub fn Change.cars(self) -> List<CarId> {
-  Set.of(@singles().flat_map(single => single.cars())).keys()
+  claim every single in @singles() { single.is_among(result) }
+  claim every car in result { @singles().any(single => single.names(car)) }
+
+  var cars = List<CarId>()
+  singles = @singles()
+  for at, single in singles {
+    invariant every earlier in singles[..at] { earlier.is_among(cars) }
+    invariant every car in cars { singles.any(each => each.names(car)) }
+
+    for car in single.cars() { cars.push_unique(car) }
+  }
+
+  cars
 }
 
 pub fn Single.cars(self) -> List<CarId> {
@@ -87,10 +99,14 @@ pub fn Single.step(self, draft: Draft) -> Step {
   }
 
   // No other car is moved.
-  claim if succeeds { others_are_in_order(plan, rearranged(plan, result), @cars()) } by {
-    if succeeds { others_keep_order(plan, result, @cars()) }
+  claim every moved: List<CarId> {
+    if succeeds and @is_among(moved) { others_are_in_order(plan, rearranged(plan, result), moved) }
+  } by {
+    if succeeds and @is_among(moved) { others_keep_order(plan, result, moved) }
   }
 
+  claim @made_on(lineup_of(plan), draft.on_line)
+    == if succeeds { some(lineup_of(rearranged(plan, result))) } else { none }
   claim succeeds == @is_possible(plan, draft.on_line)
   claim if succeeds and self is :swap(Swap { car, other }) {
     result is :swap(car_at, other_at)
@@ -116,6 +132,39 @@ pub fn Single.step(self, draft: Draft) -> Step {
   }
 }
 
+// A plan, for claims.
+pub spec data Lineup { upcoming: List<CarId>, held: List<CarId> }
+
+pub spec fn lineup_of(plan: Plan<CarId>) -> Lineup {
+  Lineup { upcoming: plan.upcoming, held: plan.held }
+}
+
+// What the change leaves, or none if it can't be made.
+pub spec fn Single.made_on(self, before: Lineup, on_line: Int) -> Lineup? {
+  Lineup { upcoming, held } = before
+  match self {
+    :pull(Pull { car }) => {
+      if held.has(car) { return none }
+      Lineup { upcoming: upcoming.without(try upcoming.find(car)), held: held + [car] }
+    }
+    :swap(Swap { car, other }) => {
+      if held.has(car) or held.has(other) { return none }
+      (one, two) = (try upcoming.find(car), try upcoming.find(other))
+      Lineup { upcoming: upcoming.with_item_at(one, other).with_item_at(two, car), held }
+    }
+    :advance(Placement { car, to }) => {
+      (from, at) = (try upcoming.find(car), to - on_line - 1)
+      if held.has(car) or not (0 <= at < from) { return none }
+      Lineup { upcoming: upcoming[..at] + [car] + upcoming[at..from] + upcoming[from + 1..], held }
+    }
+    :reinstate(Placement { car, to }) => {
+      (from, at) = (try held.find(car), to - on_line - 1)
+      if not (0 <= at <= upcoming.size) { return none }
+      Lineup { upcoming: upcoming[..at] + [car] + upcoming[at..], held: held.without(from) }
+    }
+  }
+}
+
 // Whether the change's cars have ended up where it asked for them.
 spec fn Single.is_made(self, before: Plan<CarId>, after: Plan<CarId>, on_line: Int) -> Bool {
   match self {
@@ -129,7 +178,15 @@ spec fn Single.is_made(self, before: Plan<CarId>, after: Plan<CarId>, on_line: I
   }
 }
 
-spec fn Single.names(self, named: CarId) -> Bool {
+pub spec fn Single.is_among(self, cars: [CarId]) -> Bool {
+  match self {
+    :pull(Pull { car }) | :advance(Placement { car, .. }) | :reinstate(Placement { car, .. }) =>
+      cars.has(car)
+    :swap(Swap { car, other }) => cars.has(car) and cars.has(other)
+  }
+}
+
+pub spec fn Single.names(self, named: CarId) -> Bool {
   match self {
     :pull(Pull { car }) | :advance(Placement { car, .. }) | :reinstate(Placement { car, .. }) =>
       named == car
@@ -168,24 +225,24 @@ fn index_of_position(position: Position, on_line: Size) -> Size {
 pub data Move { car: CarId, from: Position?, to: Position? }
 pub Move is Json { writes_null = true }
 
-pub fn Change.moves(self, before: Draft, after: Draft) -> List<Move> {
-  claim result.map(move => move.car) == @cars()
+pub fn moves(cars: [CarId], before: Draft, after: Draft) -> List<Move> {
+  claim result.map(move => move.car) == cars
   claim every move in result {
     is_at(before.plan, before.on_line, move.car, move.from)
       and is_at(after.plan, after.on_line, move.car, move.to)
   }
 
-  @cars().map(car => Move { car, from: before.position_of(car), to: after.position_of(car) })
+  cars.map(car => Move { car, from: before.position_of(car), to: after.position_of(car) })
 }
 
-spec fn is_at(plan: Plan<CarId>, on_line: Int, car: CarId, place: Position?) -> Bool {
+pub spec fn is_at(plan: Plan<CarId>, on_line: Int, car: CarId, place: Position?) -> Bool {
   match place {
     some(position) => plan.upcoming.get(position - on_line - 1) == some(car)
     none => not plan.upcoming.has(car)
   }
 }
 
-spec fn others_are_in_order(before: Plan<CarId>, after: Plan<CarId>, moved: [CarId]) -> Bool {
+pub spec fn others_are_in_order(before: Plan<CarId>, after: Plan<CarId>, moved: [CarId]) -> Bool {
   unmoved(after.upcoming, moved) == unmoved(before.upcoming, moved)
     and unmoved(after.held, moved) == unmoved(before.held, moved)
 }

@@ -34,15 +34,15 @@ test "a change that makes no sense says why" {
   })) fails :position_past_end
 }
 
-fn moves(change: Change) -> List<Move> {
-  change.moves(sample(), sample().after(change.singles()[0].step(sample())))
+fn moves_of(change: Single) -> List<Move> {
+  moves(change.cars(), sample(), sample().after(change.step(sample())))
 }
 
 test "moves give positions in the whole sequence" {
-  expect moves(:pull(Pull { car: "b" })) == [Move { car: "b", from: 12, to: none }]
-  expect moves(:advance(Placement { car: "c", to: 11 })) == [Move { car: "c", from: 13, to: 11 }]
-  expect moves(:reinstate(Placement { car: "x", to: 15 }))
+  expect moves_of(:pull(Pull { car: "b" })) == [Move { car: "b", from: 12, to: none }]
+  expect moves_of(:advance(Placement { car: "c", to: 11 })) == [Move { car: "c", from: 13, to: 11 }]
+  expect moves_of(:reinstate(Placement { car: "x", to: 15 }))
     == [Move { car: "x", from: none, to: 15 }]
-  expect moves(:swap(Swap { car: "d", other: "a" }))
+  expect moves_of(:swap(Swap { car: "d", other: "a" }))
     == [Move { car: "d", from: 14, to: 11 }, Move { car: "a", from: 11, to: 14 }]
 }

@@ -1,6 +1,6 @@
 // A plan that steps are being tried on, which remembers the stored plan that it began as.
 import ./names { CarId }
-import ./plan { order_after, Plan, Position, rearranged, Step }
+import ./plan { hold_after, order_after, Plan, Position, rearranged, Step }
 
 // Ids are slow to compare and to copy, so a draft goes by numbers. A car's number is its index in
 // the stored plan, counting the upcoming cars and then those on hold.
@@ -12,6 +12,17 @@ pub type Draft {
   pub readonly plan: ProofOnly<Plan<CarId>>,
   origin: Frozen<Origin>,
   numbers: Plan<Size>,
+}
+  claim @origin.plan == @stored
+  claim every car, number in @origin.number_of {
+    (@stored.upcoming + @stored.held).get(number) == car
+  }
+  claim are_numbered(@stored.upcoming, @origin.numbers.upcoming, @origin.number_of)
+  claim are_numbered(@plan.upcoming, @numbers.upcoming, @origin.number_of)
+  claim are_numbered(@plan.held, @numbers.held, @origin.number_of)
+
+spec fn are_numbered(cars: [CarId], numbers: [Size], number_of: Map<CarId, Size>) -> Bool {
+  cars.size == numbers.size and every at, car in cars { number_of.get(car) == numbers[at] }
 }
 
 pub fn Draft.new(plan: Plan<CarId>, on_line: Size) -> Draft {
@@ -54,6 +65,11 @@ pub fn Draft.find_held(self, car: CarId) -> Size? {
 
 // Returns none unless the car is upcoming.
 pub fn Draft.position_of(self, car: CarId) -> Position? {
+  claim match result {
+    some(position) => @plan.upcoming.find(car) is some(at) and position == @on_line + at + 1
+    none => not @plan.upcoming.has(car)
+  }
+
   @find_upcoming(car).map(at => @on_line + at + 1)
 }
 
@@ -63,21 +79,33 @@ pub fn Draft.upcoming_car(self, at: Size) -> CarId? {
   numbered(@origin.plan, try @numbers.upcoming.get(at))
 }
 
-pub fn Draft.after(self, step: Step) -> Draft {
-  claim @plan.allows(step) and result.plan == rearranged(@plan, step)
-  claim result.stored == @stored and result.on_line == @on_line
+pub fn Draft.allows(self, step: Step) -> Bool {
+  claim result == @plan.allows(step)
 
-  Draft {
-    on_line: @on_line,
-    stored: @stored,
-    plan: proof_only(rearranged(@plan, step)),
-    origin: @origin,
-    numbers: rearranged(@numbers, step),
-  }
+  @numbers.allows(step)
 }
 
-// Both drafts must have begun as the same one.
-pub fn Draft.has_plan_of(self, other: Draft) -> Bool { @numbers == other.numbers }
+pub fn Draft.after(self, step: Step) -> Draft {
+  require @allows(step)
+  claim result.plan.upcoming == order_after(@plan.upcoming, @plan.held, step)
+  claim result.plan.held == hold_after(@plan.upcoming, @plan.held, step)
+  claim result.stored == @stored and result.on_line == @on_line
+
+  numbers = rearranged(@numbers, step)
+  spec plan = Plan<CarId> {
+    upcoming: order_after(@plan.upcoming, @plan.held, step),
+    held: hold_after(@plan.upcoming, @plan.held, step),
+  }
+
+  Draft { ..self, plan: proof_only(plan), numbers }
+}
+
+// Both drafts must have begun as the same plan.
+pub fn Draft.has_plan_of(self, other: Draft) -> Bool {
+  claim if result and @stored == other.stored { @plan == other.plan }
+
+  @numbers == other.numbers
+}
 
 // The first index at which the upcoming cars aren't the stored ones, or none if they all are.
 pub fn Draft.first_difference(self) -> Size? {

@@ -28,6 +28,7 @@ pub fn Plan.allows(self, step: Step) -> Bool {
 pub fn rearranged<T: Copy + Owned>(plan: Plan<T>, step: Step) -> Plan<T> {
   require plan.allows(step)
   claim identical(result.upcoming[..], order_after(plan.upcoming, plan.held, step))
+  claim identical(result.held[..], hold_after(plan.upcoming, plan.held, step))
 
   var upcoming = copy plan.upcoming, held = copy plan.held
   match step {
@@ -54,6 +55,14 @@ pub spec fn order_after<T: Exact>(upcoming: [T], held: [T], step: Step) -> [T] {
     :reinstate(held_at, to) if held_at < held.size and to <= upcoming.size =>
       upcoming[..to] + [held[held_at]] + upcoming[to..]
     else => upcoming
+  }
+}
+
+pub spec fn hold_after<T: Exact>(upcoming: [T], held: [T], step: Step) -> [T] {
+  match step {
+    :pull(from) if from < upcoming.size => held + [upcoming[from]]
+    :reinstate(held_at, to) if held_at < held.size and to <= upcoming.size => held.without(held_at)
+    else => held
   }
 }
 

@@ -108,6 +108,7 @@ pub proof fn swap_is_symmetric(survey: Survey, one: Size, other: Size) {
     forward == backward
   }
 
+  if not survey.draft.allows(:swap(one, other)) { return }
   unfold Survey.impacts
   first = survey.draft.after(:swap(one, other)).first_difference()
   prove every stake in survey.stakes {
