@@ -1,8 +1,11 @@
 // What a change comes to, once each of its single changes has been made in turn.
+part proofs/outcome
+
 import ./change {
   Batch, Change, is_at, Lineup, lineup_of, Move, moves, Obstacle, others_are_in_order, Single,
 }
 import ./draft { Draft }
+import ./names { CarId }
 import ./plan { rearranged, Step }
 
 // `midway` is the draft that the last change is made on, by `last_step`.
@@ -46,6 +49,14 @@ pub fn Outcome.new(change: Change, start: Draft) -> Outcome {
       }
   }
 
+  // A car that has no position is on hold.
+  claim if succeeds {
+    every move in result.moves {
+      (move.from is not none or start.plan.held.has(move.car))
+        and (move.to is not none or result.after.plan.held.has(move.car))
+    }
+  }
+
   (singles, cars) = (change.singles(), change.cars())
   last_at = singles.size - 1
   var midway = copy start
@@ -61,6 +72,13 @@ pub fn Outcome.new(change: Change, start: Draft) -> Outcome {
   last_step = last.step(midway) catch obstacle { fail blocked(change, last_at, obstacle) }
   after = midway.after(last_step)
   if after.first_difference() is none { fail Blocked { obstacle: :no_effect, change_number: none } }
+  prove in_turn(singles, start) == some(lineup_of(after.plan))
+  prove every car in cars {
+    is_planned(lineup_of(start.plan), car) and is_planned(lineup_of(after.plan), car)
+  } by {
+    named_cars_are_planned(singles, start, car)
+  }
+
   Outcome { midway, last, last_step, after, moves: moves(cars, start, after) }
 }
 

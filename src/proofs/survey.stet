@@ -3,7 +3,7 @@ part of survey
 
 // Going by the stored parties, the stored cars and the whole line, those who are asked are exactly
 // those whom the step disturbs, and each is shown the truth. `Survey.new` claims what this
-// requires.
+// requires, and `another_draft_is_mirrored` carries that over to a batch's earlier changes.
 pub proof fn impacts_are_true(survey: Survey, state: State, step: Step) {
   require survey.mirrors(state)
   claim if survey.impacts(step) returns impacts {
@@ -27,6 +27,15 @@ pub proof fn impacts_are_true(survey: Survey, state: State, step: Step) {
     sees_the_truth(survey.stakes[at], parties[at].1, state, survey.draft, step)
   } by {
     stake_sees_the_truth(survey.stakes[at], parties[at].0, parties[at].1, state, survey.draft, step)
+  }
+}
+
+pub proof fn another_draft_is_mirrored(survey: Survey, state: State, draft: Draft) {
+  require survey.mirrors(state),
+    draft.stored == survey.draft.stored,
+    draft.on_line == survey.draft.on_line
+  claim if survey.on(draft) returns midway {
+    midway.mirrors(state) and identical(midway.draft, draft)
   }
 }
 
