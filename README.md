@@ -2,7 +2,7 @@
 
 An HTTP service that reviews requests to reorder cars on an assembly line, and seeks consent from the stations and suppliers that each change would disturb.
 
-A scheduler asks for a car to be pulled, advanced, swapped or reinstated. The service asks every party (a station or a supplier) whose frozen stretch is touched, and every station whose spacing gets worse. The last consent or override makes a new version of the sequence, with a correction notice for each of them. A change that disturbs nobody is made at once.
+A scheduler asks for a car to be pulled, advanced, swapped or reinstated, or for several of those as one batch. The service asks every party (a station or a supplier) whose frozen stretch is touched, and every station whose spacing gets worse. The last consent or override makes a new version of the sequence, with a correction notice for each of them. A change that disturbs nobody is made at once.
 
 ## Running it
 
@@ -64,10 +64,20 @@ A change is one of these:
     {"kind":"advance","car":"D","to":2}
     {"kind":"swap","car":"D","other":"B"}
     {"kind":"reinstate","car":"D","to":2}
+    {"kind":"batch","changes":[{"kind":"pull","car":"B"},{"kind":"reinstate","car":"B","to":4}]}
 
-Positions count from 1, and include the cars on the line. A notice's `moves` give each moved car's `from` and `to`, where null means on hold. The other cars keep their order, and close up or make room.
+Positions count from 1, and include the cars on the line. A notice's `moves` give each moved car's `from` and `to`, where null means on hold. To replay moves, take out all the moved cars, and then put each in at its `to`, lowest first. The other cars keep their order.
+
+A batch has 1 to 100 changes of the other four kinds. They're made in order, each on the sequence and the hold that the earlier ones leave, and all of them or none.
+- If one can't be made, the batch gets that change's 409, whose message gives its number, as in "change 2". A batch that would leave the sequence just as it is gets 409 `no_effect`.
+- Only the net effect decides who is asked: the sequence before the batch, against the sequence after it. Each party answers once, for the whole batch.
+- Each car that it names has one move, in the order first named, from its place before the batch to its place after it, even if those are the same.
+- It makes one version, and one notice for each party asked. Pulled cars join the hold in the order of their last pulls.
+- While it's open, it lapses whole as soon as one of its changes can't be made. `lapsed_because` then gives the first such change's reason, and `lapsed_change` its number. It also lapses once it would change nothing, with `no_effect` and no `lapsed_change`.
 
 A preview's search for gentler `suggestions` has a limit, so it can miss one. It tries the 20 positions on each side of the one asked for. Of the frozen stretches that cover that position, counting equal lengths once, it tries the 10 positions behind each of the 20 shortest and the longest, and the first position behind every other. The nearest suggestion comes first, and a farther one is listed only if it's better in some way than each nearer one. For a swap, it looks for another partner for `car`, and then, separately, for `other`. Each suggestion names the car that it keeps as its `car`.
+
+For a batch, a suggestion is the whole batch with only its last change altered. Positions and partners are tried in the sequence that the earlier changes leave, and each is judged by the whole batch's net effect. One that would have no effect is passed over.
 
 A request is `open`, `applied`, `refused`, `withdrawn` or `lapsed`. An error looks like `{"error":"car_on_line","message":"…"}`. Send an `Idempotency-Key` header to make a write safe to retry. NOTES.md has the finer rules and the quotas.
 
@@ -82,16 +92,18 @@ A request is `open`, `applied`, `refused`, `withdrawn` or `lapsed`. An error loo
 
 **Proved of the functions that the routes call.** That the routes call them, with the right arguments, is only checked or tested as below.
 - A pull, an advance, a swap or a reinstatement neither loses a car nor doubles one, puts its cars where it was asked to, and leaves the others in their order. It's found to be impossible only if its car isn't upcoming (or on hold, to be reinstated), or its position is on the line, past the end or, for an advance, no earlier.
-- A change's `moves` give each moved car's true old and new place, and the other cars keep their order.
+- A batch leaves the sequence and the hold just as its changes would one after another, and neither loses a car nor doubles one. It's refused exactly if one of them can't be made or the sequence would end up the same, and any number that's given is that of the first one that can't be made.
+- A change's `moves`, or a batch's, give the true old and new place of each car that it names, and the other cars keep their order. That each has just one move, in the order first named, is only tested.
 - The count of violations is the sum of each window's excess.
-- The parties found for a change are exactly those whose frozen stretch it reaches or whose violations it raises, going by the stored parties, the stored options and the whole line. A station is shown just the limits that get worse, each with the true number of added violations. A change reaches a stretch exactly when one of its positions gets a different car, given that no car appears twice.
+- The parties found for a change or a batch are exactly those for whom its net effect puts a different car in their frozen stretch or raises their violations, going by the stored parties, the stored options and the whole line. A station is shown just the limits that get worse, each with the true number of added violations.
 - An answer or an override is accepted only for an open request's latest revision, and is recorded as it was given, for that party alone, except that a station's first override stands. An override is accepted only for worse spacing in a station whose frozen stretch isn't touched, and any other party's refusal ends the request. A refusal is never what completes a request's approval. A revision keeps an answer or an override exactly if the moves and that party's impact are the same.
-- Each suggestion can be made, does the same thing to the same car (either one, in a swap), comes with its true impacts, and is gentler than the change. A swap gets the same ones, apart from their order, whichever car is named first. Finding any is only tested.
+- Each suggestion can be made, has an effect, does the same thing to the same car (either one, in a swap), comes with its true impacts, and is gentler than the change. A swap gets the same ones, apart from their order, whichever car is named first. For a batch, that's said of its last change, and the earlier ones stay as they are. Finding any is only tested.
 - Asking for a request by its id tells a representative nothing of the requests that don't ask their party, even by a refusal, and tells someone with no role nothing of any request. This leaves out timing, and lists are only tested.
 
 **Checked on every write,** which is thrown away if it fails. These checks compare the old sequence with the new, and count violations in a way of their own.
 - Every ordered car appears exactly once.
 - Cars are rearranged only by applying one request, and replaying its `moves` on the old sequence gives the new one.
+- An applied request leaves the sequence and the hold just as all of its changes would, one after another.
 - Everyone who's disturbed has consented or been overridden, in a request that showed just the impact that they get.
 - Each of them gets a notice, and a notice has its request's `moves`.
 - A request is applied only by a scheduler, or by a consent or an override that it was waiting for.
@@ -99,6 +111,7 @@ A request is `open`, `applied`, `refused`, `withdrawn` or `lapsed`. An error loo
 - An answer or an override is to moves and an impact that the request already showed. Any edit of those makes a new revision.
 
 **Only tested:**
-- Against a plain model: that possible changes and valid answers are accepted, that open requests are kept up to date, and what requests, notices and the sequence say in responses. Impacts are compared with up to 250 cars on the line and windows of up to 100. Suggestions and their order are compared with up to 64 parties.
+- Against a plain model: that possible changes and valid answers are accepted, that open requests are kept up to date and lapse, and what requests, notices and the sequence say in responses. Impacts are compared with up to 250 cars on the line and windows of up to 100. Suggestions and their order are compared with up to 64 parties, and batches with up to 5 changes.
 - That no response, including a list's, tells a party of an open request that doesn't ask it, and that a party can't read another's notices.
-- Each role's routes, races, crashes, the quotas and the largest plant allowed, including how long a preview takes there.
+- That nobody sees a batch half made, while it's applied or after a crash. It's saved in one write, and the store makes that whole.
+- Each role's routes, races, crashes, the quotas and the largest plant allowed, including how long a preview or a write takes there, with 100 open batches of 100 changes.
