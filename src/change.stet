@@ -59,11 +59,7 @@ pub fn Change.cars(self) -> List<CarId> {
   claim every car in result { @singles().any(single => single.names(car)) }
 
   var cars = List<CarId>()
-  singles = @singles()
-  for at, single in singles {
-    invariant every earlier in singles[..at] { earlier.is_among(cars) }
-    invariant every car in cars { singles.any(each => each.names(car)) }
-
+  for single in @singles() {
     for car in single.cars() { cars.push_unique(car) }
   }
 

@@ -47,6 +47,7 @@ fn search(survey: Survey, change: Single, step: Step) -> List<Suggestion> {
   original = burden(asked)
   var found = List<Suggestion>()
   for index in candidates(survey, wanted) {
+    // Nothing is offered until it has been tried and has turned out gentler.
     invariant every offer in found {
       offer.is_honest(survey)
         and is_same_wish(offer.change, change)

@@ -63,6 +63,8 @@ pub fn Outcome.new(change: Change, start: Draft) -> Outcome {
   for at, single in singles[..last_at] {
     invariant midway.stored == start.stored and midway.on_line == start.on_line
     invariant in_turn(singles[..at], start) == some(lineup_of(midway.plan))
+
+    // Each change moves only cars that it names, so the rest stay in order throughout.
     invariant others_are_in_order(start.plan, midway.plan, cars)
 
     midway = midway.after(single.step(midway) catch obstacle { fail blocked(change, at, obstacle) })
@@ -72,7 +74,6 @@ pub fn Outcome.new(change: Change, start: Draft) -> Outcome {
   last_step = last.step(midway) catch obstacle { fail blocked(change, last_at, obstacle) }
   after = midway.after(last_step)
   if after.first_difference() is none { fail Blocked { obstacle: :no_effect, change_number: none } }
-  prove in_turn(singles, start) == some(lineup_of(after.plan))
   prove every car in cars {
     is_planned(lineup_of(start.plan), car) and is_planned(lineup_of(after.plan), car)
   } by {

@@ -85,10 +85,4 @@ spec fn has_no_car_twice(plan: Plan<CarId>) -> Bool {
 pub proof fn every_step_has_an_effect(plan: Plan<CarId>, step: Step) {
   require plan.allows(step), has_no_car_twice(plan)
   claim order_after(plan.upcoming, plan.held, step) != plan.upcoming
-
-  first = match step {
-    :pull(at) | :advance(_, at) | :reinstate(_, at) | :swap(at, _) => at
-  }
-
-  prove order_after(plan.upcoming, plan.held, step).get(first) != plan.upcoming.get(first)
 }

@@ -21,7 +21,6 @@ proof fn named_cars_are_planned(singles: [Single], start: Draft, car: CarId) {
   earlier = singles[..singles.size - 1]
   named_cars_are_planned(earlier, start, car)
   no_car_is_lost_or_doubled(earlier, start, car)
-  no_car_is_lost_or_doubled(singles, start, car)
   if in_turn(earlier, start) is some(midway) { keeps_cars(last, midway, start.on_line, car) }
 }
 

@@ -46,7 +46,7 @@ spec fn is_disturbed(party: Party, state: State, draft: Draft, step: Step) -> Bo
 
 // It lists each of the party's limits that gets worse, and no other, with the violations added.
 spec fn is_true(impact: Impact, party: Party, state: State, draft: Draft, step: Step) -> Bool {
-  impact.touches_frozen == (touches(party.frozen_cars, draft, step))
+  impact.touches_frozen == touches(party.frozen_cars, draft, step)
     and (every limit in party.limits {
       if true_rise(limit, state, draft, step) > 0 { impact.worsened.any(one => one.limit == limit) }
     })
