@@ -27,6 +27,14 @@ pub fn Swap.reversed(self) -> Swap { Swap { car: @other, other: @car } }
 
 // The changes to make, in order.
 pub fn Change.singles(self) -> List<Single> {
+  claim match (self, result[..]) {
+    (:batch(batch), singles) => singles == batch.changes
+    (:pull(asked), [:pull(only)]) => only == asked
+    (:advance(asked), [:advance(only)]) | (:reinstate(asked), [:reinstate(only)]) => only == asked
+    (:swap(asked), [:swap(only)]) => only == asked
+    else => false
+  }
+
   claim result.size >= 1
 
   match self {
