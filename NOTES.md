@@ -1,7 +1,7 @@
 # Notes
 
 ## Open questions
-None.
+- Should a representative who looks up a car be told of requests that don't ask their party? The ticket gives `open_requests` and `pulled_by` to anyone who has a role, but rule 7 hides those requests, and the ticket doesn't lift it. So for now a representative's `open_requests` leaves them out, and their `pulled_by` is null if the car was last pulled by one. They can't see why such a car is held.
 
 ## Rules that must always hold
 1. Every ordered car appears exactly once, in the sequence or on hold.
@@ -17,6 +17,8 @@ None.
 11. A batch is applied whole or not at all. Nobody ever sees it half made, even after a crash.
 12. A batch leaves the sequence and the hold just as its changes would one after another, and replaying its moves gives that sequence.
 13. A batch asks exactly the parties that its net effect disturbs.
+14. A lookup of a car gives the same place and options as `GET /sequence` would at that moment.
+15. Every car that was ever ordered can be looked up, and looking changes nothing.
 
 ## Other rules
 - A frozen stretch is the next `frozen_cars` cars to go on the line. It's touched if any of its positions gets a different car.
@@ -35,6 +37,7 @@ None.
 - A batch of one change is still a batch, so its 409 says "change 1", and it can have a `lapsed_change`.
 - An advance has to go to an earlier position.
 - A pulled car comes back by `reinstate`, which is reviewed like any other change.
+- The request that last pulled a car is the one that was applied last, whenever it was submitted.
 - A suggestion asks no more parties and adds no more violations than the change did, and does better on at least one of those. It may ask a party that the change didn't. A pull gets none, and nor does a batch that ends in one.
 - In the search for suggestions, a stretch that runs past the last car isn't "the longest", since it has no position behind it. For a batch, that's the last car once its earlier changes are made.
 - A car's id can't be used twice, its options can't be edited, and its order can't be canceled. An option that it lists twice counts once.
