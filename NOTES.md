@@ -41,6 +41,7 @@
 - A suggestion asks no more parties and adds no more violations than the change did, and does better on at least one of those. It may ask a party that the change didn't. A pull gets none, and nor does a batch that ends in one.
 - In the search for suggestions, a stretch that runs past the last car isn't "the longest", since it has no position behind it. For a batch, that's the last car once its earlier changes are made.
 - A car's id can't be used twice, its options can't be edited, and its order can't be canceled. An option that it lists twice counts once.
+- An address with a control byte, invalid UTF-8, or `.` or `..` for an id gets 400, and one of over 4,096 bytes gets 414. That goes for a lookup too, where any other id that no car could have gets 404.
 - Options and parties have lower-case names. A party can't be deleted or change its kind, and is retired by giving it no frozen cars and no limits.
 - A person has one role, and a manager can't change their own.
 - Quotas: 10,000 cars upcoming or on hold, 50 options a car, 200 parties, 100 limits in all, 100 cars in a limit's window, 100 open requests, of which a batch is one, 100 changes in a batch, 40 characters in an id or a name, 500 bytes in a comment, and 4 MiB in one order. At those sizes, a preview or a write takes under 3 seconds.

@@ -10,6 +10,7 @@ import server/http
 import server/members
 import server/saved_state
 import ./accounts
+import ./lookup
 import ./notices
 import ./parties
 import ./previews
@@ -29,6 +30,7 @@ fn add_routes(edit router: http.Router<Text>) {
     requests.add_routes(edit group)
   })
 
+  lookup.add_routes(edit router)
   notices.add_routes(edit router)
   router.health("/healthz", () => true)
 }

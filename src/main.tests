@@ -798,6 +798,60 @@ test "the search goes on past an end that would have no effect, and a pull has n
   })
 }
 
+// A car's status and position, as in "upcoming 4".
+fn place(client: TestClient, car: Str) -> Text {
+  found = client.get("/cars/{car}")
+  "{found.text_at("status")} {found.json_at("position")}"
+}
+
+test "anyone who has a role can look up a car's options and its place" {
+  with_batch_plant(plant => {
+    upcoming = `{"car":"D","options":["sunroof"],"status":"upcoming","position":4}`
+    launched = `{"car":"A","options":["sunroof"],"status":"on_line","position":1}`
+    expect plant.scheduler.get("/cars/D").body == upcoming
+    _ = launch(plant.scheduler, "A")
+    for client in [plant.scheduler, plant.manager, plant.seats] {
+      expect client.get("/cars/A").body == launched and client.get("/cars/D").body == upcoming
+    }
+  })
+}
+
+test "a car is found on hold, or however long ago it was launched, even after a restart" {
+  with_batch_plant(plant => {
+    _ = submit(plant, pull("G"))
+    for car in "A B C D E F H".words() { _ = launch(plant.scheduler, car) }
+    scenarios.kill()
+    scenarios.start([])
+    expect ["A", "G", "H"].map(car => place(plant.roof, car))
+      == ["on_line 1", "on_hold null", "on_line 7"]
+    expect plant.roof.get("/cars/G").json_at("options") == `["sunroof"]`
+  })
+}
+
+test "an id that wasn't ordered gets 404, but only from someone who has a role" {
+  with_batch_plant(plant => {
+    stranger = sign_up("stranger")
+    unknown: List<Text> = ["Z", "d", "D".repeat(41), "D".repeat(4_000), "D%20", "%C3%A9", "D%2FE"]
+    for id in unknown {
+      expect refusal(plant.scheduler.get("/cars/{id}")) == "404 not_found"
+    }
+
+    for id in ["D", "Z", "D".repeat(41)] {
+      expect refusal(stranger.get("/cars/{id}")) == "403 no_role"
+      expect anonymous().get("/cars/{id}").status() == 401
+    }
+  })
+}
+
+test "an address that the server can't read is refused for a car as it is for a request" {
+  with_batch_plant(plant => {
+    route = each("/cars", "/requests")
+    ids: List<Text> = ["%00", "..", "%FF", "D".repeat(5_000)]
+    expect ids.map(id => refusal(plant.scheduler.get("{route}/{id}")))
+      == ["400 odd_path", "400 odd_path", "400 bad_http", "414 long_address"]
+  })
+}
+
 test "a write that would go over a quota is refused" {
   with_plant(plant => {
     cars = List.filled_by(10_000 - 12, number => "{number}")

@@ -22,6 +22,13 @@ pub data Party { kind: PartyKind, frozen_cars: FrozenCars, limits: List<Limit> }
 
 pub data Notice { request: Text, issued_at: Moment, moves: List<Move> }
 
+// The line grows for as long as the plant runs, so it's too long to search for a car.
+pub data LineIndexes { car: store.Index<Text> }
+
+pub LineIndexes is store.Indexes<Int, CarId> {
+  fn add_keys(edit self, _position: Int, car: CarId) { @car.add(car) }
+}
+
 // A request is found by its status, and by each party that it asks. "" stands for any.
 pub data RequestIndexes { party_and_status: store.Index<(Text, Text)> }
 
@@ -37,7 +44,8 @@ pub RequestIndexes is store.Indexes<Text, Review> {
 pub type State {
   pub roles: store.Table<Text, Role> = store.Table(),  // by member id
   pub cars: store.Table<Text, Car> = store.Table(),    // every car ever ordered, by id
-  pub line: store.Table<Int, CarId> = store.Table(),   // every car ever launched, by position
+  // This has every car ever launched, by position.
+  pub line: store.Table<Int, CarId, store.InMemory, LineIndexes> = store.Table(),
   // This has one row. As a plain field, it would be copied by every write.
   plans: store.Table<Int, Plan<CarId>> = store.Table(),
   pub parties: store.Table<Text, Party> = store.Table(),  // by name
@@ -66,6 +74,10 @@ pub fn State.options_of(self, car: Str) -> Options {
 
 pub spec fn State.has_option(self, car: CarId, option: Str) -> Bool {
   @cars.row(car) is some(ordered) and ordered.options.any(each => each == option)
+}
+
+pub fn State.position_on_line(self, car: CarId) -> Int? {
+  @line.all_with_key(it => it.car, car).keys().first()
 }
 
 // The last `count` cars that were launched, or all of them if there are fewer.

@@ -1,0 +1,39 @@
+// The route that says where one car is, and what's happening to it.
+import error
+import json { Json }
+import server/http { Request, SignedIn }
+import server/verbs { Verbs }
+import ./access
+import ./names { CarId }
+import ./plan { Position }
+import ./state { database, Options, State }
+
+pub fn add_routes(edit router: http.Router<Text>) { router.read("GET /cars/:id*", show) }
+
+type CarStatus = on_line | upcoming | on_hold
+
+data CarView { car: CarId, options: Options, status: CarStatus, position: Position? }
+
+CarView is Json { writes_null = true }
+
+// `id` takes any text, so that one that no car could have is refused like one that wasn't ordered.
+fn show(caller: SignedIn<Text>, request: Request, id: http.WithSlashes) -> CarView {
+  database.read(request, state => view(state, caller.id, id.text))
+}
+
+fn view(state: State, member_id: Str, id: Str) -> CarView {
+  access.permit(state, member_id, :look)
+  car = error.found(CarId.of(id))
+  ordered = error.found(state.cars.get(car))
+  (status, position) = place_of(state, car)
+  CarView { car, options: ordered.options, status, position }
+}
+
+// The car must have been ordered.
+fn place_of(state: State, car: CarId) -> (CarStatus, Position?) {
+  if state.position_on_line(car) is some(position) { return (:on_line, position) }
+  plan = state.plan()
+  if plan.upcoming.find(car) is some(at) { return (:upcoming, state.line.size() + at + 1) }
+  if not plan.held.has(car) { panic("every ordered car is in the sequence or on hold") }
+  (:on_hold, none)
+}
