@@ -42,11 +42,14 @@ pub fn confined_to(state: State, member_id: Str) -> Name? {
 pub fn review(state: State, member_id: Str, id: Str) -> Review {
   confinement = confined_to(state, member_id)
   found = error.found(state.requests.get(id))
-  if confinement is some(party) and not found.asks.any(ask => ask.impact.party == party) {
-    fail error.not_found()
-  }
-
+  if not may_see(confinement, found) { fail error.not_found() }
   found
+}
+
+// `confinement` is what `confined_to` says of the member.
+pub fn may_see(confinement: Name?, review: Review) -> Bool {
+  party = confinement else return true
+  review.asks.any(ask => ask.impact.party == party)
 }
 
 pub fn permit_notices(state: State, member_id: Str, party: Str) {

@@ -12,7 +12,13 @@ pub fn add_routes(edit router: http.Router<Text>) { router.read("GET /cars/:id*"
 
 type CarStatus = on_line | upcoming | on_hold
 
-data CarView { car: CarId, options: Options, status: CarStatus, position: Position? }
+data CarView {
+  car: CarId,
+  options: Options,
+  status: CarStatus,
+  position: Position?,
+  open_requests: List<Text>,
+}
 
 CarView is Json { writes_null = true }
 
@@ -23,10 +29,14 @@ fn show(caller: SignedIn<Text>, request: Request, id: http.WithSlashes) -> CarVi
 
 fn view(state: State, member_id: Str, id: Str) -> CarView {
   access.permit(state, member_id, :look)
+  confinement = access.confined_to(state, member_id)
   car = error.found(CarId.of(id))
   ordered = error.found(state.cars.get(car))
   (status, position) = place_of(state, car)
-  CarView { car, options: ordered.options, status, position }
+  open_requests = state.open_requests()
+    .filter(((_, review)) => review.change.cars().has(car) and access.may_see(confinement, review))
+    .map(((request, _)) => request)
+  CarView { car, options: ordered.options, status, position, open_requests }
 }
 
 // The car must have been ordered.

@@ -538,6 +538,7 @@ test "a party can't tell that there's a request that doesn't ask it" {
     }
 
     worlds.also_get(["/requests?limit=1", "/requests?limit=2", "/requests?status=open&limit=1"])
+    worlds.also_get(["/cars/a", "/cars/c"])
   })
 }
 
@@ -806,8 +807,10 @@ fn place(client: TestClient, car: Str) -> Text {
 
 test "anyone who has a role can look up a car's options and its place" {
   with_batch_plant(plant => {
-    upcoming = `{"car":"D","options":["sunroof"],"status":"upcoming","position":4}`
-    launched = `{"car":"A","options":["sunroof"],"status":"on_line","position":1}`
+    upcoming =
+      `{"car":"D","options":["sunroof"],"status":"upcoming","position":4,"open_requests":[]}`
+    launched =
+      `{"car":"A","options":["sunroof"],"status":"on_line","position":1,"open_requests":[]}`
     expect plant.scheduler.get("/cars/D").body == upcoming
     _ = launch(plant.scheduler, "A")
     for client in [plant.scheduler, plant.manager, plant.seats] {
@@ -825,6 +828,40 @@ test "a car is found on hold, or however long ago it was launched, even after a 
     expect ["A", "G", "H"].map(car => place(plant.roof, car))
       == ["on_line 1", "on_hold null", "on_line 7"]
     expect plant.roof.get("/cars/G").json_at("options") == `["sunroof"]`
+  })
+}
+
+fn open_for(client: TestClient, car: Str) -> Text {
+  client.get("/cars/{car}").json_at("open_requests")
+}
+
+fn ids_of(requests: [Reply]) -> Text { json.encode(requests.map(request => request.text_at("id"))) }
+
+test "a car lists the open requests that name it, and not those that only shift it" {
+  with_batch_plant(plant => {
+    swap = submit(plant, swap_cars("B", "E"))
+    pulls = submit(plant, batch([pull("C"), pull("B")]))
+    expect ["B", "E", "C", "D"].map(car => open_for(plant.scheduler, car))
+      == [ids_of([swap, pulls]), ids_of([swap]), ids_of([pulls]), "[]"]
+
+    expect plant.scheduler.post("{path_of(swap)}/withdraw", "").status() == 200
+    expect ["B", "E"].map(car => open_for(plant.scheduler, car)) == [ids_of([pulls]), "[]"]
+  })
+}
+
+test "a batch is listed once for a car that it names twice, even if the car ends where it began" {
+  with_batch_plant(plant => {
+    request = submit(plant, batch([pull("H"), swap_cars("B", "C"), reinstate("H", 8)]))
+    expect open_for(plant.scheduler, "H") == ids_of([request])
+  })
+}
+
+test "a representative finds only the open requests that ask their party" {
+  with_batch_plant(plant => {
+    (early, crowding) = (submit(plant, swap_cars("G", "A")), submit(plant, advance("G", 5)))
+    expect open_for(plant.manager, "G") == ids_of([early, crowding])
+    expect open_for(plant.seats, "G") == ids_of([early])
+    expect open_for(plant.roof, "G") == ids_of([crowding])
   })
 }
 
