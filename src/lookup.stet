@@ -4,13 +4,14 @@ import json { Json }
 import server/http { Request, SignedIn }
 import server/verbs { Verbs }
 import ./access
-import ./names { CarId }
+import ./names { CarId, Name }
 import ./plan { Position }
 import ./state { database, Options, State }
 
 pub fn add_routes(edit router: http.Router<Text>) { router.read("GET /cars/:id*", show) }
 
 type CarStatus = on_line | upcoming | on_hold
+data PulledBy { request: Text, comment: Text }
 
 data CarView {
   car: CarId,
@@ -18,6 +19,7 @@ data CarView {
   status: CarStatus,
   position: Position?,
   open_requests: List<Text>,
+  pulled_by: PulledBy?,
 }
 
 CarView is Json { writes_null = true }
@@ -36,7 +38,15 @@ fn view(state: State, member_id: Str, id: Str) -> CarView {
   open_requests = state.open_requests()
     .filter(((_, review)) => review.change.cars().has(car) and access.may_see(confinement, review))
     .map(((request, _)) => request)
-  CarView { car, options: ordered.options, status, position, open_requests }
+  pulled_by = if status is :on_hold { reason_for_hold(state, confinement, car) } else { none }
+  CarView { car, options: ordered.options, status, position, open_requests, pulled_by }
+}
+
+// If the last pull is hidden, an earlier one won't do, since that isn't why the car is held.
+fn reason_for_hold(state: State, confinement: Name?, car: CarId) -> PulledBy? {
+  (request, review) = state.last_pull(car) else panic("only a request puts a car on hold")
+  if not access.may_see(confinement, review) { return none }
+  PulledBy { request, comment: review.submitted.comment }
 }
 
 // The car must have been ordered.

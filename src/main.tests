@@ -807,10 +807,8 @@ fn place(client: TestClient, car: Str) -> Text {
 
 test "anyone who has a role can look up a car's options and its place" {
   with_batch_plant(plant => {
-    upcoming =
-      `{"car":"D","options":["sunroof"],"status":"upcoming","position":4,"open_requests":[]}`
-    launched =
-      `{"car":"A","options":["sunroof"],"status":"on_line","position":1,"open_requests":[]}`
+    upcoming = `{"car":"D","options":["sunroof"],"status":"upcoming","position":4,"open_requests":[],"pulled_by":null}`
+    launched = `{"car":"A","options":["sunroof"],"status":"on_line","position":1,"open_requests":[],"pulled_by":null}`
     expect plant.scheduler.get("/cars/D").body == upcoming
     _ = launch(plant.scheduler, "A")
     for client in [plant.scheduler, plant.manager, plant.seats] {
@@ -862,6 +860,99 @@ test "a representative finds only the open requests that ask their party" {
     expect open_for(plant.manager, "G") == ids_of([early, crowding])
     expect open_for(plant.seats, "G") == ids_of([early])
     expect open_for(plant.roof, "G") == ids_of([crowding])
+  })
+}
+
+fn submit_saying(plant: Plant, change: Str, comment: Str) -> Reply {
+  plant.scheduler.post("/requests", "\{\"change\":{change},\"comment\":{json.quote(comment)}\}")
+}
+
+fn pulled_by(client: TestClient, car: Str) -> Text {
+  client.get("/cars/{car}").json_at("pulled_by")
+}
+
+fn reason(request: Reply, comment: Str) -> Text {
+  json.object().put("request", request.text_at("id")).put("comment", comment).finish()
+}
+
+test "a held car says which request pulled it and why, until it's reinstated" {
+  with_batch_plant(plant => {
+    request = submit_saying(plant, pull("H"), "Paint defect")
+    held = `{"car":"H","options":[],"status":"on_hold","position":null,"open_requests":[],`
+    expect plant.scheduler.get("/cars/H").body
+      == held + `"pulled_by":` + reason(request, "Paint defect") + "}"
+
+    expect submit(plant, reinstate("H", 8)).text_at("status") == "applied"
+    expect place(plant.scheduler, "H") == "upcoming 8" and pulled_by(plant.scheduler, "H") == "null"
+  })
+}
+
+test "a supplier follows a pull from its request to the hold" {
+  with_batch_plant(plant => {
+    (request, seats) = (submit_saying(plant, pull("B"), "No seat covers"), plant.seats)
+    expect place(seats, "B") == "upcoming 2" and open_for(seats, "B") == ids_of([request])
+    expect pulled_by(seats, "B") == "null"
+
+    _ = answer(seats, request, "consent")
+    expect place(seats, "B") == "on_hold null" and open_for(seats, "B") == "[]"
+    expect pulled_by(seats, "B") == reason(request, "No seat covers")
+    expect place(seats, "C") == "upcoming 2"
+  })
+}
+
+test "a batch that pulls a held car again is why it's held, even after a restart" {
+  with_batch_plant(plant => {
+    _ = submit_saying(plant, pull("H"), "Paint defect")
+    request = submit(plant, batch([reinstate("H", 8), swap_cars("E", "F"), pull("H")]))
+    if each(false, true) {
+      scenarios.kill()
+      scenarios.start([])
+    }
+
+    expect pulled_by(plant.scheduler, "H") == reason(request, "")
+    expect place(plant.scheduler, "E") == "upcoming 6" and pulled_by(plant.scheduler, "E") == "null"
+  })
+}
+
+test "the last pull is the one that was applied last, and not one that was only asked for" {
+  with_batch_plant(plant => {
+    first = submit_saying(plant, pull("B"), "submitted first")
+    out_and_back = submit_saying(plant, batch([pull("B"), reinstate("B", 3)]), "applied first")
+    expect answer(plant.seats, out_and_back, "consent").int_at("version") == 1
+    _ = submit_saying(plant, pull("B"), "never applied")
+    expect answer(plant.seats, reread(plant, first), "consent").int_at("version") == 2
+    expect pulled_by(plant.scheduler, "B") == reason(first, "submitted first")
+  })
+}
+
+test "a representative isn't told of a pull that didn't ask their party, or of an older one" {
+  with_batch_plant(plant => {
+    _ = answer(plant.seats, submit_saying(plant, pull("B"), "No seat covers"), "consent")
+    expect place(plant.roof, "B") == "on_hold null" and pulled_by(plant.roof, "B") == "null"
+
+    _ = submit(plant, reinstate("B", 8))
+    again = submit_saying(plant, pull("B"), "Paint defect")
+    expect pulled_by(plant.manager, "B") == reason(again, "Paint defect")
+    expect place(plant.seats, "B") == "on_hold null" and pulled_by(plant.seats, "B") == "null"
+  })
+}
+
+test "a party can't tell why a car was pulled by a request that didn't ask it" {
+  set_time_limit(120s)
+  two_worlds.run(with_server, worlds => {
+    plant = set_up_plant()
+    hidden = worlds.secretly_either(
+      owner: plant.scheduler,
+      outsiders: [plant.seats],
+      () => submit_saying(plant, pull("i"), "Paint defect"),
+      () => submit_saying(plant, pull("i"), "Unpaid order"),
+    )
+    _ = plant.seats.post("{path_of(hidden)}/apply", "")
+    _ = plant.seats.post(
+      "/password",
+      `{"password":"a wrong guess","new_password":"a better secret"}`,
+    )
+    worlds.also_get(["/cars/i"])
   })
 }
 

@@ -29,14 +29,23 @@ pub LineIndexes is store.Indexes<Int, CarId> {
   fn add_keys(edit self, _position: Int, car: CarId) { @car.add(car) }
 }
 
-// A request is found by its status, and by each party that it asks. "" stands for any.
-pub data RequestIndexes { party_and_status: store.Index<(Text, Text)> }
+// A request is found by its status, and by each party that it asks. "" stands for any. Once it's
+// applied, it's also found by each car that it pulled, with the version that it made.
+pub data RequestIndexes {
+  party_and_status: store.Index<(Text, Text)>,
+  pulled_car_and_version: store.Index<(Text, Int)>,
+}
 
 pub RequestIndexes is store.Indexes<Text, Review> {
   fn add_keys(edit self, _id: Text, review: Review) {
     for status in ["", review.status.word()] {
       @party_and_status.add(("", status))
       for ask in review.asks { @party_and_status.add((ask.impact.party, status)) }
+    }
+
+    :applied(version) = review.status else return
+    for single in review.change.singles() {
+      if single is :pull(pull) { @pulled_car_and_version.add((pull.car, version)) }
     }
   }
 }
@@ -138,6 +147,11 @@ pub fn State.limited_options(self, cars: [CarId]) -> Map<Text, List<Bool>> {
 
 pub fn State.open_requests(self) -> List<(Text, Review)> {
   @requests.all_with_key(it => it.party_and_status, ("", "open")).to_list()
+}
+
+// Of the requests that have pulled the car, the one that was applied last.
+pub fn State.last_pull(self, car: CarId) -> (Text, Review)? {
+  @requests.all_by(it => it.pulled_car_and_version).under(car).reversed().limit(1).to_list().first()
 }
 
 pub State is saved_state.Stored {
