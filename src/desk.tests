@@ -2,7 +2,8 @@
 // action returns the error code that the server should give, or "" if it should work.
 import json { Json }
 import ./change { Change, Move }
-import ./model { Model }
+import ./model { Model, named_cars }
+import ./names { CarId }
 import ./review { Decision }
 import ./survey { Impact, Worsening }
 
@@ -33,7 +34,12 @@ pub data Case {
 
 pub Case is Json
 
-pub data Desk { plant: Model, cases: List<Case> = [], version: Int = 0 }
+pub data Desk {
+  plant: Model,
+  cases: List<Case> = [],
+  version: Int = 0,
+  pullers: List<Size> = [],  // the case behind each of the plant's `pulls`
+}
 
 pub fn Desk.submit(edit self, change: Change) -> Bool {
   if @plant.after(change) is none { return false }
@@ -86,8 +92,28 @@ pub fn Desk.apply(edit self, at: Size) -> Text {
   case.status = "applied"
   case.version = @version
   @plant.make(case.change)
+  @pullers.grow_to(@plant.pulls.size, at)
   @review_again()
   ""
+}
+
+// The open cases that name a car, as a party's representative sees them, or else a scheduler.
+pub fn Desk.open_cases(self, car: CarId, party: Text?) -> List<Size> {
+  List.filled_by(@cases.size, at => Size(at)).filter(at => {
+    case = @cases[at]
+    case.status == "open" and named_cars(case.change).has(car) and case.is_shown_to(party)
+  })
+}
+
+// The case that put a car on hold, if it's on hold and the party may see that.
+pub fn Desk.puller(self, car: CarId, party: Text?) -> Size? {
+  if @plant.cars.has(car) { return none }
+  at = @pullers[try @plant.pulls.find_last_where(pulled => pulled == car)]
+  if @cases[at].is_shown_to(party) { at } else { none }
+}
+
+fn Case.is_shown_to(self, party: Text?) -> Bool {
+  party is none or @asks.any(ask => ask.party == party)
 }
 
 // Call this after any edit of the plant.

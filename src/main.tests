@@ -1071,6 +1071,21 @@ test "those who read the sequence while a batch is applied see all of it or none
   })
 }
 
+test "those who look up a car while a batch is applied see it as it was before or after" {
+  with_batch_plant(plant => {
+    request = submit_three(plant)
+    before = plant.seats.get("/cars/C").body
+    seen = simulate(only: [], () => tasks.map_index(4, i => {
+      if i == 0 { _ = answer(plant.seats, request, "consent") }
+      plant.seats.get("/cars/C").body
+    }))
+
+    after = plant.seats.get("/cars/C")
+    expect after.json_at("pulled_by") == reason(request, "")
+    expect seen[0] == after.body and seen.all(each => each == before or each == after.body)
+  })
+}
+
 test "of two batches that need the same car, one is applied and the other lapses whole" {
   with_batch_plant(plant => {
     requests = [submit_three(plant), submit(plant, batch([pull("H"), pull("C")]))]

@@ -82,7 +82,7 @@ pub fn Model.after(self, change: Change) -> List<CarId>? {
   if cars != @cars and cars.first_items(@on_line) == @cars[..@on_line] { cars } else { none }
 }
 
-fn named_cars(change: Change) -> List<CarId> {
+pub fn named_cars(change: Change) -> List<CarId> {
   match change {
     :swap(Swap { car, other }) => [car, other]
     :pull(Pull { car }) | :advance(Placement { car, .. }) | :reinstate(Placement { car, .. }) => [

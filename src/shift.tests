@@ -41,7 +41,11 @@ pub fn work(
     shift.expect_same_requests()
     shift.expect_same_sequence()
     if shift.desk.version > before.version { shift.expect_notices(before) }
+    cars = shift.desk.plant.options.keys()
+    shift.expect_same_lookups(cars[rng.below(cars.size)])
   }
+
+  for car in shift.desk.plant.options.keys() { shift.expect_same_lookups(car) }
 }
 
 fn Shift.act(edit self, edit rng: random.Rng) {
@@ -56,7 +60,8 @@ fn Shift.act(edit self, edit rng: random.Rng) {
 
 fn Shift.submit(edit self, edit rng: random.Rng) {
   change = @desk.plant.random_change(edit rng)
-  reply = @scheduler.post("/requests", json.object().put("change", change).finish())
+  body = json.object().put("change", change).put("comment", "case {@ids.size}")
+  reply = @scheduler.post("/requests", body.finish())
   if @desk.plant.first_impossible(change) is some(number) {
     expect reply.text_at("message").contains("change {number} ")
   }
@@ -132,7 +137,7 @@ fn Shift.expect_same_requests(self) {
   expect json.decode<List<Case>>(listed) == @desk.cases
 }
 
-data Slot { car: CarId }
+data Slot { position: Int, car: CarId, options: List<Text> }
 data Page is Json { version: Int, on_line: Int, cars: List<Slot>, on_hold: List<CarId> }
 
 fn Shift.expect_same_sequence(self) {
@@ -140,6 +145,47 @@ fn Shift.expect_same_sequence(self) {
   expect page.cars.map(slot => slot.car) == @desk.plant.cars
   expect page.on_hold == @desk.plant.held()
   expect page.version == @desk.version and page.on_line == @desk.plant.on_line
+}
+
+data PulledBy { request: Text, comment: Text }
+
+data Lookup is Json {
+  car: CarId,
+  options: List<Text>,
+  status: Text,
+  position: Int?,
+  open_requests: List<Text>,
+  pulled_by: PulledBy?,
+}
+
+fn Shift.expect_same_lookups(self, car: CarId) {
+  found = json.decode<Lookup>(@scheduler.get("/cars/{car}").body)
+  expect found == @modeled_lookup(car, none)
+  if found.position is some(position) {
+    page = json.decode<Page>(@scheduler.get("/sequence?from={position}&limit=1").body)
+    expect page.cars == [Slot { position, car, options: found.options }]
+  }
+
+  for party, client in @representatives {
+    expect json.decode<Lookup>(client.get("/cars/{car}").body) == @modeled_lookup(car, party)
+  }
+}
+
+fn Shift.modeled_lookup(self, car: CarId, party: Text?) -> Lookup {
+  position = @desk.plant.cars.find(car).map(at => at + 1)
+  Lookup {
+    car,
+    options: @desk.plant.options[car].map(option => "{option}"),
+    status: match position {
+      none => "on_hold"
+      some(place) if place <= @desk.plant.on_line => "on_line"
+      else => "upcoming"
+    },
+    position,
+    open_requests: @desk.open_cases(car, party).map(at => @ids[at]),
+    pulled_by: @desk.puller(car, party)
+      .map(at => PulledBy { request: @ids[at], comment: "case {at}" }),
+  }
 }
 
 // Just those who were disturbed get a notice, and it takes them from the old sequence to the new.
