@@ -127,6 +127,18 @@ fn check_batches(manager: web.Client, scheduler: web.Client) {
   if open_ids(scheduler).size != 99 { panic("a batch wasn't applied, or another has lapsed") }
 }
 
+// Call this while 99 batches are open, each of which names car 9,500.
+fn check_lookups(scheduler: web.Client) {
+  named = call(scheduler, "GET", "/cars/{name(9_500)}")
+  if named.at("open_requests").items().count() != 99 { panic("an open batch isn't listed") }
+  launched = call(scheduler, "GET", "/cars/{name(2)}")
+  if launched.at("position").int() != 2 { panic("a launched car isn't found") }
+  pulled_by = call(scheduler, "GET", "/cars/{name(20)}").at("pulled_by").at("request").text()
+  if call(scheduler, "GET", "/requests/{pulled_by}").at("version").int() != 2 {
+    panic("a held car names the wrong request")
+  }
+}
+
 fn main() {
   var server = start()
   (manager, scheduler) = (sign_in("/login", "meg"), sign_in("/join", "sam"))
@@ -159,6 +171,8 @@ fn main() {
   if open.at("requests").item(0).at("waiting_for").items().count() != 199 {
     panic("a request is lost")
   }
+
+  check_lookups(scheduler)
 
   // On Windows, :term is a kill.
   stopped = exec.stop(server, :term, 10s)
