@@ -10,10 +10,10 @@ import ./state { database, Options, State }
 
 pub fn add_routes(edit router: http.Router<Text>) { router.read("GET /cars/:id*", show) }
 
-type CarStatus = on_line | upcoming | on_hold
-data PulledBy { request: Text, comment: Text }
+pub type CarStatus = on_line | upcoming | on_hold
+pub data PulledBy { request: Text, comment: Text }
 
-data CarView {
+pub data CarView {
   car: CarId,
   options: Options,
   status: CarStatus,
@@ -29,7 +29,18 @@ fn show(caller: SignedIn<Text>, request: Request, id: http.WithSlashes) -> CarVi
   database.read(request, state => view(state, caller.id, id.text))
 }
 
-fn view(state: State, member_id: Str, id: Str) -> CarView {
+pub fn view(state: State, member_id: Str, id: Str) -> CarView {
+  claim succeeds
+    == (state.roles.row(member_id) is not none
+      and CarId.of(id) is not none
+      and state.cars.row(id) is not none)
+  claim if succeeds {
+    result.car == id
+      and state.cars.row(id)?.options == some(result.options)
+      and is_there(state, result.car, result.status, result.position)
+      and (result.status is :on_hold or result.pulled_by is none)
+  }
+
   access.permit(state, member_id, :look)
   confinement = access.confined_to(state, member_id)
   car = error.found(CarId.of(id))
@@ -40,6 +51,16 @@ fn view(state: State, member_id: Str, id: Str) -> CarView {
     .map(((request, _)) => request)
   pulled_by = if status is :on_hold { reason_for_hold(state, confinement, car) } else { none }
   CarView { car, options: ordered.options, status, position, open_requests, pulled_by }
+}
+
+spec fn is_there(state: State, car: CarId, status: CarStatus, place: Position?) -> Bool {
+  match (status, place) {
+    (:on_line, some(position)) => state.line.row(position) == some(car)
+    (:upcoming, some(position)) =>
+      state.plan().upcoming.get(position - state.line.size() - 1) == some(car)
+    (:on_hold, none) => state.plan().held.has(car)
+    else => false
+  }
 }
 
 // If the last pull is hidden, an earlier one won't do, since that isn't why the car is held.
