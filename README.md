@@ -31,6 +31,7 @@ call $meg POST /requests/$id/override '{"revision":1,"station":"roof","comment":
 
 call $sid GET /parties/seats/notices
 call $sid GET /sequence
+call $sid GET /cars/D
 ```
 
 ## Routes
@@ -43,6 +44,7 @@ call $sid GET /sequence
 | `PUT /stations/:name`, `/suppliers/:name` | manager | Sets a party's `frozen_cars`, and a station's `limits` |
 | `GET /parties`, `/spacing` | any role | The parties, and each limit's violations |
 | `GET /sequence?from=&limit=` | any role | The cars from a position on (by default, the next to be launched), and those on hold |
+| `GET /cars/:id` | any role | One car's options, its place, its open requests and why it's on hold |
 | `POST /cars` | scheduler | Adds ordered `cars` to the end of the sequence |
 | `POST /line` | scheduler | Records that the next `car` has gone on the line |
 | `POST /previews` | any role | Takes a change, and returns its `moves`, its `impacts` and gentler `suggestions` |
@@ -79,6 +81,17 @@ A preview's search for gentler `suggestions` has a limit, so it can miss one. It
 
 For a batch, a suggestion is the whole batch with only its last change altered. Positions and partners are tried in the sequence that the earlier changes leave, and each is judged by the whole batch's net effect. One that would have no effect is passed over.
 
+A lookup of a car always has all of these fields:
+
+    {"car":"H","options":["sunroof"],"status":"on_hold","position":null,
+     "open_requests":[],"pulled_by":{"request":"…","comment":"Paint defect"}}
+
+- `status` is `on_line`, however long ago the car was launched, `upcoming` or `on_hold`. A car on hold has a null `position`.
+- `open_requests` has the ids of the open requests that name the car, in any of their changes, in the order of `GET /requests`. One that would only shift the car along isn't listed.
+- `pulled_by` gives the applied request that last pulled a held car, and the comment that it was submitted with, or "". It's null for any other car.
+- A representative is told only of requests that ask their party. So their `open_requests` may be shorter, and their `pulled_by` may be null for a car that's on hold.
+- An id that was never ordered gets 404. Upper and lower case differ.
+
 A request is `open`, `applied`, `refused`, `withdrawn` or `lapsed`. An error looks like `{"error":"car_on_line","message":"…"}`. Send an `Idempotency-Key` header to make a write safe to retry. NOTES.md has the finer rules and the quotas.
 
 ## What's proved, checked and tested
@@ -99,6 +112,8 @@ A request is `open`, `applied`, `refused`, `withdrawn` or `lapsed`. An error loo
 - An answer or an override is accepted only for an open request's latest revision, and is recorded as it was given, for that party alone, except that a station's first override stands. An override is accepted only for worse spacing in a station whose frozen stretch isn't touched, and any other party's refusal ends the request. A refusal is never what completes a request's approval. A revision keeps an answer or an override exactly if the moves and that party's impact are the same.
 - Each suggestion can be made, has an effect, does the same thing to the same car (either one, in a swap), comes with its true impacts, and is gentler than the change. A swap gets the same ones, apart from their order, whichever car is named first. For a batch, that's said of its last change, and the earlier ones stay as they are. Finding any is only tested.
 - Asking for a request by its id tells a representative nothing of the requests that don't ask their party, even by a refusal, and tells someone with no role nothing of any request. This leaves out timing, and lists are only tested.
+- A lookup is refused exactly if the caller has no role, or no car was ordered with that id. It gives the car's stored options, and a place where the stored line, sequence or hold has that car. That it finds a place for every ordered car, and for each held one a pull, without a panic, is only tested.
+- Each request that a lookup names to a representative asks their party.
 
 **Checked on every write,** which is thrown away if it fails. These checks compare the old sequence with the new, and count violations in a way of their own.
 - Every ordered car appears exactly once.
@@ -112,6 +127,7 @@ A request is `open`, `applied`, `refused`, `withdrawn` or `lapsed`. An error loo
 
 **Only tested:**
 - Against a plain model: that possible changes and valid answers are accepted, that open requests are kept up to date and lapse, and what requests, notices and the sequence say in responses. Impacts are compared with up to 250 cars on the line and windows of up to 100. Suggestions and their order are compared with up to 64 parties, and batches with up to 5 changes.
+- That a lookup agrees with `GET /sequence`, and, against the model, that it names the right open requests and the last pull, with its comment. The compiler checks that it saves nothing.
 - That no response, including a list's, tells a party of an open request that doesn't ask it, and that a party can't read another's notices.
 - That nobody sees a batch half made, while it's applied or after a crash. It's saved in one write, and the store makes that whole.
-- Each role's routes, races, crashes, the quotas and the largest plant allowed, including how long a preview or a write takes there, with 100 open batches of 100 changes.
+- Each role's routes, races, crashes, the quotas and the largest plant allowed, including how long a preview, a write or a lookup takes there, with 100 open batches of 100 changes.
