@@ -100,20 +100,45 @@ A request is `open`, `applied`, `refused`, `withdrawn` or `lapsed`. An error loo
 - A car on the line is never moved or removed, and a launched car takes the next position.
 - A version, a notice or a closed request never changes.
 - Only a manager sets up parties or gives out roles, except that a manager who is named in the server's settings takes their own.
-- A request is marked as applied only if each party that it asks has consented, or has been overridden over worse spacing. A party whose frozen stretch it shows as touched must have consented.
-- No write erases an answer, or erases or replaces an override, while the request still shows the same moves and the same impact on that party.
+- A request is marked as applied only if each party that it asks has consented, or has been overridden over worse spacing. A party whose frozen stretch it shows as touched must have consented. That it asks everyone whom it disturbs is checked on every write, as below.
+- An answer is never erased, and an override is never erased or replaced, while the request shows the same moves and the same impact on that party.
 
-**Proved of the functions that the routes call.** That the routes call them, with the right arguments, is only checked or tested as below.
-- A pull, an advance, a swap or a reinstatement neither loses a car nor doubles one, puts its cars where it was asked to, and leaves the others in their order. It's found to be impossible only if its car isn't upcoming (or on hold, to be reinstated), or its position is on the line, past the end or, for an advance, no earlier.
-- A batch leaves the sequence and the hold just as its changes would one after another, and neither loses a car nor doubles one. It's refused exactly if one of them can't be made or the sequence would end up the same, and any number that's given is that of the first one that can't be made.
-- A change's `moves`, or a batch's, give the true old and new place of each car that it names, and the other cars keep their order. That each has just one move, in the order first named, is only tested.
-- The count of violations is the sum of each window's excess.
-- The parties found for a change or a batch are exactly those for whom its net effect puts a different car in their frozen stretch or raises their violations, going by the stored parties, the stored options and the whole line. A station is shown just the limits that get worse, each with the true number of added violations.
-- An answer or an override is accepted only for an open request's latest revision, and is recorded as it was given, for that party alone, except that a station's first override stands. An override is accepted only for worse spacing in a station whose frozen stretch isn't touched, and any other party's refusal ends the request. A refusal is never what completes a request's approval. A revision keeps an answer or an override exactly if the moves and that party's impact are the same.
-- Each suggestion can be made, has an effect, does the same thing to the same car (either one, in a swap), comes with its true impacts, and is gentler than the change. A swap gets the same ones, apart from their order, whichever car is named first. For a batch, that's said of its last change, and the earlier ones stay as they are. Finding any is only tested.
-- Asking for a request by its id tells a representative nothing of the requests that don't ask their party, even by a refusal, and tells someone with no role nothing of any request. This leaves out timing, and lists are only tested.
-- A lookup is refused exactly if the caller has no role, or no car was ordered with that id. It gives the car's stored options, and a place where the stored line, sequence or hold has that car. That it finds a place for every ordered car, and for each held one a pull, without a panic, is only tested.
-- Each request that a lookup names to a representative asks their party.
+A party's *impact* says whether its frozen stretch is touched, and how much worse each of its limits gets. It doesn't say which cars end up in the stretch. Another change can alter those after a consent, and the consent still counts.
+
+**Proved of the functions that the routes call,** whenever they give an answer. That they don't panic or run out of time is only tested. That the routes use them correctly is only checked or tested, as below.
+
+Changes:
+- A pull, an advance, a swap or a reinstatement puts its cars where it was asked to, and leaves the others in their order.
+- It's found impossible only if a car isn't upcoming (for a reinstatement, isn't on hold), or if its position is on the line, past the end or, for an advance, no earlier. Which error it then gets is only tested.
+- A batch leaves the sequence and the hold just as its changes would one after another.
+- A batch is found impossible exactly if one of its changes is, or if the sequence would end up the same. If a change is blamed, it's the first impossible one.
+- No change or batch loses a car or doubles one.
+- `moves` gives the true old and new place of each car that's named, and the other cars keep their order. That each has just one move, in the order first named, is only tested.
+
+Who is asked:
+- A limit has one violation for each car too many in each window of `in_any` positions. Windows that are wholly on the line don't count.
+- A change asks exactly the parties that would get a different car in their frozen stretch, or more violations of one of their limits. For a batch, only the net effect counts.
+- A station is shown just the limits that get worse, each with the true number of added violations.
+
+Answers:
+- An answer or an override is accepted only for an open request's latest revision. It's recorded as it was given, for that party alone, except that a station's first override stands.
+- A station can be overridden only if its spacing gets worse and its frozen stretch isn't touched. Any other party's refusal ends the request.
+- A refusal never makes a request ready to apply.
+- When a request is reviewed again, an answer or an override is kept exactly if the moves and that party's impact are the same.
+
+Suggestions (that any are found is only tested):
+- Each is the same kind of change to the same car, or to either car of a swap. In a batch, only the last change differs.
+- Each can be made, changes the sequence, and comes with its true impacts. For a batch, those are the whole batch's.
+- Each asks no more parties and adds no more violations in all, and does better on at least one of those. It may still ask a new party, or be worse for one station.
+- A swap gets the same suggestions, apart from their order, whichever car is named first.
+
+Lookups:
+- A lookup is refused exactly if the caller has no role, or no car was ordered with that id.
+- It gives the car's true options and place. That `open_requests` and `pulled_by` name the right requests is only tested.
+
+Privacy (that people can see what they should is only tested, and so are the lists of requests and notices):
+- `GET /requests/:id` tells a representative nothing of a request that doesn't ask their party, not even that it exists. It tells someone with no role nothing of any request. How long the response takes isn't covered.
+- A lookup tells a representative only of requests that ask their party.
 
 **Checked on every write,** which is thrown away if it fails. These checks compare the old sequence with the new, and count violations in a way of their own.
 - Every ordered car appears exactly once.
