@@ -30,12 +30,17 @@ fn appoint(manager: TestClient, name: Str, role: Str) -> TestClient {
 
 // Orders a car for each word. Those whose ids begin with "s" have a sunroof.
 fn order(scheduler: TestClient, ids: Str) -> Reply {
-  order_with(scheduler, ids, id => id.starts_with("s"))
+  order_with(scheduler, ids, ["sunroof"], id => id.starts_with("s"))
 }
 
-fn order_with(scheduler: TestClient, ids: Str, has_sunroof: fn(Str) -> Bool) -> Reply {
+fn order_with(
+  scheduler: TestClient,
+  ids: Str,
+  extras: [Str],
+  has_extras: fn(Str) -> Bool,
+) -> Reply {
   cars = ids.words().map(id => {
-    options: List<Text> = if has_sunroof(id) { ["sunroof"] } else { [] }
+    options: List<Text> = if has_extras(id) { extras.map(extra => "{extra}") } else { [] }
     "{json.object().put("id", id).put("options", options).finish()}"
   })
 
@@ -370,14 +375,15 @@ test "the manager can override a station over its spacing, and nothing else" {
 
 // Of the cars A to H, A, D and G have a sunroof. The roof station freezes three cars, and takes one
 // sunroof in any two. The supplier of seats is never asked, unless it's given some frozen cars.
-fn with_small_plant(frozen_seats: Int, scene: fn(Plant)) {
+fn with_small_plant(frozen_seats: Int, extras: [Str] = ["sunroof"], scene: fn(Plant)) {
   with_server(() => {
     manager = log_in("meg")
     roof = `{"frozen_cars":3,"limits":[{"option":"sunroof","at_most":1,"in_any":2}]}`
     expect manager.put("/stations/roof", roof).status() == 204
     freeze(manager, "seats", frozen_seats)
     scheduler = appoint(manager, "sam", `{"role":"scheduler"}`)
-    expect order_with(scheduler, "A B C D E F G H", id => id is "A" | "D" | "G").status() == 201
+    expect order_with(scheduler, "A B C D E F G H", extras, id => id is "A" | "D" | "G").status()
+      == 201
     scene(Plant {
       manager,
       scheduler,
@@ -977,6 +983,36 @@ test "an address that the server can't read is refused for a car as it is for a 
     ids: List<Text> = ["%00", "..", "%FF", "D".repeat(5_000)]
     expect ids.map(id => refusal(plant.scheduler.get("{route}/{id}")))
       == ["400 odd_path", "400 odd_path", "400 bad_http", "414 long_address"]
+  })
+}
+
+// Gives the roof station no frozen cars, and a limit of one in any two for each of these options.
+fn limit_roof(plant: Plant, options: Str) {
+  limits = options.words().map(
+    option => "{json.object().put("option", option).put("at_most", 1).put("in_any", 2).finish()}"
+  )
+  roof = `{"frozen_cars":0,"limits":[` + limits.join(",") + "]}"
+  expect plant.manager.put("/stations/roof", roof).status() == 204
+}
+
+// The batch plant, where each car that has a sunroof has rails too.
+fn with_rails_plant(scene: fn(Plant)) {
+  with_small_plant(frozen_seats: 3, extras: ["sunroof", "rails"], plant => {
+    limit_roof(plant, "sunroof")
+    scene(plant)
+  })
+}
+
+fn make_with_consent(plant: Plant, change: Str) {
+  expect answer(plant.seats, submit(plant, change), "consent").text_at("status") == "applied"
+}
+
+test "a frozen car that's shifted back still can't be pulled without its supplier" {
+  with_rails_plant(plant => {
+    make_with_consent(plant, advance("H", 2))
+    preview = plant.scheduler.post("/previews", advance("F", 2))
+    expect progress(submit(plant, pull("C"))) == `open 1 ["seats"]`
+    expect column(preview, "suggestions", "change.to") == "5"
   })
 }
 
