@@ -19,9 +19,11 @@
 13. A batch asks exactly the parties that its net effect disturbs.
 14. A lookup of a car gives the same place and options as `GET /sequence` would at that moment.
 15. Every car that was ever ordered can be looked up, and looking changes nothing.
+16. No change pushes a car that it doesn't name out of a frozen stretch.
 
 ## Other rules
-- A frozen stretch is the next `frozen_cars` cars to go on the line. It's touched if any of its positions gets a different car.
+- A frozen stretch is touched if any of its positions gets a different car, even a position that was past the last car.
+- Raising `frozen_cars` lengthens a stretch only if it's shorter than the new number. So a stretch of 5 is still 5 long when `frozen_cars` goes from 3 to 4.
 - Each window of `in_any` positions counts one violation for each car too many. That includes windows that reach back onto the line or hang over an end of the sequence, so three sunroofs in a row are three violations of "two in five".
 - A station's spacing is worse if the count rises for any one of its limits. Moving a violation elsewhere doesn't make it worse.
 - Ordering new cars needs no consent, even if they break a spacing limit at the end of the sequence.

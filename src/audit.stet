@@ -110,6 +110,25 @@ fn changed(take plan: Plan<CarId>, on_line: Size, single: Single) -> Plan<CarId>
   plan
 }
 
+// Whether each frozen car has been launched or is still in its stretch, unless the request that
+// this write applies names it, or the write lowers that party's `frozen_cars`.
+pub fn keeps_frozen_cars(before: State, after: State) -> Bool {
+  if after.has_stretches_of(before) { return true }
+  named = applied_request(before, after).map(((_, review)) => review.change.cars()) else []
+  launched = after.line.all().after(before.line.size()).values()
+  (was, now) = (before.plan().upcoming, after.plan().upcoming)
+  before.parties.all().to_list().all(((name, earlier)) => {
+    party = after.parties.get(name) else return false
+    if party.frozen_cars < earlier.frozen_cars { return true }
+
+    // By `follows_moves`, the cars that aren't named keep their order, so the last will do for all.
+    old_stretch = was.first_items(before.stretch_length(name, earlier))
+    last = old_stretch.last_where(car => not named.has(car)) else return true
+    launched.has(last)
+      or now.first_items(after.stretch_length(name, party)).find_last(last) is not none
+  })
+}
+
 // What this write does to each party whose frozen stretch it touches, or whose spacing it worsens.
 // If it also edits a party, then that's judged both as it was and as it is.
 pub fn disturbances(before: State, after: State) -> List<Impact> {

@@ -13,7 +13,8 @@ pub data Model {
   on_line: Size = 0,
   options: Map<CarId, Options> = Map(),  // for every ordered car
   parties: Map<Text, Party> = Map(),
-  pulls: List<CarId> = [],  // the car of each pull that `make` has made, oldest first
+  extra_lengths: Map<Text, Int> = Map(),  // by how much a stretch is longer than its `frozen_cars`
+  pulls: List<CarId> = [],                // the car of each pull that `make` has made, oldest first
 }
 
 pub fn Model.order(edit self, options: Options) -> CarId {
@@ -29,9 +30,44 @@ pub fn Model.held(self) -> List<CarId> {
     .sorted_by(car => @pulls.find_last_where(pulled => pulled == car) else -1)
 }
 
+pub fn Model.launch(edit self) {
+  @on_line += 1
+  for name in @extra_lengths.keys() { @extra_lengths[name] = max(@extra_lengths[name] - 1, 0) }
+}
+
+pub fn Model.set_party(edit self, name: Str, party: Party) {
+  keeps_length = @parties.get(name) is some(earlier) and earlier.frozen_cars <= party.frozen_cars
+  extra_length = if keeps_length { max(@stretch_length(name) - party.frozen_cars, 0) } else { 0 }
+  @extra_lengths[name] = extra_length
+  @parties[name] = party
+}
+
+pub fn Model.stretch_length(self, party: Str) -> Int {
+  @parties[party].frozen_cars + (@extra_lengths.get(party) else 0)
+}
+
+pub fn Model.stretch(self, party: Str) -> List<CarId> {
+  @cars[@on_line..].first_items(@stretch_length(party))
+}
+
 pub fn Model.make(edit self, change: Change) {
+  (before, named) = (copy self, named_cars(change))
+  @rearrange(change)
+  for name in @parties.keys() {
+    had = before.stretch(name)
+    kept = had.filter(car => {
+      at = @cars.find(car) else return false
+      @cars[@on_line..at].all(ahead => had.has(ahead) or named.has(ahead))
+    })
+
+    @extra_lengths[name] = 0
+    while not kept.all(car => @stretch(name).has(car)) { @extra_lengths[name] += 1 }
+  }
+}
+
+fn Model.rearrange(edit self, change: Change) {
   match change {
-    :batch(batch) => for single in batch.changes { @make(alone(single)) }
+    :batch(batch) => for single in batch.changes { @rearrange(alone(single)) }
     else => @cars = @after(change) else panic("it can be made")
   }
 
@@ -107,7 +143,7 @@ pub fn Model.impacts(self, after: [CarId]) -> List<Impact> {
   var impacts = List<Impact>()
   for name in @parties.keys().sorted() {
     party = @parties[name]
-    end = @on_line + party.frozen_cars
+    end = @on_line + @stretch_length(name)
     touches_frozen = after.first_items(end) != @cars.first_items(end)
     worsened = party.limits
       .map(limit => Worsening {

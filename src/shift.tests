@@ -74,7 +74,7 @@ fn Shift.submit(edit self, edit rng: random.Rng) {
 fn Shift.launch(edit self) {
   car = @desk.plant.cars.get(@desk.plant.on_line) else return
   expect @scheduler.post("/line", json.object().put("car", car).finish()).status() == 201
-  @desk.plant.on_line += 1
+  @desk.plant.launch()
   @desk.review_again()
 }
 
@@ -90,11 +90,11 @@ fn Shift.set_party(edit self, edit rng: random.Rng, name: Str) {
   frozen = json.object().put("frozen_cars", station.frozen_cars)
   if name == "seats" {
     expect @manager.put("/suppliers/{name}", frozen.finish()).status() == 204
-    @desk.plant.parties[name] = Party { ..station, kind: :supplier, limits: [] }
+    @desk.plant.set_party(name, Party { ..station, kind: :supplier, limits: [] })
   } else {
     expect @manager.put("/stations/{name}", frozen.put("limits", station.limits).finish()).status()
       == 204
-    @desk.plant.parties[name] = station
+    @desk.plant.set_party(name, station)
   }
 
   @desk.review_again()

@@ -77,6 +77,13 @@ pub fn State.has_plan_of(self, before: State) -> Bool {
   @plans.all_changes(before.plans, (_, _, _) => false)
 }
 
+// How many positions a party's frozen stretch covers. It may run past the last car.
+pub fn State.stretch_length(self, _name: Str, party: Party) -> FrozenCars { party.frozen_cars }
+
+pub fn State.has_stretches_of(self, before: State) -> Bool {
+  @has_plan_of(before) and @parties.all_changes(before.parties, (_, _, _) => false)
+}
+
 pub fn State.options_of(self, car: Str) -> Options {
   (@cars.get(car) else panic("only ordered cars are in the sequence")).options
 }
@@ -232,6 +239,11 @@ pub State is saved_state.Stored {
     tx.guard_rule(
       "a request's changes are all made, in order",
       audit.makes_every_change(before, after),
+    )
+
+    tx.guard_rule(
+      "no change pushes a car that it doesn't name out of a frozen stretch",
+      audit.keeps_frozen_cars(before, after),
     )
 
     tx.guard_rule(

@@ -95,7 +95,7 @@ test "the sequence, who is asked and who is notified all agree with the model" (
     match event {
       :launch => {
         _ = launch(edit state, model.cars.get(model.on_line) else continue)
-        model.on_line += 1
+        model.launch()
       }
       :submit(_) | :submit_two(_, _) | :submit_return(_, _, _) => {
         change = change_for(event) else continue
