@@ -42,7 +42,7 @@ call $sid GET /cars/D
 | `POST /logout`, `/password` | any account | `/password` takes `password` and `new_password` |
 | `GET /people`, `PUT` or `DELETE /people/:name/role` | manager | A role is `manager`, `scheduler`, or `representative` of a `party`, which is what a station leader is |
 | `PUT /stations/:name`, `/suppliers/:name` | manager | Sets a party's `frozen_cars`, and a station's `limits` |
-| `GET /parties`, `/spacing` | any role | The parties, and each limit's violations |
+| `GET /parties`, `/spacing` | any role | The parties, with where each one's frozen stretch ends, and each limit's violations |
 | `GET /sequence?from=&limit=` | any role | The cars from a position on (by default, the next to be launched), and those on hold |
 | `GET /cars/:id` | any role | One car's options, its place, its open requests and why it's on hold |
 | `POST /cars` | scheduler | Adds ordered `cars` to the end of the sequence |
@@ -69,6 +69,11 @@ A change is one of these:
     {"kind":"batch","changes":[{"kind":"pull","car":"B"},{"kind":"reinstate","car":"B","to":4}]}
 
 Positions count from 1, and include the cars on the line. A notice's `moves` give each moved car's `from` and `to`, where null means on hold. To replay moves, take out all the moved cars, and then put each in at its `to`, lowest first. The other cars keep their order.
+
+A party's *frozen stretch* is the next `frozen_cars` cars to go on the line, or as many more as it takes to keep the cars that it had before a change. Consent, overrides, open requests and suggestions all go by it. In `GET /parties`, `frozen_through` is the position of its last car, or null if it has none.
+- A change takes a car out of a stretch only by putting it on hold, or behind some car that was outside the stretch and that the change doesn't name.
+- Each launch shortens a stretch by one, down to `frozen_cars`.
+- Lowering `frozen_cars` drops the extra length, and no other edit of the party does.
 
 A batch has 1 to 100 changes of the other four kinds. They're made in order, each on the sequence and the hold that the earlier ones leave, and all of them or none.
 - If one can't be made, the batch gets that change's 409, whose message gives its number, as in "change 2". A batch that would leave the sequence just as it is gets 409 `no_effect`.

@@ -143,7 +143,8 @@ pub fn disturbances(before: State, after: State) -> List<Impact> {
   places_before = places_by_option(after, limits, recent + was)
   places_after = places_by_option(after, limits, recent + now)
   parties.filter_map(((name, party)) => {
-    touches_frozen = was.first_items(party.frozen_cars) != now.first_items(party.frozen_cars)
+    length = before.stretch_length(name, party)
+    touches_frozen = was.first_items(length) != now.first_items(length)
     worsened = party.limits.filter_map(limit => {
       added_violations =
         crowding(limit, places_after[limit.option]) - crowding(limit, places_before[limit.option])

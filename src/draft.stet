@@ -110,9 +110,9 @@ pub fn Draft.has_plan_of(self, other: Draft) -> Bool {
 // The first index at which the upcoming cars aren't the stored ones, or none if they all are.
 pub fn Draft.first_difference(self) -> Size? {
   claim (result is none) == (@plan.upcoming == @stored.upcoming)
-  claim every frozen_cars: Int {
-    (result is some(at) and at < frozen_cars)
-      == is_touched(frozen_cars, @stored.upcoming, @plan.upcoming)
+  claim every stretch_length: Int {
+    (result is some(at) and at < stretch_length)
+      == is_touched(stretch_length, @stored.upcoming, @plan.upcoming)
   }
 
   (stored, now) = (@origin.numbers.upcoming, @numbers.upcoming)
@@ -124,8 +124,8 @@ pub fn Draft.first_difference(self) -> Size? {
 }
 
 // Whether any position of a frozen stretch gets a different car.
-pub spec fn is_touched(frozen_cars: Int, before: [CarId], after: [CarId]) -> Bool {
-  any at in 0..frozen_cars { after.get(at) != before.get(at) }
+pub spec fn is_touched(stretch_length: Int, before: [CarId], after: [CarId]) -> Bool {
+  any at in 0..stretch_length { after.get(at) != before.get(at) }
 }
 
 pub fn Draft.to_plan(self) -> Plan<CarId> {

@@ -133,7 +133,7 @@ fn target(step: Step) -> Size? {
 fn candidates(survey: Survey, wanted: Size) -> List<Int> {
   size = survey.draft.upcoming_count()
   var ends =
-    survey.stakes.map(stake => stake.frozen_cars).filter(end => wanted < end <= size).sorted()
+    survey.stakes.map(stake => stake.stretch_length).filter(end => wanted < end <= size).sorted()
   ends.dedup()
 
   var indexes = List<Int>()

@@ -191,7 +191,7 @@ fn random_long_plant(edit rng: random.Rng) -> Model {
 
 // Whether README.md says that the upcoming car's place at `index` is tried.
 fn is_searched(model: Model, wanted: Int, index: Int) -> Bool {
-  lengths = Set.of(model.parties.values().map(party => party.frozen_cars))
+  lengths = Set.of(model.parties.keys().map(party => model.stretch_length(party)))
     .keys()
     .filter(length => wanted < length <= model.cars.size - model.on_line)
   (index - wanted).abs() <= 20 or lengths.any(length => {

@@ -1016,6 +1016,76 @@ test "a frozen car that's shifted back still can't be pulled without its supplie
   })
 }
 
+// Each party's `frozen_through`, in the order of their names.
+fn frozen_through(plant: Plant) -> Text {
+  parties = plant.scheduler.get("/parties")
+  List
+    .filled_by(parties.int_at("parties.size"), at => parties.json_at("parties.{at}.frozen_through"))
+    .join(" ")
+}
+
+test "a stretch grows to keep its cars, even over a restart, and gives up one that's pulled" {
+  with_rails_plant(plant => {
+    make_with_consent(plant, advance("H", 2))
+    if each(false, true) {
+      scenarios.kill()
+      scenarios.start([])
+    }
+
+    expect frozen_through(plant) == "null 4"
+    expect plant.seats.get("/parties").int_at("parties.1.frozen_cars") == 3
+    make_with_consent(plant, pull("C"))
+    expect frozen_through(plant) == "null 3"
+  })
+}
+
+test "a longer stretch outlasts what doesn't touch it, and each launch shortens it" {
+  with_rails_plant(plant => {
+    make_with_consent(plant, advance("H", 2))
+    freeze(plant.manager, "seats", 3)
+    expect frozen_through(plant) == "null 4"
+    harmless = submit(plant, batch([pull("C"), reinstate("C", 4), swap_cars("E", "F")]))
+    expect harmless.text_at("status") == "applied" and frozen_through(plant) == "null 4"
+    _ = launch(plant.scheduler, "A")
+    expect frozen_through(plant) == "null 4"
+    _ = launch(plant.scheduler, "H")
+    expect frozen_through(plant) == "null 5"
+  })
+}
+
+test "only lowering a party's frozen cars drops its extra length" {
+  with_rails_plant(plant => {
+    make_with_consent(plant, batch([advance("H", 2), advance("F", 2)]))
+    for (frozen_cars, through) in [(4, 5), (2, 2), (3, 3), (Int.max_value(), 8)] {
+      freeze(plant.manager, "seats", frozen_cars)
+      expect frozen_through(plant) == "null {through}"
+    }
+
+    make_with_consent(plant, pull("H"))
+    for car in whole_sequence(plant.seats).words() { _ = launch(plant.scheduler, car) }
+    expect frozen_through(plant) == "null null"
+  })
+}
+
+test "a swapped car stays frozen unless it ends up behind a car that wasn't" {
+  with_rails_plant(plant => {
+    (change, through) = each((swap_cars("C", "D"), 4), (swap_cars("B", "H"), 3))
+    make_with_consent(plant, change)
+    expect frozen_through(plant) == "null {through}"
+  })
+}
+
+test "a station's longer stretch reaches open requests, and can't be overridden" {
+  with_small_plant(frozen_seats: 0, plant => {
+    request = submit(plant, advance("G", 4))
+    expect request.json_at("asks.0.touches_frozen") == "false"
+    _ = answer(plant.roof, submit(plant, swap_cars("C", "D")), "consent")
+    revised = reread(plant, request)
+    expect revised.int_at("asks.0.worsened.size") == 1
+    expect refusal(override(plant.manager, revised, "roof")) == "409 cannot_override"
+  })
+}
+
 test "a write that would go over a quota is refused" {
   with_plant(plant => {
     cars = List.filled_by(10_000 - 12, number => "{number}")

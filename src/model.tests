@@ -50,6 +50,10 @@ pub fn Model.stretch(self, party: Str) -> List<CarId> {
   @cars[@on_line..].first_items(@stretch_length(party))
 }
 
+pub fn Model.frozen_through(self, party: Str) -> Int? {
+  @cars.find(try @stretch(party).last()).map(at => at + 1)
+}
+
 pub fn Model.make(edit self, change: Change) {
   (before, named) = (copy self, named_cars(change))
   @rearrange(change)
@@ -175,6 +179,10 @@ pub fn Model.state(self) -> State {
   var state = State()
   for car, options in @options { state.cars.put(car, Car { options }) }
   for name, party in @parties { state.parties.put(name, party) }
+  for name in @extra_lengths.keys() {
+    state.kept_through.put(name, @on_line + @stretch_length(name))
+  }
+
   for at, car in @cars[..@on_line] { state.line.put(at + 1, car) }
   state.set_plan(Plan<CarId> { upcoming: @cars[@on_line..], held: @held() })
   state
@@ -229,6 +237,10 @@ pub fn random_plant(
   }
 
   model.parties["seats"] = Party { kind: :supplier, frozen_cars: rng.below(70), limits: [] }
+  for name, party in model.parties {
+    if party.frozen_cars > 0 { model.extra_lengths[name] = rng.below(3) }
+  }
+
   model
 }
 

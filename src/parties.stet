@@ -5,6 +5,7 @@ import server/http { Request, Response, SignedIn }
 import server/verbs { Verbs }
 import ./access
 import ./names { Name }
+import ./plan { Position }
 import ./spacing { Limit }
 import ./state { database, FrozenCars, Party, PartyKind }
 import ./workflow
@@ -46,8 +47,12 @@ fn put_supplier(
 fn put(caller: SignedIn<Text>, request: Request, name: Name, party: Party) -> Response {
   database.write(request, caller, (state, tx) => {
     access.permit(state, tx.user_id, :manage)
-    if state.parties.get(name) is some(existing) and existing.kind != party.kind {
-      fail error.conflict("That name belongs to a {existing.kind}.", code: "taken")
+    if state.parties.get(name) is some(existing) {
+      if existing.kind != party.kind {
+        fail error.conflict("That name belongs to a {existing.kind}.", code: "taken")
+      }
+
+      if party.frozen_cars < existing.frozen_cars { state.kept_through.remove(name) }
     }
 
     state.parties.put(name, party)
@@ -64,14 +69,30 @@ fn put(caller: SignedIn<Text>, request: Request, name: Name, party: Party) -> Re
   })
 }
 
-data PartyView { name: Text, kind: PartyKind, frozen_cars: Int, limits: List<Limit> }
+data PartyView {
+  name: Text,
+  kind: PartyKind,
+  frozen_cars: Int,
+  frozen_through: Position?,
+  limits: List<Limit>,
+}
+
+PartyView is Json { writes_null = true }
+
 data PartyList is Json { parties: List<PartyView> }
 
 fn list(caller: SignedIn<Text>, request: Request) -> PartyList {
   database.read(request, state => {
     access.permit(state, caller.id, :look)
+    upcoming_count = state.plan().upcoming.size
     parties = state.parties.all().to_list().map(((name, party)) => {
-      PartyView { name, kind: party.kind, frozen_cars: party.frozen_cars, limits: party.limits }
+      PartyView {
+        name,
+        kind: party.kind,
+        frozen_cars: party.frozen_cars,
+        frozen_through: state.frozen_through(name, party, upcoming_count),
+        limits: party.limits,
+      }
     })
 
     PartyList { parties }

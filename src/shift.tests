@@ -40,6 +40,7 @@ pub fn work(
     shift.act(edit rng)
     shift.expect_same_requests()
     shift.expect_same_sequence()
+    shift.expect_same_parties()
     if shift.desk.version > before.version { shift.expect_notices(before) }
     cars = shift.desk.plant.options.keys()
     shift.expect_same_lookups(cars[rng.below(cars.size)])
@@ -145,6 +146,18 @@ fn Shift.expect_same_sequence(self) {
   expect page.cars.map(slot => slot.car) == @desk.plant.cars
   expect page.on_hold == @desk.plant.held()
   expect page.version == @desk.version and page.on_line == @desk.plant.on_line
+}
+
+data ListedParty is Json { name: Text, frozen_cars: Int, frozen_through: Int? }
+
+fn Shift.expect_same_parties(self) {
+  plant = @desk.plant
+  expect json.decode<List<ListedParty>>(@scheduler.get("/parties").json_at("parties"))
+    == party_names.map(name => ListedParty {
+      name,
+      frozen_cars: plant.parties[name].frozen_cars,
+      frozen_through: plant.frozen_through(name),
+    })
 }
 
 data PulledBy { request: Text, comment: Text }

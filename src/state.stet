@@ -6,7 +6,7 @@ import ./access { Role }
 import ./audit
 import ./change { Move }
 import ./names { CarId, Name }
-import ./plan { Plan }
+import ./plan { Plan, Position }
 import ./review { Review }
 import ./spacing { Limit }
 
@@ -16,7 +16,7 @@ pub data Car { options: Options }
 pub type PartyKind = station | supplier
 pub type FrozenCars = Int where it >= 0
 
-// A party's frozen stretch is the next `frozen_cars` cars to go on the line.
+// A party's frozen stretch is at least the next `frozen_cars` cars to go on the line.
 pub data Party { kind: PartyKind, frozen_cars: FrozenCars, limits: List<Limit> }
   where kind is :station or limits.is_empty()
 
@@ -58,6 +58,9 @@ pub type State {
   // This has one row. As a plain field, it would be copied by every write.
   plans: store.Table<Int, Plan<CarId>> = store.Table(),
   pub parties: store.Table<Text, Party> = store.Table(),  // by name
+  // By party, the position that its stretch has to reach to keep its cars. The line catches up with
+  // it, so a launch needn't edit this.
+  pub kept_through: store.Table<Text, Size> = store.Table(),
   pub requests: store.Table<Text, Review, store.InMemory, RequestIndexes> = store.Table(),  // by id
   pub versions: store.Table<Int, Text> = store.Table(),  // the request that made each version
   pub notices: store.Table<(Text, Int), Notice> = store.Table(),  // by party and version
@@ -78,10 +81,20 @@ pub fn State.has_plan_of(self, before: State) -> Bool {
 }
 
 // How many positions a party's frozen stretch covers. It may run past the last car.
-pub fn State.stretch_length(self, _name: Str, party: Party) -> FrozenCars { party.frozen_cars }
+pub fn State.stretch_length(self, name: Str, party: Party) -> FrozenCars {
+  max(party.frozen_cars, (@kept_through.get(name) else 0) - @line.size())
+}
+
+// The position of the last car in a party's frozen stretch, or none if it has no cars.
+pub fn State.frozen_through(self, name: Str, party: Party, upcoming_count: Size) -> Position? {
+  count = min(@stretch_length(name, party), upcoming_count)
+  if count > 0 { @line.size() + count } else { none }
+}
 
 pub fn State.has_stretches_of(self, before: State) -> Bool {
-  @has_plan_of(before) and @parties.all_changes(before.parties, (_, _, _) => false)
+  @has_plan_of(before)
+    and @parties.all_changes(before.parties, (_, _, _) => false)
+    and @kept_through.all_changes(before.kept_through, (_, _, _) => false)
 }
 
 pub fn State.options_of(self, car: Str) -> Options {
@@ -167,7 +180,17 @@ pub State is saved_state.Stored {
   // This runs after every write, whichever route made it. If a rule is broken, nothing is saved.
   fn rules(before: State, after: State, edit tx: Tx) {
     // A new table won't compile until it's listed here.
-    State { roles, cars: _, line, plans: _, parties, requests, versions, notices } = after
+    State {
+      roles,
+      cars: _,
+      line,
+      plans: _,
+      parties,
+      kept_through: _,
+      requests,
+      versions,
+      notices,
+    } = after
 
     is_manager = before.roles.get(tx.user_id) is some(:manager)
 

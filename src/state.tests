@@ -388,3 +388,29 @@ test "a write that frees a request of its last party can't apply it too" {
     apply_sample(edit state)
   }) == who_applies
 }
+
+// The roof station has frozen "b", which request 1 would shift back.
+fn frozen_sample() -> State {
+  var state = sample_state()
+  _ = state.parties.update("roof", roof => roof.frozen_cars = 1)
+  workflow.revise_open_requests(edit state)
+  settle_roof(edit state, "rosa")
+  state
+}
+
+test "no change pushes a car that it doesn't name out of a frozen stretch" {
+  rule = "no change pushes a car that it doesn't name out of a frozen stretch"
+  var before = frozen_sample()
+  expect rule_broken_from(before, "sam", apply_sample) is none
+  expect rule_broken_from(before, "sam", state => {
+    apply_sample(edit state)
+    state.kept_through.remove("roof")
+  }) == rule
+
+  apply_sample(edit before)
+  frozen_cars = each(0, 1)
+  expect rule_broken_from(before, "meg", state => {
+    _ = state.parties.update("roof", roof => roof.frozen_cars = frozen_cars)
+    state.kept_through.remove("roof")
+  }) == if frozen_cars == 0 { none } else { rule }
+}

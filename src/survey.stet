@@ -23,7 +23,7 @@ pub Impact is Json
 pub data Survey { draft: Draft, stakes: List<Stake> }
 
 // What one party has to lose.
-pub data Stake { party: Text, frozen_cars: Int, tracks: List<Track> }
+pub data Stake { party: Text, stretch_length: Int, tracks: List<Track> }
 
 // The sequence as one limit sees it: which cars have its option. `recent` is the end of the line.
 pub type Track {
@@ -49,7 +49,7 @@ pub fn Survey.new(state: State) -> Survey {
       Track(limit, has_option, recent.size, recent.size + plan.upcoming.size)
     })
 
-    Stake { party: name, frozen_cars: party.frozen_cars, tracks }
+    Stake { party: name, stretch_length: state.stretch_length(name, party), tracks }
   })
 
   Survey { draft: Draft(plan, state.line.size()), stakes }
@@ -84,13 +84,13 @@ pub fn Survey.impacts(self, step: Step) -> List<Impact> {
 
 fn Stake.impact(self, step: Step, first_difference: Size?) -> Impact {
   claim result.party == @party and lists_worsened(result.worsened, @tracks, step)
-  claim result.touches_frozen == (first_difference is some(at) and at < @frozen_cars)
+  claim result.touches_frozen == (first_difference is some(at) and at < @stretch_length)
   claim result.worsened.is_empty() == not @tracks.any(track => track.is_worsened(step))
 
   worsened = @tracks
     .map(track => Worsening { limit: track.limit, added_violations: track.added_violations(step) })
     .filter(one => one.added_violations > 0)
-  touches_frozen = first_difference is some(at) and at < @frozen_cars
+  touches_frozen = first_difference is some(at) and at < @stretch_length
   Impact { party: @party, touches_frozen, worsened }
 }
 
@@ -143,13 +143,13 @@ fn Track.added_violations(self, step: Step) -> Int {
     - @violations
 }
 
-spec fn touches(frozen_cars: Int, draft: Draft, step: Step) -> Bool {
+spec fn touches(stretch_length: Int, draft: Draft, step: Step) -> Bool {
   after = order_after(draft.plan.upcoming, draft.plan.held, step)
-  is_touched(frozen_cars, draft.stored.upcoming, after)
+  is_touched(stretch_length, draft.stored.upcoming, after)
 }
 
 spec fn Stake.is_disturbed(self, draft: Draft, step: Step) -> Bool {
-  touches(@frozen_cars, draft, step) or @tracks.any(track => track.is_worsened(step))
+  touches(@stretch_length, draft, step) or @tracks.any(track => track.is_worsened(step))
 }
 
 spec fn Track.is_worsened(self, step: Step) -> Bool { @rise(step) > 0 }
@@ -161,7 +161,7 @@ spec fn Track.rise(self, step: Step) -> Int {
 
 spec fn Stake.is_told(self, impact: Impact, draft: Draft, step: Step) -> Bool {
   impact.party == @party
-    and impact.touches_frozen == touches(@frozen_cars, draft, step)
+    and impact.touches_frozen == touches(@stretch_length, draft, step)
     and lists_worsened(impact.worsened, @tracks, step)
 }
 
@@ -191,7 +191,7 @@ pub spec fn Survey.mirrors(self, state: State) -> Bool {
 
 spec fn Stake.mirrors(self, state: State, draft: Draft, name: Str, party: Party) -> Bool {
   @party == name
-    and @frozen_cars == party.frozen_cars
+    and @stretch_length == state.stretch_length(name, party)
     and @tracks.size == party.limits.size
     and every at in 0..@tracks.size {
       @tracks[at].limit == party.limits[at] and @tracks[at].mirrors(state, draft)

@@ -8,6 +8,7 @@ import ./outcome { Blocked, Outcome }
 import ./plan { Position }
 import ./review { Review, Signature }
 import ./state { Notice, State }
+import ./stretch
 import ./survey { Survey }
 
 const max_open_requests = 100
@@ -44,14 +45,23 @@ pub fn apply(edit state: State, id: Str, take review: Review, now: Moment) {
 
   version = state.versions.size() + 1
   review.mark_applied(version)
-  outcome = Outcome(review.change, Draft(state.plan(), state.line.size())) catch _ {
+  (before, on_line) = (state.plan(), state.line.size())
+  outcome = Outcome(review.change, Draft(before, on_line)) catch _ {
     panic("a request lapses as soon as it can't be made")
   }
 
-  state.set_plan(outcome.after.to_plan())
+  after = outcome.after.to_plan()
+  cars = stretch.traced(before.upcoming, after.upcoming, review.change.cars())
+  state.set_plan(after)
   state.versions.insert(version, id)
+
+  // A party that wasn't asked has the same cars in its stretch as before.
   for ask in review.asks {
-    state.notices.insert((ask.impact.party, version), Notice {
+    name = ask.impact.party
+    party = state.parties.get(name) else panic("a party is never deleted")
+    old_length = state.stretch_length(name, party)
+    state.kept_through.put(name, on_line + stretch.length_to_keep(cars, old_length))
+    state.notices.insert((name, version), Notice {
       request: id,
       issued_at: now,
       moves: review.moves,

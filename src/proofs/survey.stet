@@ -8,7 +8,8 @@ pub proof fn impacts_are_true(survey: Survey, state: State, step: Step) {
   require survey.mirrors(state)
   claim if survey.impacts(step) returns impacts {
     every name: Text {
-      if state.parties.row(name) is some(party) and is_disturbed(party, state, survey.draft, step) {
+      if state.parties.row(name) is some(party)
+          and is_disturbed(name, party, state, survey.draft, step) {
         impacts.any(impact => impact.party == name)
       }
     }
@@ -17,7 +18,7 @@ pub proof fn impacts_are_true(survey: Survey, state: State, step: Step) {
   claim if survey.impacts(step) returns impacts {
     every impact in impacts {
       state.parties.row(impact.party) is some(party)
-        and is_disturbed(party, state, survey.draft, step)
+        and is_disturbed(impact.party, party, state, survey.draft, step)
         and is_true(impact, party, state, survey.draft, step)
     }
   }
@@ -39,14 +40,14 @@ pub proof fn another_draft_is_mirrored(survey: Survey, state: State, draft: Draf
   }
 }
 
-spec fn is_disturbed(party: Party, state: State, draft: Draft, step: Step) -> Bool {
-  touches(party.frozen_cars, draft, step)
+spec fn is_disturbed(name: Str, party: Party, state: State, draft: Draft, step: Step) -> Bool {
+  touches(state.stretch_length(name, party), draft, step)
     or party.limits.any(limit => true_rise(limit, state, draft, step) > 0)
 }
 
 // It lists each of the party's limits that gets worse, and no other, with the violations added.
 spec fn is_true(impact: Impact, party: Party, state: State, draft: Draft, step: Step) -> Bool {
-  impact.touches_frozen == touches(party.frozen_cars, draft, step)
+  impact.touches_frozen == touches(state.stretch_length(impact.party, party), draft, step)
     and (every limit in party.limits {
       if true_rise(limit, state, draft, step) > 0 { impact.worsened.any(one => one.limit == limit) }
     })
@@ -66,7 +67,7 @@ spec fn true_rise(limit: Limit, state: State, draft: Draft, step: Step) -> Int {
 }
 
 spec fn sees_the_truth(stake: Stake, party: Party, state: State, draft: Draft, step: Step) -> Bool {
-  stake.is_disturbed(draft, step) == is_disturbed(party, state, draft, step)
+  stake.is_disturbed(draft, step) == is_disturbed(stake.party, party, state, draft, step)
     and every impact: Impact {
       if stake.is_told(impact, draft, step) { is_true(impact, party, state, draft, step) }
     }
