@@ -1086,6 +1086,30 @@ test "a station's longer stretch reaches open requests, and can't be overridden"
   })
 }
 
+// The `entered` and the `frozen_through` of a party's latest notice.
+fn stretch_notice(plant: Plant, party: Str) -> Text {
+  notices = notices_of(plant, party)
+  last = "notices.{notices.int_at("notices.size") - 1}"
+  "{notices.json_at("{last}.entered")} {notices.json_at("{last}.frozen_through")}"
+}
+
+test "a notice says which cars enter a stretch, even if they've changed since the consent" {
+  with_rails_plant(plant => {
+    freeze(plant.manager, "dash", 3)
+    dash = represent(plant.manager, "dee", "dash")
+    request = answer(plant.seats, submit(plant, pull("C")), "consent")
+    expect submit(plant, swap_cars("D", "E")).text_at("status") == "applied"
+    expect progress(reread(plant, request)) == `open 1 ["dash"]`
+    _ = answer(dash, request, "consent")
+    expect whole_sequence(dash) == "A B E D F G H"
+
+    if each(false, true) { _ = launch(plant.scheduler, "A") }
+    for party in ["dash", "seats"] {
+      expect stretch_notice(plant, party) == `[{"car":"E","position":3}] 3`
+    }
+  })
+}
+
 test "a write that would go over a quota is refused" {
   with_plant(plant => {
     cars = List.filled_by(10_000 - 12, number => "{number}")
