@@ -20,6 +20,7 @@
 14. A lookup of a car gives the same place and options as `GET /sequence` would at that moment.
 15. Every car that was ever ordered can be looked up, and looking changes nothing.
 16. No change pushes a car that it doesn't name out of a frozen stretch.
+17. A party that knows its stretch just before a change can work out the new one from its notice alone.
 
 ## Other rules
 - A frozen stretch is touched if any of its positions gets a different car, even a position that was past the last car.

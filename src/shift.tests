@@ -201,20 +201,49 @@ fn Shift.modeled_lookup(self, car: CarId, party: Text?) -> Lookup {
   }
 }
 
-// Just those who were disturbed get a notice, and it takes them from the old sequence to the new.
+data Entry { car: CarId, position: Int }
+data Correction is Json { moves: List<Move>, entered: List<Entry>, frozen_through: Int? }
+
+fn entries_of(plant: Model, party: Str) -> List<Entry> {
+  cars = plant.stretch(party)
+  List.filled_by(cars.size, at => Entry { car: cars[at], position: plant.on_line + at + 1 })
+}
+
+// Just those who were disturbed get a notice, and it takes them from the old sequence to the new,
+// and from their old stretch to their new one.
 fn Shift.expect_notices(self, before: Desk) {
   disturbed = before.plant.impacts(@desk.plant.cars).map(impact => impact.party)
   for party, client in @representatives {
     reply = client.get("/parties/{party}/notices?after={before.version}")
     expect reply.int_at("notices.size") == if disturbed.has(party) { 1 } else { 0 }
-    if not disturbed.has(party) { continue }
+    (had, has) = (entries_of(before.plant, party), entries_of(@desk.plant, party))
+    if not disturbed.has(party) {
+      expect has == had
+      continue
+    }
 
     at = @ids.find(reply.text_at("notices.0.request")) else panic("it was submitted")
     expect reply.int_at("notices.0.version") == @desk.version
       and @desk.cases[at].version == @desk.version
-    moves = json.decode<List<Move>>(reply.json_at("notices.0.moves"))
-    expect replay(before.plant.cars, moves) == @desk.plant.cars
+    notice = json.decode<Correction>(reply.json_at("notices.0"))
+    expect replay(before.plant.cars, notice.moves) == @desk.plant.cars
+    expect new_stretch(had, notice) == has
+    expect notice.entered == has.filter(entry => not had.any(earlier => earlier.car == entry.car))
   }
+}
+
+// What README.md tells a party to do.
+fn new_stretch(had: [Entry], notice: Correction) -> List<Entry> {
+  last = notice.frozen_through else return []
+  first = (had + notice.entered)[0].position
+  var others =
+    had.map(entry => entry.car).filter(car => not notice.moves.any(move => move.car == car))
+  List.filled_by(last - first + 1, offset => {
+    position = first + offset
+    given = notice.entered.first_where(entry => entry.position == position)?.car
+      else notice.moves.first_where(move => move.to == position)?.car
+    Entry { car: given else others.remove(0), position }
+  })
 }
 
 // A supplier empties the old positions, from the back, and then fills the new ones from the front.
