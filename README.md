@@ -75,6 +75,15 @@ A party's *frozen stretch* is the next `frozen_cars` cars to go on the line, or 
 - Each launch shortens a stretch by one, down to `frozen_cars`.
 - Lowering `frozen_cars` drops the extra length, and no other edit of the party does.
 
+A notice also has `entered`, the cars that are in that party's stretch after the change and weren't just before it, lowest first, and the party's new `frozen_through`. Both stay as they were issued. A notice from before these fields were added has neither.
+
+    "moves":[{"car":"C","from":3,"to":null}],"entered":[{"car":"E","position":3}],"frozen_through":3
+
+To work out the new stretch, start from the stretch just before the change, which launches, orders and edits of the party may have altered since its last notice:
+1. The new one begins where that did, or at the first of `entered` if that was empty. It ends at `frozen_through`, and is empty if that's null.
+2. Put each car in `entered` at its `position`, and each moved car at its `to`, unless that's null or past the end.
+3. Fill the other positions with the old stretch's cars that have no move, in their old order.
+
 A batch has 1 to 100 changes of the other four kinds. They're made in order, each on the sequence and the hold that the earlier ones leave, and all of them or none.
 - If one can't be made, the batch gets that change's 409, whose message gives its number, as in "change 2". A batch that would leave the sequence just as it is gets 409 `no_effect`.
 - Only the net effect decides who is asked: the sequence before the batch, against the sequence after it. Each party answers once, for the whole batch.

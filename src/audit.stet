@@ -7,7 +7,8 @@ import ./names { CarId }
 import ./plan { Plan }
 import ./review { Ask, Review }
 import ./spacing { Limit }
-import ./state { State }
+import ./state { NewStretch, State }
+import ./stretch { Entry }
 import ./survey { Impact, Worsening }
 
 // Whether each car that was planned or has just been ordered is now planned or has just been
@@ -219,6 +220,31 @@ pub fn has_only_true_notices(before: State, after: State) -> Bool {
       and version == before.versions.size() + 1
       and notice.request == id
       and notice.moves == review.moves
+  })
+}
+
+// Whether each new notice lists just the cars that have come into its party's frozen stretch, and
+// says where that now ends.
+pub fn notices_give_stretches(before: State, after: State) -> Bool {
+  if after.notices.size() == before.notices.size() { return true }
+  var index_of = Map<CarId, Int>()
+  for at, car in before.plan().upcoming { index_of[car] = at }
+
+  (now, on_line) = (after.plan().upcoming, after.line.size())
+  old_indexes = now.map(car => index_of.get(car))
+  after.notices.all_changes(before.notices, ((name, _), _, notice) => {
+    (some(earlier), some(party)) =
+      (before.parties.get(name), after.parties.get(name)) else return false
+    old_length = before.stretch_length(name, earlier)
+    var expected = NewStretch { entered: [], frozen_through: none }
+    for at, car in now.first_items(after.stretch_length(name, party)) {
+      position = on_line + at + 1
+      was_frozen = old_indexes[at] is some(old_index) and old_index < old_length
+      if not was_frozen { expected.entered.push(Entry { car, position }) }
+      expected.frozen_through = position
+    }
+
+    notice?.stretch == expected
   })
 }
 

@@ -1034,8 +1034,9 @@ test "a stretch grows to keep its cars, even over a restart, and gives up one th
 
     expect frozen_through(plant) == "null 4"
     expect plant.seats.get("/parties").int_at("parties.1.frozen_cars") == 3
+    expect stretch_notice(plant, "seats") == `[{"car":"H","position":2}] 4`
     make_with_consent(plant, pull("C"))
-    expect frozen_through(plant) == "null 3"
+    expect frozen_through(plant) == "null 3" and stretch_notice(plant, "seats") == "[] 3"
   })
 }
 
@@ -1069,8 +1070,12 @@ test "only lowering a party's frozen cars drops its extra length" {
 
 test "a swapped car stays frozen unless it ends up behind a car that wasn't" {
   with_rails_plant(plant => {
-    (change, through) = each((swap_cars("C", "D"), 4), (swap_cars("B", "H"), 3))
+    (change, entered, through) = each(
+      (swap_cars("C", "D"), `[{"car":"D","position":3}]`, 4),
+      (swap_cars("B", "H"), `[{"car":"H","position":2}]`, 3),
+    )
     make_with_consent(plant, change)
+    expect stretch_notice(plant, "seats") == "{entered} {through}"
     expect frozen_through(plant) == "null {through}"
   })
 }
@@ -1107,6 +1112,13 @@ test "a notice says which cars enter a stretch, even if they've changed since th
     for party in ["dash", "seats"] {
       expect stretch_notice(plant, party) == `[{"car":"E","position":3}] 3`
     }
+  })
+}
+
+test "a notice to a party that has no frozen cars says so" {
+  with_rails_plant(plant => {
+    _ = answer(plant.roof, submit(plant, advance("G", 5)), "consent")
+    expect stretch_notice(plant, "roof") == "[] null"
   })
 }
 

@@ -5,7 +5,9 @@ import server/http { Request, SignedIn }
 import server/verbs { Verbs }
 import ./access
 import ./change { Move }
+import ./plan { Position }
 import ./state { database }
+import ./stretch { Entry }
 
 pub fn add_routes(edit router: http.Router<Text>) {
   router.read("GET /parties/:name/notices", list)
@@ -16,7 +18,16 @@ type PageSize = Int where 1 <= it <= 1_000
 // `after` is the version of the last notice that the client has dealt with.
 data Wanted is http.Query { after: Size = 0, limit: PageSize = 100 }
 
-data NoticeView { version: Int, request: Text, issued_at: Moment, moves: List<Move> }
+// A notice from an older release leaves out the last two fields.
+data NoticeView {
+  version: Int,
+  request: Text,
+  issued_at: Moment,
+  moves: List<Move>,
+  entered: List<Entry>?,
+  frozen_through: Position??,
+}
+
 data Notices is Json { notices: List<NoticeView> }
 
 fn list(caller: SignedIn<Text>, request: Request, name: Str, wanted: Wanted) -> Notices {
@@ -30,6 +41,8 @@ fn list(caller: SignedIn<Text>, request: Request, name: Str, wanted: Wanted) -> 
         request: notice.request,
         issued_at: notice.issued_at,
         moves: notice.moves,
+        entered: notice.stretch?.entered,
+        frozen_through: notice.stretch.map(stretch => stretch.frozen_through),
       }
     })
 

@@ -9,6 +9,7 @@ import ./names { CarId, Name }
 import ./plan { Plan, Position }
 import ./review { Review }
 import ./spacing { Limit }
+import ./stretch { Entry }
 
 pub type Options = List<Name> where it.size <= 50
 pub data Car { options: Options }
@@ -20,7 +21,9 @@ pub type FrozenCars = Int where it >= 0
 pub data Party { kind: PartyKind, frozen_cars: FrozenCars, limits: List<Limit> }
   where kind is :station or limits.is_empty()
 
-pub data Notice { request: Text, issued_at: Moment, moves: List<Move> }
+// A notice from an older release has no `stretch`.
+pub data Notice { request: Text, issued_at: Moment, moves: List<Move>, stretch: NewStretch? }
+pub data NewStretch { entered: List<Entry>, frozen_through: Position? }
 
 // The line grows for as long as the plant runs, so it's too long to search for a car.
 pub data LineIndexes { car: store.Index<Text> }
@@ -272,6 +275,11 @@ pub State is saved_state.Stored {
     tx.guard_rule(
       "a notice repeats its request's moves",
       audit.has_only_true_notices(before, after),
+    )
+
+    tx.guard_rule(
+      "a notice gives its party's new stretch",
+      audit.notices_give_stretches(before, after),
     )
 
     role = before.roles.get(tx.user_id)

@@ -218,6 +218,7 @@ test "a notice repeats its request's moves" {
     request: "1",
     issued_at: signature.at,
     moves: [Move { car: "d", from: 4, to: 2 }],
+    stretch: NewStretch { entered: [], frozen_through: none },
   }
 
   expect broken_rule("sam", state => state.notices.put(("roof", 1), notice)) == rule
@@ -413,4 +414,21 @@ test "no change pushes a car that it doesn't name out of a frozen stretch" {
     _ = state.parties.update("roof", roof => roof.frozen_cars = frozen_cars)
     state.kept_through.remove("roof")
   }) == if frozen_cars == 0 { none } else { rule }
+}
+
+test "a notice gives its party's new stretch" {
+  (arrival, stayer) = (Entry { car: "d", position: 2 }, Entry { car: "b", position: 3 })
+  right = NewStretch { entered: [arrival], frozen_through: 3 }
+  wrong: NewStretch? = each(
+    none,
+    some(NewStretch { ..right, entered: [] }),
+    some(NewStretch { ..right, entered: [arrival, stayer] }),
+    some(NewStretch { ..right, entered: [Entry { car: "d", position: 3 }] }),
+    some(NewStretch { ..right, frozen_through: 2 }),
+  )
+  expect rule_broken_from(frozen_sample(), "sam", state => {
+    apply_sample(edit state)
+    expect state.notices.get(("roof", 1))?.stretch == right
+    _ = state.notices.update(("roof", 1), notice => notice.stretch = wrong)
+  }) == "a notice gives its party's new stretch"
 }

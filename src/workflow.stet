@@ -7,7 +7,7 @@ import ./names { CarId }
 import ./outcome { Blocked, Outcome }
 import ./plan { Position }
 import ./review { Review, Signature }
-import ./state { Notice, State }
+import ./state { NewStretch, Notice, State }
 import ./stretch
 import ./survey { Survey }
 
@@ -65,6 +65,10 @@ pub fn apply(edit state: State, id: Str, take review: Review, now: Moment) {
       request: id,
       issued_at: now,
       moves: review.moves,
+      stretch: NewStretch {
+        entered: stretch.entered(cars, old_length, state.stretch_length(name, party), on_line),
+        frozen_through: state.frozen_through(name, party, cars.size),
+      },
     })
   }
 
