@@ -1122,6 +1122,18 @@ test "a notice to a party that has no frozen cars says so" {
   })
 }
 
+test "a swap that's asked for twice is made once, unless it's asked for again afterwards" {
+  with_rails_plant(plant => {
+    (first, second) = (submit(plant, swap_cars("B", "C")), submit(plant, swap_cars("C", "B")))
+    _ = answer(plant.seats, first, "consent")
+    lapsed = plant.seats.get(path_of(second))
+    expect progress(lapsed) == "lapsed 1 []" and lapsed.text_at("lapsed_because") == "already_made"
+    expect refusal(answer(plant.seats, lapsed, "consent")) == "409 closed"
+    expect whole_sequence(plant.seats) == "A C B D E F G H"
+    expect submit(plant, swap_cars("B", "C")).text_at("status") == "open"
+  })
+}
+
 test "a write that would go over a quota is refused" {
   with_plant(plant => {
     cars = List.filled_by(10_000 - 12, number => "{number}")
