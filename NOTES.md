@@ -2,6 +2,7 @@
 
 ## Open questions
 - Should a representative who looks up a car be told of requests that don't ask their party? The ticket gives `open_requests` and `pulled_by` to anyone who has a role, but rule 7 hides those requests, and the ticket doesn't lift it. So for now a representative's `open_requests` leaves them out, and their `pulled_by` is null if the car was last pulled by one. They can't see why such a car is held.
+- Is a batch of one change the same as that change alone? The ticket doesn't say. For now it is, so applying either makes the other lapse with `already_made`. Otherwise a swap could still undo itself.
 
 ## Rules that must always hold
 1. Every ordered car appears exactly once, in the sequence or on hold.
@@ -21,6 +22,7 @@
 15. Every car that was ever ordered can be looked up, and looking changes nothing.
 16. No change pushes a car that it doesn't name out of a frozen stretch.
 17. A party that knows its stretch just before a change can work out the new one from its notice alone.
+18. When a request is applied, no other request for the same change stays open.
 
 ## Other rules
 - A frozen stretch is touched if any of its positions gets a different car, even a position that was past the last car.

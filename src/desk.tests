@@ -2,7 +2,7 @@
 // action returns the error code that the server should give, or "" if it should work.
 import json { Json }
 import ./change { Change, Move }
-import ./model { Model, named_cars }
+import ./model { meaning, Model, named_cars }
 import ./names { CarId }
 import ./review { Decision }
 import ./survey { Impact, Worsening }
@@ -29,6 +29,7 @@ pub data Case {
   asks: List<Question> = [],
   waiting_for: List<Text> = [],
   version: Int? = none,
+  lapsed_because: Text? = none,  // Only "already_made" is modeled.
   lapsed_change: Int? = none,
 }
 
@@ -93,6 +94,16 @@ pub fn Desk.apply(edit self, at: Size) -> Text {
   case.version = @version
   @plant.make(case.change)
   @pullers.grow_to(@plant.pulls.size, at)
+  made = meaning(@cases[at].change)
+  for edit other in @cases {
+    if other.status == "open"
+        and meaning(other.change) == made
+        and @plant.after(other.change) is not none {
+      other.status = "lapsed"
+      other.lapsed_because = "already_made"
+    }
+  }
+
   @review_again()
   ""
 }

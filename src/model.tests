@@ -132,6 +132,15 @@ pub fn named_cars(change: Change) -> List<CarId> {
   }
 }
 
+// What a change asks for, which is the same however it's worded.
+pub fn meaning(change: Change) -> List<Change> {
+  match change {
+    :batch(batch) => batch.changes.flat_map(single => meaning(alone(single)))
+    :swap(Swap { car, other }) if other < car => [:swap(Swap { car: other, other: car })]
+    else => [change]
+  }
+}
+
 pub fn Model.moves(self, change: Change, after: [CarId]) -> List<Move> {
   var named = List<CarId>()
   for car in named_cars(change) { named.push_unique(car) }
@@ -287,4 +296,17 @@ fn Model.random_return(self, edit rng: random.Rng, earlier: Single) -> Single {
     :swap(cars) => :swap(cars)
     :advance(Placement { car, .. }) | :reinstate(Placement { car, .. }) => :pull(Pull { car })
   }
+}
+
+// The same change as another scheduler might word it, or now and then one that only shares some of
+// its changes, or has them in another order.
+pub fn random_echo(edit rng: random.Rng, change: Change) -> Change {
+  var changes = change.singles().map(single => match single {
+    :swap(Swap { car, other }) if rng.below(2) == 0 => Single.swap(Swap { car: other, other: car })
+    else => single
+  })
+
+  if rng.below(4) == 0 { rng.shuffle(edit changes) }
+  if rng.below(4) == 0 { changes.truncate(1 + rng.below(changes.size)) }
+  if changes.size == 1 and rng.below(4) > 0 { alone(changes[0]) } else { :batch(Batch { changes }) }
 }

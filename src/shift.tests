@@ -4,7 +4,7 @@ import random
 import server/scenarios { TestClient }
 import ./change { Move }
 import ./desk { Case, Desk }
-import ./model { Model, random_options, random_station }
+import ./model { Model, random_echo, random_options, random_station }
 import ./names { CarId }
 import ./review { Decision }
 import ./state { Party }
@@ -60,7 +60,13 @@ fn Shift.act(edit self, edit rng: random.Rng) {
 }
 
 fn Shift.submit(edit self, edit rng: random.Rng) {
-  change = @desk.plant.random_change(edit rng)
+  open = @desk.cases.filter(case => case.status == "open")
+  change = if rng.below(4) == 0 and rng.choice(open) is some(case) {
+    random_echo(edit rng, case.change)
+  } else {
+    @desk.plant.random_change(edit rng)
+  }
+
   body = json.object().put("change", change).put("comment", "case {@ids.size}")
   reply = @scheduler.post("/requests", body.finish())
   if @desk.plant.first_impossible(change) is some(number) {
@@ -135,7 +141,12 @@ fn mostly<T: Copy + Owned>(edit rng: random.Rng, usual: [T], others: [T]) -> T {
 
 fn Shift.expect_same_requests(self) {
   listed = @manager.get("/requests?limit=200").json_at("requests")
-  expect json.decode<List<Case>>(listed) == @desk.cases
+  var cases = json.decode<List<Case>>(listed)
+  for edit case in cases {
+    if case.lapsed_because != "already_made" { case.lapsed_because = none }
+  }
+
+  expect cases == @desk.cases
 }
 
 data Slot { position: Int, car: CarId, options: List<Text> }

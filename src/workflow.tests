@@ -1,6 +1,6 @@
 // Compares the workflow with the plain model, in thousands of short runs on one small plant.
 import ./change { Batch, Placement, Pull, Single, Swap }
-import ./model { alone, Model }
+import ./model { alone, meaning, Model }
 import ./review { Answer }
 import ./spacing { Limit }
 import ./state { Options, Party }
@@ -125,6 +125,7 @@ test "the sequence, who is asked and who is notified all agree with the model" (
       notified = parties.map(((name, _)) => name).filter(name => state.notices.has((name, version)))
       expect notified == model.impacts(after).map(impact => impact.party)
       model.make(change)
+      open.retain((_, other) => meaning(other) != meaning(change))
     }
 
     open.retain((_, change) => model.after(change) is not none)
