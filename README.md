@@ -91,6 +91,8 @@ A batch has 1 to 100 changes of the other four kinds. They're made in order, eac
 - It makes one version, and one notice for each party asked. Pulled cars join the hold in the order of their last pulls.
 - While it's open, it lapses whole as soon as one of its changes can't be made. `lapsed_because` then gives the first such change's reason, and `lapsed_change` its number. It also lapses once it would change nothing, with `no_effect` and no `lapsed_change`.
 
+When a request is applied, any other open request for the same change lapses, with `lapsed_because` `already_made` and no `lapsed_change`. If it could no longer be made anyway, it gives that reason instead. A swap is the same whichever car is named first, and batches are the same if their changes are, in order. A request that's submitted afterwards is new, and one that only shares some changes isn't the same, so either of those can still undo a swap.
+
 A preview's search for gentler `suggestions` has a limit, so it can miss one. It tries the 20 positions on each side of the one asked for. Of the frozen stretches that cover that position, counting equal lengths once, it tries the 10 positions behind each of the 20 shortest and the longest, and the first position behind every other. The nearest suggestion comes first, and a farther one is listed only if it's better in some way than each nearer one. For a swap, it looks for another partner for `car`, and then, separately, for `other`. Each suggestion names the car that it keeps as its `car`.
 
 For a batch, a suggestion is the whole batch with only its last change altered. Positions and partners are tried in the sequence that the earlier changes leave, and each is judged by the whole batch's net effect. One that would have no effect is passed over.

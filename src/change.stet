@@ -61,6 +61,16 @@ pub fn Change.ending_with(self, last: Single) -> Change {
   }
 }
 
+// Whether they ask for the same changes, in the same order.
+pub fn Change.is_same_as(self, other: Change) -> Bool {
+  (ours, theirs) = (@singles(), other.singles())
+  ours.size == theirs.size and every at in 0..ours.size { ours[at].is_same_as(theirs[at]) }
+}
+
+fn Single.is_same_as(self, other: Single) -> Bool {
+  self == other or (self is :swap(cars) and other == :swap(cars.reversed()))
+}
+
 // Each car that the change names, once, in the order first named.
 pub fn Change.cars(self) -> List<CarId> {
   claim every single in @singles() { single.is_among(result) }
@@ -94,6 +104,7 @@ pub type Obstacle =
   | position_not_earlier
   | position_past_end
   | no_effect
+  | already_made
 
 // The change's cars must have been ordered.
 pub fn Single.step(self, draft: Draft) -> Step {

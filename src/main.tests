@@ -1134,6 +1134,36 @@ test "a swap that's asked for twice is made once, unless it's asked for again af
   })
 }
 
+test "a batch is already made only by the same changes, in the same order" {
+  with_rails_plant(plant => {
+    (near, far) = (swap_cars("B", "C"), swap_cars("E", "F"))
+    same = submit(plant, batch([swap_cars("C", "B"), far]))
+    others =
+      [near, batch([far, near]), batch([near, far, pull("H")])].map(change => submit(plant, change))
+    make_with_consent(plant, batch([near, far]))
+    lapsed = reread(plant, same)
+    expect lapsed.text_at("lapsed_because") == "already_made"
+      and not lapsed.contains("lapsed_change")
+    expect others.all(other => reread(plant, other).text_at("status") == "open")
+
+    make_with_consent(plant, batch([near]))
+    expect reread(plant, others[0]).text_at("lapsed_because") == "already_made"
+  })
+}
+
+test "a repeated request that can no longer be made lapses for that reason" {
+  with_rails_plant(plant => {
+    (change, obstacle) = each(
+      (pull("C"), "car_on_hold"),
+      (advance("H", 2), "position_not_earlier"),
+      (batch([pull("B"), reinstate("B", 3)]), "no_effect"),
+    )
+    second = submit(plant, change)
+    make_with_consent(plant, change)
+    expect reread(plant, second).text_at("lapsed_because") == obstacle
+  })
+}
+
 test "a write that would go over a quota is refused" {
   with_plant(plant => {
     cars = List.filled_by(10_000 - 12, number => "{number}")
@@ -1251,6 +1281,17 @@ test "of two batches that need the same car, one is applied and the other lapses
       (requests.map(request => reread(plant, request).text_at("status")).join(" "), line_up(plant))
     expect outcome == ("applied lapsed", whole_batch)
       or outcome == ("lapsed applied", `1: A B D E F G ["H","C"]`)
+  })
+}
+
+test "when two requests for one swap get their consents at once, the cars are swapped once" {
+  with_rails_plant(plant => {
+    requests = [submit(plant, swap_cars("B", "C")), submit(plant, swap_cars("C", "B"))]
+    statuses = simulate(
+      only: [],
+      () => tasks.map_index(2, i => answer(plant.seats, requests[i], "consent").status()),
+    )
+    expect statuses.sorted() == [200, 409] and line_up(plant) == "1: A C B D E F G H []"
   })
 }
 

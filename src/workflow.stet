@@ -73,7 +73,7 @@ pub fn apply(edit state: State, id: Str, take review: Review, now: Moment) {
   }
 
   state.requests.put(id, review)
-  revise_open_requests(edit state)
+  revise_open_requests(edit state, just_made: review.change)
 }
 
 // The caller names the car, so that a repeated or outdated call can't launch the wrong one.
@@ -92,22 +92,27 @@ pub fn launch(edit state: State, car: CarId) -> Position {
 
 // Call this after any edit of the sequence or the parties. It never applies a request, even one
 // that has nobody left to wait for, since its scheduler may no longer want it.
-pub fn revise_open_requests(edit state: State) {
+pub fn revise_open_requests(edit state: State, just_made: Change? = none) {
   open = state.open_requests()
   if open.is_empty() { return }
   survey = Survey(state)
   for (id, review) in open {
-    revised = brought_up_to_date(review, survey)
+    revised = brought_up_to_date(review, survey, just_made)
     if revised != review { state.requests.put(id, revised) }
   }
 }
 
-fn brought_up_to_date(take review: Review, survey: Survey) -> Review {
+fn brought_up_to_date(take review: Review, survey: Survey, just_made: Change?) -> Review {
   claim (old review).status is :open and result.status is not :applied(_)
   claim audit.keeps_answers(old review, result)
 
   outcome = Outcome(review.change, survey.draft) catch blocked {
     review.lapse(blocked)
+    return review
+  }
+
+  if just_made is some(change) and change.is_same_as(review.change) {
+    review.lapse(Blocked { obstacle: :already_made, change_number: none })
     return review
   }
 
