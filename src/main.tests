@@ -1164,6 +1164,23 @@ test "a repeated request that can no longer be made lapses for that reason" {
   })
 }
 
+test "saving a station's limits in another order, or one twice, loses no answer or override" {
+  with_rails_plant(plant => {
+    freeze(plant.manager, "seats", 8)
+    limit_roof(plant, "sunroof rails")
+    submitted = submit(plant, advance("G", 5))
+    request = match each("consent", "refuse", "override") {
+      "override" => override(plant.manager, submitted, "roof")
+      decision => answer(plant.roof, submitted, decision)
+    }
+
+    for options in ["rails sunroof", "rails sunroof rails"] {
+      limit_roof(plant, options)
+      expect reread(plant, request).body == request.body
+    }
+  })
+}
+
 test "a write that would go over a quota is refused" {
   with_plant(plant => {
     cars = List.filled_by(10_000 - 12, number => "{number}")
