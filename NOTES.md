@@ -23,6 +23,7 @@
 16. No change pushes a car that it doesn't name out of a frozen stretch.
 17. A party that knows its stretch just before a change can work out the new one from its notice alone.
 18. When a request is applied, no other request for the same change stays open.
+19. Nobody's answer or override is lost because limits are listed differently.
 
 ## Other rules
 - A frozen stretch is touched if any of its positions gets a different car, even a position that was past the last car.

@@ -290,7 +290,15 @@ pub fn keeps_answers(before: Review?, after: Review?) -> Bool {
 }
 
 fn ask_about(review: Review, impact: Impact) -> read Ask? {
-  review.asks.first_where(ask => ask.impact == impact)
+  review.asks.first_where(ask => are_alike(ask.impact, impact))
+}
+
+// Whether they differ only in how their limits are listed.
+fn are_alike(one: Impact, other: Impact) -> Bool {
+  one.party == other.party
+    and one.touches_frozen == other.touches_frozen
+    and one.worsened.all(worsening => other.worsened.has(worsening))
+    and other.worsened.all(worsening => one.worsened.has(worsening))
 }
 
 fn is_kept(before: read Ask?, after: read Ask?) -> Bool {

@@ -21,6 +21,11 @@ pub data Question {
 
 fn Question.needs_consent(self) -> Bool { @touches_frozen or @worsened.is_empty() }
 
+fn Question.is_like(self, other: Question) -> Bool {
+  (@party, @touches_frozen) == (other.party, other.touches_frozen)
+    and Set.of(@worsened.map(one => "{one}")) == Set.of(other.worsened.map(one => "{one}"))
+}
+
 pub data Case {
   change: Change,
   status: Text = "open",
@@ -148,10 +153,7 @@ fn Case.review_again(edit self, plant: Model) {
     .map(Impact { party, touches_frozen, worsened } => Question { party, touches_frozen, worsened })
   for edit ask in asks {
     for earlier in @asks {
-      if moves == @moves
-          and Question { ..earlier, decision: none, answered: none, overridden: none } == ask {
-        ask = copy earlier
-      }
+      if moves == @moves and earlier.is_like(ask) { ask = copy earlier }
     }
   }
 

@@ -5,7 +5,7 @@ import ./change { Batch, Change, Move, Placement, Pull, Single, Swap }
 import ./names { CarId, Name }
 import ./plan { Plan }
 import ./spacing { Limit }
-import ./state { Car, Options, Party, State }
+import ./state { Car, FrozenCars, Options, Party, PartyKind, State }
 import ./survey { Impact, Worsening }
 
 pub data Model {
@@ -35,11 +35,25 @@ pub fn Model.launch(edit self) {
   for name in @extra_lengths.keys() { @extra_lengths[name] = max(@extra_lengths[name] - 1, 0) }
 }
 
-pub fn Model.set_party(edit self, name: Str, party: Party) {
-  keeps_length = @parties.get(name) is some(earlier) and earlier.frozen_cars <= party.frozen_cars
-  extra_length = if keeps_length { max(@stretch_length(name) - party.frozen_cars, 0) } else { 0 }
+pub fn Model.set_party(
+  edit self,
+  name: Str,
+  kind: PartyKind,
+  frozen_cars: FrozenCars,
+  listed: [Limit],
+) {
+  keeps_length = @parties.get(name) is some(earlier) and earlier.frozen_cars <= frozen_cars
+  extra_length = if keeps_length { max(@stretch_length(name) - frozen_cars, 0) } else { 0 }
   @extra_lengths[name] = extra_length
-  @parties[name] = party
+  @parties[name] = Party { kind, frozen_cars, limits: first_listed(listed) }
+}
+
+fn first_listed(take limits: List<Limit>) -> List<Limit> {
+  for at in reverse 0..limits.size {
+    if limits.find(limits[at]) != at { _ = limits.remove(at) }
+  }
+
+  limits
 }
 
 pub fn Model.stretch_length(self, party: Str) -> Int {

@@ -7,7 +7,7 @@ import ./desk { Case, Desk }
 import ./model { Model, random_echo, random_options, random_station }
 import ./names { CarId }
 import ./review { Decision }
-import ./state { Party }
+import ./spacing { Limit }
 
 const party_names: List<Text> = ["roof", "seats", "trim"]
 
@@ -36,6 +36,10 @@ pub fn work(
 
   for _ in 0..10 { shift.order(edit rng) }
   for _ in 0..60 {
+    if rng.below(4) == 0 {
+      shift.list_limits_again(edit rng, ["roof", "trim"][rng.below(2)])
+    }
+
     before = copy shift.desk
     shift.act(edit rng)
     shift.expect_same_requests()
@@ -94,14 +98,25 @@ fn Shift.order(edit self, edit rng: random.Rng) {
 
 fn Shift.set_party(edit self, edit rng: random.Rng, name: Str) {
   station = random_station(edit rng, [2, 3, 5], 4)
-  frozen = json.object().put("frozen_cars", station.frozen_cars)
+  @save_party(name, station.frozen_cars, station.limits)
+}
+
+// Saves the limits that a party already has, in any order, and perhaps some of them twice.
+fn Shift.list_limits_again(edit self, edit rng: random.Rng, name: Str) {
+  party = @desk.plant.parties[name]
+  var limits = party.limits + party.limits.filter(_ => rng.below(2) == 0)
+  rng.shuffle(edit limits)
+  @save_party(name, party.frozen_cars, limits)
+}
+
+fn Shift.save_party(edit self, name: Str, frozen_cars: Int, limits: List<Limit>) {
+  frozen = json.object().put("frozen_cars", frozen_cars)
   if name == "seats" {
     expect @manager.put("/suppliers/{name}", frozen.finish()).status() == 204
-    @desk.plant.set_party(name, Party { ..station, kind: :supplier, limits: [] })
+    @desk.plant.set_party(name, :supplier, frozen_cars, [])
   } else {
-    expect @manager.put("/stations/{name}", frozen.put("limits", station.limits).finish()).status()
-      == 204
-    @desk.plant.set_party(name, station)
+    expect @manager.put("/stations/{name}", frozen.put("limits", limits).finish()).status() == 204
+    @desk.plant.set_party(name, :station, frozen_cars, limits)
   }
 
   @desk.review_again()
@@ -159,7 +174,7 @@ fn Shift.expect_same_sequence(self) {
   expect page.version == @desk.version and page.on_line == @desk.plant.on_line
 }
 
-data ListedParty is Json { name: Text, frozen_cars: Int, frozen_through: Int? }
+data ListedParty is Json { name: Text, frozen_cars: Int, frozen_through: Int?, limits: List<Limit> }
 
 fn Shift.expect_same_parties(self) {
   plant = @desk.plant
@@ -168,6 +183,7 @@ fn Shift.expect_same_parties(self) {
       name,
       frozen_cars: plant.parties[name].frozen_cars,
       frozen_through: plant.frozen_through(name),
+      limits: plant.parties[name].limits,
     })
 }
 
