@@ -75,6 +75,8 @@ A party's *frozen stretch* is the next `frozen_cars` cars to go on the line, or 
 - Each launch shortens a stretch by one, down to `frozen_cars`.
 - Lowering `frozen_cars` drops the extra length, and no other edit of the party does.
 
+A limit that a station lists twice counts once, where it's first listed. The order of limits makes no difference to an impact, so saving them in another order leaves each open request just as it was shown.
+
 A notice also has `entered`, the cars that are in that party's stretch after the change and weren't just before it, lowest first, and the party's new `frozen_through`. Both stay as they were issued. A notice from before these fields were added has neither.
 
     "moves":[{"car":"C","from":3,"to":null}],"entered":[{"car":"E","position":3}],"frozen_through":3

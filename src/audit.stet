@@ -186,11 +186,11 @@ fn crowding(limit: Limit, places: [Int]) -> Int {
   total
 }
 
-// Whether this write applies a request that showed each of these impacts just as it is, and in
-// which each of their parties has consented or been overridden.
+// Whether this write applies a request that showed each of these impacts, and in which each of
+// their parties has consented or been overridden.
 pub fn has_approval(before: State, after: State, impacts: [Impact]) -> Bool {
   (_, review) = applied_request(before, after) else return impacts.is_empty()
-  impacts.all(impact => review.asks.any(ask => ask.impact == impact and ask.is_settled()))
+  impacts.all(impact => review.asks.any(ask => are_alike(ask.impact, impact) and ask.is_settled()))
 }
 
 // Whether the request isn't applied, or else each party whose frozen stretch it touches has

@@ -1181,6 +1181,34 @@ test "saving a station's limits in another order, or one twice, loses no answer 
   })
 }
 
+test "a limit that's listed twice counts once, where it's first listed" {
+  with_rails_plant(plant => {
+    limit_roof(plant, "rails sunroof rails ".repeat(each(1, 50)))
+    expect column(plant.roof.get("/parties"), "parties.0.limits", "option") == "rails sunroof"
+    expect column(plant.roof.get("/spacing"), "limits", "limit.option") == "rails sunroof"
+    preview = plant.roof.post("/previews", advance("G", 5))
+    expect column(preview, "impacts.0.worsened", "limit.option") == "rails sunroof"
+  })
+}
+
+test "a consent to limits in their old order outlasts a new revision, and still counts" {
+  with_rails_plant(plant => {
+    freeze(plant.manager, "seats", 8)
+    limit_roof(plant, "sunroof rails")
+    request = answer(plant.roof, submit(plant, advance("G", 5)), "consent")
+    limit_roof(plant, "rails sunroof rails")
+    freeze(plant.manager, "dash", 8)
+    revised = reread(plant, request)
+    expect progress(revised) == `open 2 ["dash","seats"]`
+    for client in [represent(plant.manager, "dee", "dash"), plant.seats] {
+      _ = answer(client, revised, "consent")
+    }
+
+    expect whole_sequence(plant.roof) == "A B C D G E F H"
+    expect stretch_notice(plant, "roof") == "[] null"
+  })
+}
+
 test "a write that would go over a quota is refused" {
   with_plant(plant => {
     cars = List.filled_by(10_000 - 12, number => "{number}")
@@ -1189,7 +1217,8 @@ test "a write that would go over a quota is refused" {
     expect submit(plant, pull("i")).text_at("status") == "applied"
     expect refusal(order(plant.scheduler, cars.join(" ") + " extra")) == "409 too_many_cars"
 
-    limits = List.filled(100, `{"option":"rails","at_most":1,"in_any":2}`).join(",")
+    limits =
+      List.filled_by(100, at => `{"option":"rails","at_most":0,"in_any":` + "{at + 1}\}").join(",")
     station = `{"frozen_cars":0,"limits":[` + limits + "]}"
     expect refusal(plant.manager.put("/stations/trim", station)) == "409 plant_too_large"
     expect plant.manager.get("/parties").int_at("parties.size") == 2

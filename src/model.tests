@@ -239,7 +239,7 @@ pub fn random_station(edit rng: random.Rng, windows: [Int], most_frozen: Int) ->
     Limit { option: option_names[rng.below(2)], at_most, in_any }
   })
 
-  Party { kind: :station, frozen_cars: rng.below(most_frozen + 1), limits }
+  Party { kind: :station, frozen_cars: rng.below(most_frozen + 1), limits: first_listed(limits) }
 }
 
 // A plant with up to 60 cars upcoming and 3 on hold.

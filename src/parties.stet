@@ -6,7 +6,7 @@ import server/verbs { Verbs }
 import ./access
 import ./names { Name }
 import ./plan { Position }
-import ./spacing { Limit }
+import ./spacing { each_once, Limit }
 import ./state { database, FrozenCars, Party, PartyKind }
 import ./workflow
 
@@ -27,7 +27,7 @@ fn put_station(caller: SignedIn<Text>, request: Request, name: Name, station: St
   put(caller, request, name, Party {
     kind: :station,
     frozen_cars: station.frozen_cars,
-    limits: station.limits,
+    limits: each_once(station.limits),
   })
 }
 

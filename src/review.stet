@@ -52,7 +52,43 @@ pub type Review {
     }
   }
 
-pub Review is store.Row
+pub Review is store.Row {
+  version = 2
+
+  // An open request drops the repeats, and a closed one reads as it did.
+  fn upgrade(take old: ReviewV1) -> Review {
+    var asks = copy old.asks
+    if old.status is :open {
+      for edit ask in asks { ask.impact.worsened = Set.of(ask.impact.worsened).keys() }
+    }
+
+    Review {
+      change: old.change,
+      submitted: old.submitted,
+      moves: old.moves,
+      asks,
+      revision: old.revision,
+      status: old.status,
+      lapsed_change: old.lapsed_change,
+    }
+  }
+}
+
+// A review as older releases stored it, when an impact could list a limit twice.
+data ReviewV1 {
+  change: Change,
+  submitted: Signature,
+  moves: List<Move>,
+  asks: List<Ask>,
+  revision: Int = 1,
+  status: Status = :open,
+  lapsed_change: Int? = none,
+}
+  where status is not :applied(_) or every ask in asks {
+    ask.answer?.decision == :consent or (ask.override is not none and ask.impact.worsened.size > 0)
+  }
+
+pub ReviewV1 is store.Row
 
 pub type Rejection = closed | outdated | not_asked | cannot_override | still_waiting
 
@@ -121,10 +157,11 @@ spec fn is_only_spacing(impact: Impact) -> Bool {
 }
 
 // Brings the review up to date. An answer or an override is kept exactly if the moves and that
-// party's impact are still just what it was given for.
+// party's impact are still what it was given for. Such an impact stays as it was shown.
 pub fn Review.revise(edit self, moves: [Move], impacts: [Impact]) {
   require @status is :open
-  claim @moves == moves and @asks.map(ask => ask.impact) == impacts
+  claim @moves == moves and @asks.size == impacts.size
+  claim every at, ask in @asks { ask.impact.is_same_as(impacts[at]) }
   claim every ask in @asks {
     if ask.answer is not none or ask.override is not none {
       old @moves == moves and (old @asks).has(ask)
@@ -133,17 +170,18 @@ pub fn Review.revise(edit self, moves: [Move], impacts: [Impact]) {
 
   claim every impact in impacts {
     if old @moves == moves
-        and (old @asks).first_where(ask => ask.impact == impact) is some(earlier) {
-      @asks.first_where(ask => ask.impact == impact) == some(earlier)
+        and (old @asks).first_where(ask => ask.impact.is_same_as(impact)) is some(earlier) {
+      @asks.first_where(ask => ask.impact.is_same_as(impact)) == some(earlier)
     }
   }
 
-  claim if @revision == old @revision { @moves == old @moves and @asks == old @asks }
+  claim (@revision == old @revision) == (@moves == old @moves and @asks == old @asks)
 
-  if @moves == moves and @asks.map(ask => ask.impact) == impacts { return }
-  earlier: List<Ask> = if @moves == moves { copy @asks } else { [] }
-  @asks =
-    impacts.map(impact => earlier.first_where(ask => ask.impact == impact) else Ask { impact })
+  earlier: [Ask] = if @moves == moves { @asks } else { [] }
+  asks = impacts.map(impact => earlier.first_where(ask => ask.impact.is_same_as(impact))
+    else Ask { impact })
+  if @moves == moves and @asks == asks { return }
+  @asks = asks
   @moves = moves
   @revision += 1
 }

@@ -14,6 +14,15 @@ pub data Limit { option: Name, at_most: CarCount, in_any: CarCount }
 
 pub Limit is Json
 
+pub type Limits = List<Limit> where every at, limit in it { not it[..at].has(limit) }
+
+// A limit that's listed twice counts once, where it's first listed.
+pub fn each_once(listed: [Limit]) -> Limits {
+  claim every limit: Limit { result.has(limit) == listed.has(limit) }
+
+  Set.of(listed).keys()
+}
+
 // Counts one violation for each car too many in each window of `in_any` positions. `has_option`
 // has an item for each car, and its first `on_line` are already on the line. Windows that hold only
 // those are history, and don't count.

@@ -8,7 +8,7 @@ import ./change { Move }
 import ./names { CarId, Name }
 import ./plan { Plan, Position }
 import ./review { Review }
-import ./spacing { Limit }
+import ./spacing { each_once, Limit, Limits }
 import ./stretch { Entry }
 
 pub type Options = List<Name> where it.size <= 50
@@ -18,8 +18,21 @@ pub type PartyKind = station | supplier
 pub type FrozenCars = Int where it >= 0
 
 // A party's frozen stretch is at least the next `frozen_cars` cars to go on the line.
-pub data Party { kind: PartyKind, frozen_cars: FrozenCars, limits: List<Limit> }
+pub data Party { kind: PartyKind, frozen_cars: FrozenCars, limits: Limits }
   where kind is :station or limits.is_empty()
+
+pub Party is store.Row {
+  version = 2
+  fn upgrade(take old: PartyV1) -> Party {
+    Party { kind: old.kind, frozen_cars: old.frozen_cars, limits: each_once(old.limits) }
+  }
+}
+
+// A party as older releases stored it, when it could have a limit twice.
+data PartyV1 { kind: PartyKind, frozen_cars: FrozenCars, limits: List<Limit> }
+  where kind is :station or limits.is_empty()
+
+pub PartyV1 is store.Row
 
 // A notice from an older release has no `stretch`.
 pub data Notice { request: Text, issued_at: Moment, moves: List<Move>, stretch: NewStretch? }

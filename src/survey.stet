@@ -18,6 +18,14 @@ pub Worsening is Json
 pub data Impact { party: Text, touches_frozen: Bool, worsened: List<Worsening> }
 pub Impact is Json
 
+// Use this and not `==` across writes, since the manager may list the limits in another order.
+pub fn Impact.is_same_as(self, other: Impact) -> Bool {
+  @party == other.party
+    and @touches_frozen == other.touches_frozen
+    and @worsened.all(one => other.worsened.has(one))
+    and other.worsened.all(one => @worsened.has(one))
+}
+
 // The plant at one moment, laid out so that many steps can be tried on a draft of its plan. A step
 // is judged by the net effect: the stored sequence, against the draft once that step is made too.
 pub data Survey { draft: Draft, stakes: List<Stake> }
