@@ -1,0 +1,3 @@
+
+291234237 9264 9 3 7586
+
