@@ -262,4 +262,6 @@ pub spec fn others_are_in_order(before: Plan<CarId>, after: Plan<CarId>, moved: 
     and unmoved(after.held, moved) == unmoved(before.held, moved)
 }
 
-spec fn unmoved(cars: [CarId], moved: [CarId]) -> [CarId] { cars.filter(car => not moved.has(car)) }
+pub spec fn unmoved(cars: [CarId], moved: [CarId]) -> [CarId] {
+  cars.filter(car => not moved.has(car))
+}

@@ -168,10 +168,11 @@ pub fn Review.revise(edit self, moves: [Move], impacts: [Impact]) {
     }
   }
 
-  claim every impact in impacts {
+  claim every impact: Impact {
     if old @moves == moves
-        and (old @asks).first_where(ask => ask.impact.is_same_as(impact)) is some(earlier) {
-      @asks.first_where(ask => ask.impact.is_same_as(impact)) == some(earlier)
+        and (old @asks).first_where(ask => ask.impact.is_same_as(impact)) is some(earlier)
+        and @asks.first_where(ask => ask.impact.is_same_as(impact)) is some(later) {
+      later == earlier
     }
   }
 
