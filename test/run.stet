@@ -76,10 +76,12 @@ fn swap_cars(car: Int, other: Int) -> Text {
   json.object().put("kind", "swap").put("car", name(car)).put("other", name(other)).finish()
 }
 
+fn batch(changes: [Text]) -> Text { `{"kind":"batch","changes":[` + changes.join(",") + "]}" }
+
 // A batch of 100 changes. All but the last name cars near the end, which take the longest to find.
 fn batch_ending(last: Text) -> Text {
   swaps = List.filled_by(99, at => swap_cars(9_500 + 2 * at, 9_501 + 2 * at))
-  `{"kind":"batch","changes":[` + (swaps + [last]).join(",") + "]}"
+  batch(swaps + [last])
 }
 
 fn check_preview(scheduler: web.Client, change: Str) {
@@ -116,15 +118,35 @@ fn check_batches(manager: web.Client, scheduler: web.Client) {
 
   // The last consent applies this, which gives every open batch new moves.
   _ = call(scheduler, "POST", "/requests/{open_ids(scheduler)[0]}/withdraw")
-  request = submit(scheduler, batch_ending(pull(20)))
-  (id, representative) = (request.at("id").text(), sign_in("/join", "sid"))
+  give_every_consent(manager, submit(scheduler, batch_ending(pull(20))))
+  if open_ids(scheduler).size != 99 { panic("a batch wasn't applied, or another has lapsed") }
+}
+
+fn give_every_consent(manager: web.Client, request: json.Doc) {
+  (id, representative) = (request.at("id").text(), sign_in("/login", "sid"))
   for party in request.at("waiting_for").items() {
     role = json.object().put("role", "representative").put("party", party.text()).finish()
     _ = call(manager, "PUT", "/people/sid/role", role)
     _ = call(representative, "POST", "/requests/{id}/answer", `{"revision":1,"decision":"consent"}`)
   }
+}
 
-  if open_ids(scheduler).size != 99 { panic("a batch wasn't applied, or another has lapsed") }
+// Twice asks for 99 advances into every stretch, and a swap. Call this with 2 cars on the line.
+fn check_stretches(manager: web.Client, scheduler: web.Client) {
+  _ = call(scheduler, "POST", "/requests/{open_ids(scheduler)[0]}/withdraw")
+  change = batch(List.filled_by(99, at => advance(9_300 + at, 10)) + [swap_cars(9_400, 9_401)])
+  repeat = submit(scheduler, change).at("id").text()
+  give_every_consent(manager, submit(scheduler, change))
+  if call(scheduler, "GET", "/requests/{repeat}").at("lapsed_because").text() != "already_made" {
+    panic("a repeated batch lapsed for the wrong reason")
+  }
+
+  // This supplier has 9,110 frozen cars.
+  page = call(scheduler, "GET", "/parties/{name(199)}/notices?after=2")
+  notice = page.at("notices").item(0)
+  if notice.at("entered").items().count() != 99 or notice.at("frozen_through").int() != 9_211 {
+    panic("a stretch didn't grow by 99 cars")
+  }
 }
 
 // Call this while 99 batches are open, each of which names car 9,500.
@@ -143,6 +165,7 @@ fn main() {
   var server = start()
   (manager, scheduler) = (sign_in("/login", "meg"), sign_in("/join", "sam"))
   _ = call(manager, "PUT", "/people/sam/role", `{"role":"scheduler"}`)
+  _ = sign_in("/join", "sid")
   set_up_parties(manager)
   for first in 1..=car_count by 1_000 { order_cars(scheduler, first, 1_000) }
 
@@ -173,6 +196,7 @@ fn main() {
   }
 
   check_lookups(scheduler)
+  check_stretches(manager, scheduler)
 
   // On Windows, :term is a kill.
   stopped = exec.stop(server, :term, 10s)
