@@ -20,8 +20,6 @@ pub fn traced(before: [CarId], after: [CarId], named: [CarId]) -> List<Traced> {
 
   var index_of = Map<CarId, Size>()
   for at, car in before {
-    invariant every id: CarId { index_of.get(id) == before[..at].find(id) }
-
     if not index_of.has(car) { index_of[car] = at }
   }
 

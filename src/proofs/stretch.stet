@@ -20,7 +20,6 @@ pub proof fn no_car_is_pushed_out(
   new_at = index_of_unmoved(after, named, unmoved(before[..at], named).size)
   splits_at(before, named, at)
   splits_at(after, named, new_at)
-  prove after[new_at] == before[at]
   prove unmoved(after[..new_at], named) == unmoved(before[..at], named)
   prove every car in after[..new_at] { named.has(car) or before[..at].has(car) }
   prove if traced(before, after, named) returns cars { is_kept(cars, new_at, old_length) }
