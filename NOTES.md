@@ -1,7 +1,6 @@
 # Notes
 
 ## Open questions
-- Should a representative who looks up a car be told of requests that don't ask their party? The ticket gives `open_requests` and `pulled_by` to anyone who has a role, but rule 7 hides those requests, and the ticket doesn't lift it. So for now a representative's `open_requests` leaves them out, and their `pulled_by` is null if the car was last pulled by one. They can't see why such a car is held.
 - Is a batch of one change the same as that change alone? The ticket doesn't say. For now it is, so applying either makes the other lapse with `already_made`. Otherwise a swap could still undo itself.
 
 ## Rules that must always hold
@@ -11,7 +10,7 @@
 4. No change touches a station's or a supplier's frozen stretch without that party's own consent.
 5. A consent counts only for what was shown to whoever gave it, and nobody answers for someone else.
 6. Everyone whom a change disturbs gets a correction notice. Replaying its moves on the old sequence gives the new one.
-7. A representative sees only the requests that ask their party, and only its notices.
+7. A representative sees only the requests that ask their party, even in a lookup, and only its notices.
 8. A request is applied only by a scheduler, or by the last consent or override that it was waiting for. A refusal never moves a car.
 9. A swap gets the same suggestions, apart from their order, whichever car is named first.
 10. An answer or an override stays until the request's moves or that party's impact change, or, for an answer, until the party gives another.
@@ -33,6 +32,7 @@
 - Ordering new cars needs no consent, even if they break a spacing limit at the end of the sequence.
 - A station can be overridden only if its spacing gets worse and its frozen stretch isn't touched.
 - Older data may have an open request in which a station whose stretch is touched was overridden, or had refused. Both are still shown, but the override doesn't count. The request waits for that station's consent, and a new refusal ends it.
+- In older data, a closed request may list a worsened limit twice. An open one lists it once, at the same revision.
 - A refusal ends a request, unless it's from a station that the manager could override. While a request is open, a party may change its answer.
 - Open requests are reviewed again whenever the sequence, the line or a party changes. If the request's cars have shifted, everyone is asked again. Otherwise only parties whose impact has changed are. Answers that no longer count aren't kept.
 - A station's refusal doesn't undo the manager's override, whichever came first. A station's first override stands: a second gets 200 and changes nothing, so a manager can't correct an override's comment.
@@ -50,4 +50,4 @@
 - An address with a control byte, invalid UTF-8, or `.` or `..` for an id gets 400, and one of over 4,096 bytes gets 414. That goes for a lookup too, where any other id that no car could have gets 404.
 - Options and parties have lower-case names. A party can't be deleted or change its kind, and is retired by giving it no frozen cars and no limits.
 - A person has one role, and a manager can't change their own.
-- Quotas: 10,000 cars upcoming or on hold, 50 options a car, 200 parties, 100 limits in all, 100 cars in a limit's window, 100 open requests, of which a batch is one, 100 changes in a batch, 40 characters in an id or a name, 500 bytes in a comment, and 4 MiB in one order. At those sizes, a preview or a write takes under 3 seconds.
+- Quotas: 10,000 cars upcoming or on hold, 50 options a car, 200 parties, 100 limits in all, 100 cars in a limit's window, 100 open requests, of which a batch is one, 100 changes in a batch, 40 characters in an id or a name, 500 bytes in a comment, and 4 MiB in one order. At those sizes, a preview or a write that's made alone takes under 3 seconds.

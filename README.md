@@ -9,7 +9,7 @@ A scheduler asks for a car to be pulled, advanced, swapped or reinstated, or for
     stet build
     MANAGER_NAME=meg MANAGER_PASSWORD='a long password' tmp/main
 
-Those two settings create the first plant manager. It listens on `HOST` and `PORT` (127.0.0.1:8080), and keeps its data in the folder `DATA` (data). In another shell:
+Those two settings create the first plant manager. It listens on `HOST` and `PORT` (127.0.0.1:8080), and keeps its data in the folder `DATA` (data). Back that up before an upgrade, since an older release may refuse what a newer one has opened. In another shell:
 
 ```sh
 call() { curl -s -X "$2" "127.0.0.1:8080$3" -H "Authorization: Bearer $1" ${4:+--json} ${4:+"$4"}; echo; }
@@ -57,6 +57,8 @@ call $sid GET /cars/D
 | `GET /parties/:name/notices?after=&limit=` | its representatives, schedulers, managers | The party's notices after a version, oldest first |
 
 Anyone can join under any free name, even one that looks like someone else's or like an e-mail address. So a manager should ask a person what name they joined with before giving it a role.
+
+The parties to a request read one another's answers, with their names and comments. Suppliers may be rivals, so a comment should hold nothing that's private.
 
 A manager is trusted with parties and roles, and that lets one get round a party. They can set its `frozen_cars` to 0, let a change that it refused go through with no notice, and set them back. They can also appoint an account of their own to answer for it.
 
@@ -119,9 +121,9 @@ A request is `open`, `applied`, `refused`, `withdrawn` or `lapsed`. An error loo
 - A version, a notice or a closed request never changes.
 - Only a manager sets up parties or gives out roles, except that a manager who is named in the server's settings takes their own.
 - A request is marked as applied only if each party that it asks has consented, or has been overridden over worse spacing. A party whose frozen stretch it shows as touched must have consented. That it asks everyone whom it disturbs is checked on every write, as below.
-- An answer is never erased, and an override is never erased or replaced, while the request shows the same moves and the same impact on that party.
+- An answer is never erased, and an override is never erased or replaced, while the request shows the same moves and the same impact on that party, however its limits are listed.
 
-A party's *impact* says whether its frozen stretch is touched, and how much worse each of its limits gets. It doesn't say which cars end up in the stretch. Another change can alter those after a consent, and the consent still counts.
+A party's *impact* says whether its frozen stretch is touched, and how much worse each of its limits gets. It doesn't say which cars end up in the stretch. Another change can alter those after a consent, and the consent still counts. The notice says which cars did enter.
 
 **Proved of the functions that the routes call,** whenever they give an answer. That they don't panic or run out of time is only tested. That the routes use them correctly is only checked or tested, as below.
 
@@ -133,6 +135,11 @@ Changes:
 - No change or batch loses a car or doubles one.
 - `moves` gives the true old and new place of each car that's named, and the other cars keep their order. That each has just one move, in the order first named, is only tested.
 
+Frozen stretches (what a launch or an edit of the party does to one is only checked or tested):
+- The length that a stretch needs after a change just covers the cars that it had, apart from those on hold or behind a car that was outside it and isn't named.
+- That length covers every car of the old stretch that the change doesn't name.
+- `entered` has just the cars that are in the new stretch and weren't in the old one, at their true positions.
+
 Who is asked:
 - A limit has one violation for each car too many in each window of `in_any` positions. Windows that are wholly on the line don't count.
 - A change asks exactly the parties that would get a different car in their frozen stretch, or more violations of one of their limits. For a batch, only the net effect counts.
@@ -142,7 +149,7 @@ Answers:
 - An answer or an override is accepted only for an open request's latest revision. It's recorded as it was given, for that party alone, except that a station's first override stands.
 - A station can be overridden only if its spacing gets worse and its frozen stretch isn't touched. Any other party's refusal ends the request.
 - A refusal never makes a request ready to apply.
-- When a request is reviewed again, an answer or an override is kept exactly if the moves and that party's impact are the same.
+- When a request is reviewed again, an answer or an override is kept exactly if the moves and that party's impact are the same, in whatever order its limits are.
 
 Suggestions (that any are found is only tested):
 - Each is the same kind of change to the same car, or to either car of a swap. In a batch, only the last change differs.
@@ -164,12 +171,16 @@ Privacy (that people can see what they should is only tested, and so are the lis
 - An applied request leaves the sequence and the hold just as all of its changes would, one after another.
 - Everyone who's disturbed has consented or been overridden, in a request that showed just the impact that they get.
 - Each of them gets a notice, and a notice has its request's `moves`.
+- No car leaves a frozen stretch unless it's launched, the applied request names it, or that party's `frozen_cars` is lowered.
+- A new notice's `entered` and `frozen_through` are true of its party's old and new stretch.
 - A request is applied only by a scheduler, or by a consent or an override that it was waiting for.
 - Only a party's representative answers for it, and only a manager overrides.
 - An answer or an override is to moves and an impact that the request already showed. Any edit of those makes a new revision.
 
 **Only tested:**
 - Against a plain model: that possible changes and valid answers are accepted, that open requests are kept up to date and lapse, and what requests, notices and the sequence say in responses. Impacts are compared with up to 250 cars on the line and windows of up to 100. Suggestions and their order are compared with up to 64 parties, and batches with up to 5 changes.
+- Against the model: each stretch's length through changes, launches and edits, that a party can work out its new stretch by the steps above, that a repeated request lapses, and that a limit counts once and listing it differently makes no new revision.
+- That data from before stretches could grow still opens, with its answers, notices and closed requests.
 - That a lookup agrees with `GET /sequence`, and, against the model, that it names the right open requests and the last pull, with its comment. The compiler checks that it saves nothing.
 - That no response, including a list's, tells a party of an open request that doesn't ask it, and that a party can't read another's notices.
 - That nobody sees a batch half made, while it's applied or after a crash. It's saved in one write, and the store makes that whole.
