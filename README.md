@@ -135,7 +135,7 @@ Changes:
 - No change or batch loses a car or doubles one.
 - `moves` gives the true old and new place of each car that's named, and the other cars keep their order. That each has just one move, in the order first named, is only tested.
 
-Frozen stretches (what a launch or an edit of the party does to one is only checked or tested):
+Frozen stretches (storing a length, and what a launch or an edit of the party does to it, are only checked or tested):
 - The length that a stretch needs after a change just covers the cars that it had, apart from those on hold or behind a car that was outside it and isn't named.
 - That length covers every car of the old stretch that the change doesn't name.
 - `entered` has just the cars that are in the new stretch and weren't in the old one, at their true positions.

@@ -20,6 +20,10 @@ pub Impact is Json
 
 // Use this and not `==` across writes, since the manager may list the limits in another order.
 pub fn Impact.is_same_as(self, other: Impact) -> Bool {
+  claim result
+    == (Impact { ..self, worsened: other.worsened } == other
+      and every one: Worsening { @worsened.has(one) == other.worsened.has(one) })
+
   @party == other.party
     and @touches_frozen == other.touches_frozen
     and @worsened.all(one => other.worsened.has(one))
