@@ -13,6 +13,12 @@ fn with_server(scene: fn()) {
   scenarios.run(main, settings: ["MANAGER_NAME=meg", "MANAGER_PASSWORD=meg password"], scene)
 }
 
+// Kills the server, and starts it on the same data.
+fn restart(settings: [Text] = []) {
+  scenarios.kill()
+  scenarios.start(settings)
+}
+
 fn sign_up(name: Str) -> TestClient {
   as_user(name).with_login(anonymous().post("/join", "name={name}&password={name}+password", :form))
 }
@@ -85,21 +91,26 @@ fn represent(manager: TestClient, name: Str, party: Str) -> TestClient {
 
 data Plant { manager: TestClient, scheduler: TestClient, roof: TestClient, seats: TestClient }
 
+// Appoints the plant's other people. Its parties must have been set up.
+fn staffed(manager: TestClient) -> Plant {
+  Plant {
+    manager,
+    scheduler: appoint(manager, "sam", `{"role":"scheduler"}`),
+    roof: represent(manager, "rosa", "roof"),
+    seats: represent(manager, "sid", "seats"),
+  }
+}
+
 // The roof station freezes one car, and takes two sunroofs in any five. The supplier of seats
 // freezes three cars.
 fn set_up_plant() -> Plant {
   manager = log_in("meg")
   roof = `{"frozen_cars":1,"limits":[{"option":"sunroof","at_most":2,"in_any":5}]}`
   expect manager.put("/stations/roof", roof).status() == 204
-  expect manager.put("/suppliers/seats", `{"frozen_cars":3}`).status() == 204
-  scheduler = appoint(manager, "sam", `{"role":"scheduler"}`)
-  expect order(scheduler, "a b c s1 s2 d e f g s3 h i").status() == 201
-  Plant {
-    manager,
-    scheduler,
-    roof: represent(manager, "rosa", "roof"),
-    seats: represent(manager, "sid", "seats"),
-  }
+  freeze(manager, "seats", 3)
+  plant = staffed(manager)
+  expect order(plant.scheduler, "a b c s1 s2 d e f g s3 h i").status() == 201
+  plant
 }
 
 fn with_plant(scene: fn(Plant)) { with_server(() => scene(set_up_plant())) }
@@ -143,8 +154,7 @@ test "the first manager can replace the password in the server's settings" {
   with_server(() => {
     passwords = `{"password":"meg password","new_password":"a better secret"}`
     expect log_in("meg").post("/password", passwords).status() == 200
-    scenarios.kill()
-    scenarios.start([])
+    restart()
     expect anonymous().post("/login", `{"name":"meg","password":"meg password"}`).status() == 401
     expect anonymous().post("/login", `{"name":"meg","password":"a better secret"}`).status() == 200
   })
@@ -152,8 +162,7 @@ test "the first manager can replace the password in the server's settings" {
 
 test "a new name in the server's settings adds another manager" {
   with_server(() => {
-    scenarios.kill()
-    scenarios.start(["MANAGER_NAME=max", "MANAGER_PASSWORD=max password"])
+    restart(["MANAGER_NAME=max", "MANAGER_PASSWORD=max password"])
     expect log_in("max").delete("/people/meg/role").status() == 204
     expect refusal(log_in("meg").get("/people")) == "403 no_role"
   })
@@ -248,10 +257,13 @@ test "a station is asked only if its spacing gets worse, as when a plain car is 
   })
 }
 
-fn submit(plant: Plant, change: Str) -> Reply { submit_as(plant.scheduler, change) }
+fn submit(plant: Plant, change: Str, comment: Str? = none) -> Reply {
+  submit_as(plant.scheduler, change, comment)
+}
 
-fn submit_as(client: TestClient, change: Str) -> Reply {
-  client.post("/requests", `{"change":` + change + "}")
+fn submit_as(client: TestClient, change: Str, comment: Str? = none) -> Reply {
+  remark = comment.map(text => `,"comment":` + json.quote(text)) else ""
+  client.post("/requests", `{"change":` + change + remark + "}")
 }
 
 fn path_of(request: Reply) -> Text { "/requests/{request.text_at("id")}" }
@@ -373,23 +385,21 @@ test "the manager can override a station over its spacing, and nothing else" {
   })
 }
 
-// Of the cars A to H, A, D and G have a sunroof. The roof station freezes three cars, and takes one
-// sunroof in any two. The supplier of seats is never asked, unless it's given some frozen cars.
-fn with_small_plant(frozen_seats: Int, extras: [Str] = ["sunroof"], scene: fn(Plant)) {
+// Of the cars A to H, A, D and G have the `extras`. The roof station takes one sunroof in any two.
+fn with_small_plant(
+  frozen_roof: Int = 0,
+  frozen_seats: Int = 3,
+  extras: [Str] = ["sunroof"],
+  scene: fn(Plant),
+) {
   with_server(() => {
     manager = log_in("meg")
-    roof = `{"frozen_cars":3,"limits":[{"option":"sunroof","at_most":1,"in_any":2}]}`
-    expect manager.put("/stations/roof", roof).status() == 204
+    limit_roof(manager, "sunroof", frozen_roof)
     freeze(manager, "seats", frozen_seats)
-    scheduler = appoint(manager, "sam", `{"role":"scheduler"}`)
-    expect order_with(scheduler, "A B C D E F G H", extras, id => id is "A" | "D" | "G").status()
-      == 201
-    scene(Plant {
-      manager,
-      scheduler,
-      roof: represent(manager, "rosa", "roof"),
-      seats: represent(manager, "sid", "seats"),
-    })
+    plant = staffed(manager)
+    ordered = order_with(plant.scheduler, "A B C D E F G H", extras, id => id is "A" | "D" | "G")
+    expect ordered.status() == 201
+    scene(plant)
   })
 }
 
@@ -399,7 +409,7 @@ fn freeze(manager: TestClient, supplier: Str, frozen_cars: Int) {
 }
 
 test "a station's frozen stretch needs its consent, even if its spacing gets worse too" {
-  with_small_plant(frozen_seats: 0, plant => {
+  with_small_plant(frozen_roof: 3, frozen_seats: 0, plant => {
     request = submit(plant, advance("G", 2))
     turned_down = override(plant.manager, request, "roof")
     expect turned_down.status() == 409 and turned_down.text_at("error") == "cannot_override"
@@ -412,7 +422,7 @@ test "a station's frozen stretch needs its consent, even if its spacing gets wor
 }
 
 test "behind its frozen stretch, a station's refusal can be overridden" {
-  with_small_plant(frozen_seats: 0, plant => {
+  with_small_plant(frozen_roof: 3, frozen_seats: 0, plant => {
     request = submit(plant, advance("G", 5))
     expect answer(plant.roof, request, "refuse").text_at("status") == "open"
     _ = override(plant.manager, request, "roof")
@@ -421,7 +431,7 @@ test "behind its frozen stretch, a station's refusal can be overridden" {
 }
 
 test "an override lasts until the line brings the change into the station's frozen stretch" {
-  with_small_plant(frozen_seats: 8, plant => {
+  with_small_plant(frozen_roof: 3, frozen_seats: 8, plant => {
     request = override(plant.manager, submit(plant, advance("G", 5)), "roof")
     _ = launch(plant.scheduler, "A")
     expect progress(reread(plant, request)) == `open 1 ["seats"]`
@@ -433,7 +443,7 @@ test "an override lasts until the line brings the change into the station's froz
 }
 
 test "a consent outlasts its giver's role, and the scheduler's" {
-  with_small_plant(frozen_seats: 8, plant => {
+  with_small_plant(frozen_roof: 3, frozen_seats: 8, plant => {
     request = answer(plant.seats, submit(plant, advance("G", 5)), "consent")
     for name in ["sid", "sam"] {
       expect plant.manager.delete("/people/{name}/role").status() == 204
@@ -446,7 +456,7 @@ test "a consent outlasts its giver's role, and the scheduler's" {
 }
 
 test "an override outlasts its giver's role, and another manager's override" {
-  with_small_plant(frozen_seats: 8, plant => {
+  with_small_plant(frozen_roof: 3, frozen_seats: 8, plant => {
     request = override(plant.manager, submit(plant, advance("G", 5)), "roof")
     deputy = appoint(plant.manager, "max", `{"role":"manager"}`)
     expect deputy.delete("/people/meg/role").status() == 204
@@ -584,7 +594,7 @@ test "a swap is offered a way out of a frozen stretch, whichever car is named fi
 }
 
 test "a swap's suggestions keep its first car, and then its second" {
-  with_small_plant(frozen_seats: 0, plant => {
+  with_small_plant(frozen_roof: 3, frozen_seats: 0, plant => {
     preview = plant.scheduler.post("/previews", swap_cars("B", "G"))
     expect column(preview, "suggestions", "change.car") == "B G G"
     expect column(preview, "suggestions", "change.other") == "F A D"
@@ -595,15 +605,6 @@ test "a swap's suggestions keep its first car, and then its second" {
     reversed = plant.scheduler.post("/previews", swap_cars("G", "B"))
     expect column(reversed, "suggestions", "change.car") == "G G B"
     expect column(reversed, "suggestions", "change.other") == "A D F"
-  })
-}
-
-// The small plant, where the roof station freezes no cars, and the supplier of seats three.
-fn with_batch_plant(scene: fn(Plant)) {
-  with_small_plant(frozen_seats: 3, plant => {
-    roof = `{"frozen_cars":0,"limits":[{"option":"sunroof","at_most":1,"in_any":2}]}`
-    expect plant.manager.put("/stations/roof", roof).status() == 204
-    scene(plant)
   })
 }
 
@@ -626,7 +627,7 @@ fn moves_in(reply: Reply, list: Str = "moves") -> Text {
 }
 
 test "a batch asks each party once, and makes one version with one notice for each" {
-  with_batch_plant(plant => {
+  with_small_plant(plant => {
     request = submit(plant, batch([pull("B"), pull("C")]))
     expect request.json_at("change") == batch([pull("B"), pull("C")])
     expect moves_in(request) == "B 2>null, C 3>null"
@@ -647,7 +648,7 @@ test "a batch asks each party once, and makes one version with one notice for ea
 }
 
 test "spacing that's worse only midway asks nobody, and a refusal ends the whole batch" {
-  with_batch_plant(plant => {
+  with_small_plant(plant => {
     change = batch([pull("B"), pull("C"), swap_cars("D", "E")])
     request = submit(plant, change)
     expect column(request, "asks", "party") == "seats"
@@ -663,7 +664,7 @@ test "spacing that's worse only midway asks nobody, and a refusal ends the whole
 }
 
 test "a stretch that's touched only midway asks nobody" {
-  with_batch_plant(plant => {
+  with_small_plant(plant => {
     request = submit(plant, batch([pull("B"), swap_cars("E", "F"), reinstate("B", 2)]))
     expect request.text_at("status") == "applied" and line_up(plant) == "1: A B C D F E G H []"
     expect moves_in(request) == "B 2>2, E 5>6, F 6>5"
@@ -672,7 +673,7 @@ test "a stretch that's touched only midway asks nobody" {
 }
 
 test "a car that a batch names has a move, even to the position that it had" {
-  with_batch_plant(plant => {
+  with_small_plant(plant => {
     request = submit(plant, batch([pull("D"), pull("F"), reinstate("F", 6)]))
     expect request.text_at("status") == "applied" and line_up(plant) == `1: A B C E G F H ["D"]`
     expect moves_in(request) == "D 4>null, F 6>6"
@@ -680,7 +681,7 @@ test "a car that a batch names has a move, even to the position that it had" {
 }
 
 test "pulled cars join the hold in the order of their last pulls" {
-  with_batch_plant(plant => {
+  with_small_plant(plant => {
     _ = submit(plant, batch([pull("H"), pull("G")]))
     again = [reinstate("H", 1), pull("H")]
     expect refusal(submit(plant, batch(again))) == "409 no_effect"
@@ -702,7 +703,7 @@ fn expect_nothing_saved(plant: Plant) {
 }
 
 test "a batch gets the 409 of its first change that can't be made" {
-  with_batch_plant(plant => {
+  with_small_plant(plant => {
     for (changes, code, number) in [
       (batch([pull("E"), swap_cars("E", "F"), pull("Z")]), "car_on_hold", 2),
       (batch([pull("E"), swap_cars("E", "Z"), pull("E")]), "unknown_car", 2),
@@ -722,7 +723,7 @@ test "a batch gets the 409 of its first change that can't be made" {
 }
 
 test "a batch has to have an effect, and 1 to 100 changes of the other kinds" {
-  with_batch_plant(plant => {
+  with_small_plant(plant => {
     swap = swap_cars("E", "F")
     for count in [2, 100] {
       for reply in both_replies(plant, batch(List.filled(count, swap))) {
@@ -745,7 +746,7 @@ test "a batch has to have an effect, and 1 to 100 changes of the other kinds" {
 }
 
 test "an open batch keeps its answers, and lapses whole once a change can't be made" {
-  with_batch_plant(plant => {
+  with_small_plant(plant => {
     (request, single) = (submit(plant, batch([pull("C"), pull("B")])), submit(plant, pull("B")))
     _ = answer(plant.seats, request, "consent")
     expect submit(plant, pull("H")).text_at("status") == "applied"
@@ -764,7 +765,7 @@ test "an open batch keeps its answers, and lapses whole once a change can't be m
 }
 
 test "a batch lapses once it would change nothing" {
-  with_batch_plant(plant => {
+  with_small_plant(plant => {
     change = batch([pull("B"), reinstate("B", 3)])
     preview = plant.scheduler.post("/previews", change)
     expect column(preview, "impacts", "party") == "seats" and preview.json_at("suggestions") == "[]"
@@ -778,7 +779,7 @@ test "a batch lapses once it would change nothing" {
 }
 
 test "a batch is offered other ends, which are judged by the whole batch's net effect" {
-  with_batch_plant(plant => {
+  with_small_plant(plant => {
     pulls = [pull("B"), pull("C")]
     preview = plant.scheduler.post("/previews", batch(pulls + [swap_cars("H", "D")]))
     expect column(preview, "impacts", "party") == "roof seats"
@@ -795,7 +796,7 @@ test "a batch is offered other ends, which are judged by the whole batch's net e
 }
 
 test "the search goes on past an end that would have no effect, and a pull has no other ends" {
-  with_batch_plant(plant => {
+  with_small_plant(plant => {
     // Position 4 is nearer, and would put D back where it was.
     preview = plant.scheduler.post("/previews", batch([pull("D"), reinstate("D", 3)]))
     expect column(preview, "suggestions", "change.changes.1.to") == "5"
@@ -812,7 +813,7 @@ fn place(client: TestClient, car: Str) -> Text {
 }
 
 test "anyone who has a role can look up a car's options and its place" {
-  with_batch_plant(plant => {
+  with_small_plant(plant => {
     upcoming = `{"car":"D","options":["sunroof"],"status":"upcoming","position":4,"open_requests":[],"pulled_by":null}`
     launched = `{"car":"A","options":["sunroof"],"status":"on_line","position":1,"open_requests":[],"pulled_by":null}`
     expect plant.scheduler.get("/cars/D").body == upcoming
@@ -824,11 +825,10 @@ test "anyone who has a role can look up a car's options and its place" {
 }
 
 test "a car is found on hold, or however long ago it was launched, even after a restart" {
-  with_batch_plant(plant => {
+  with_small_plant(plant => {
     _ = submit(plant, pull("G"))
     for car in "A B C D E F H".words() { _ = launch(plant.scheduler, car) }
-    scenarios.kill()
-    scenarios.start([])
+    restart()
     expect ["A", "G", "H"].map(car => place(plant.roof, car))
       == ["on_line 1", "on_hold null", "on_line 7"]
     expect plant.roof.get("/cars/G").json_at("options") == `["sunroof"]`
@@ -842,7 +842,7 @@ fn open_for(client: TestClient, car: Str) -> Text {
 fn ids_of(requests: [Reply]) -> Text { json.encode(requests.map(request => request.text_at("id"))) }
 
 test "a car lists the open requests that name it, and not those that only shift it" {
-  with_batch_plant(plant => {
+  with_small_plant(plant => {
     swap = submit(plant, swap_cars("B", "E"))
     pulls = submit(plant, batch([pull("C"), pull("B")]))
     expect ["B", "E", "C", "D"].map(car => open_for(plant.scheduler, car))
@@ -854,23 +854,19 @@ test "a car lists the open requests that name it, and not those that only shift 
 }
 
 test "a batch is listed once for a car that it names twice, even if the car ends where it began" {
-  with_batch_plant(plant => {
+  with_small_plant(plant => {
     request = submit(plant, batch([pull("H"), swap_cars("B", "C"), reinstate("H", 8)]))
     expect open_for(plant.scheduler, "H") == ids_of([request])
   })
 }
 
 test "a representative finds only the open requests that ask their party" {
-  with_batch_plant(plant => {
+  with_small_plant(plant => {
     (early, crowding) = (submit(plant, swap_cars("G", "A")), submit(plant, advance("G", 5)))
     expect open_for(plant.manager, "G") == ids_of([early, crowding])
     expect open_for(plant.seats, "G") == ids_of([early])
     expect open_for(plant.roof, "G") == ids_of([crowding])
   })
-}
-
-fn submit_saying(plant: Plant, change: Str, comment: Str) -> Reply {
-  plant.scheduler.post("/requests", "\{\"change\":{change},\"comment\":{json.quote(comment)}\}")
 }
 
 fn pulled_by(client: TestClient, car: Str) -> Text {
@@ -882,8 +878,8 @@ fn reason(request: Reply, comment: Str) -> Text {
 }
 
 test "a held car says which request pulled it and why, until it's reinstated" {
-  with_batch_plant(plant => {
-    request = submit_saying(plant, pull("H"), "Paint defect")
+  with_small_plant(plant => {
+    request = submit(plant, pull("H"), "Paint defect")
     held = `{"car":"H","options":[],"status":"on_hold","position":null,"open_requests":[],`
     expect plant.scheduler.get("/cars/H").body
       == held + `"pulled_by":` + reason(request, "Paint defect") + "}"
@@ -894,8 +890,8 @@ test "a held car says which request pulled it and why, until it's reinstated" {
 }
 
 test "a supplier follows a pull from its request to the hold" {
-  with_batch_plant(plant => {
-    (request, seats) = (submit_saying(plant, pull("B"), "No seat covers"), plant.seats)
+  with_small_plant(plant => {
+    (request, seats) = (submit(plant, pull("B"), "No seat covers"), plant.seats)
     expect place(seats, "B") == "upcoming 2" and open_for(seats, "B") == ids_of([request])
     expect pulled_by(seats, "B") == "null"
 
@@ -907,37 +903,33 @@ test "a supplier follows a pull from its request to the hold" {
 }
 
 test "a batch that pulls a held car again is why it's held, even after a restart" {
-  with_batch_plant(plant => {
-    _ = submit_saying(plant, pull("H"), "Paint defect")
+  with_small_plant(plant => {
+    _ = submit(plant, pull("H"), "Paint defect")
     request = submit(plant, batch([reinstate("H", 8), swap_cars("E", "F"), pull("H")]))
-    if each(false, true) {
-      scenarios.kill()
-      scenarios.start([])
-    }
-
+    if each(false, true) { restart() }
     expect pulled_by(plant.scheduler, "H") == reason(request, "")
     expect place(plant.scheduler, "E") == "upcoming 6" and pulled_by(plant.scheduler, "E") == "null"
   })
 }
 
 test "the last pull is the one that was applied last, and not one that was only asked for" {
-  with_batch_plant(plant => {
-    first = submit_saying(plant, pull("B"), "submitted first")
-    out_and_back = submit_saying(plant, batch([pull("B"), reinstate("B", 3)]), "applied first")
+  with_small_plant(plant => {
+    first = submit(plant, pull("B"), "submitted first")
+    out_and_back = submit(plant, batch([pull("B"), reinstate("B", 3)]), "applied first")
     expect answer(plant.seats, out_and_back, "consent").int_at("version") == 1
-    _ = submit_saying(plant, pull("B"), "never applied")
+    _ = submit(plant, pull("B"), "never applied")
     expect answer(plant.seats, reread(plant, first), "consent").int_at("version") == 2
     expect pulled_by(plant.scheduler, "B") == reason(first, "submitted first")
   })
 }
 
 test "a representative isn't told of a pull that didn't ask their party, or of an older one" {
-  with_batch_plant(plant => {
-    _ = answer(plant.seats, submit_saying(plant, pull("B"), "No seat covers"), "consent")
+  with_small_plant(plant => {
+    _ = answer(plant.seats, submit(plant, pull("B"), "No seat covers"), "consent")
     expect place(plant.roof, "B") == "on_hold null" and pulled_by(plant.roof, "B") == "null"
 
     _ = submit(plant, reinstate("B", 8))
-    again = submit_saying(plant, pull("B"), "Paint defect")
+    again = submit(plant, pull("B"), "Paint defect")
     expect pulled_by(plant.manager, "B") == reason(again, "Paint defect")
     expect place(plant.seats, "B") == "on_hold null" and pulled_by(plant.seats, "B") == "null"
   })
@@ -950,8 +942,8 @@ test "a party can't tell why a car was pulled by a request that didn't ask it" {
     hidden = worlds.secretly_either(
       owner: plant.scheduler,
       outsiders: [plant.seats],
-      () => submit_saying(plant, pull("i"), "Paint defect"),
-      () => submit_saying(plant, pull("i"), "Unpaid order"),
+      () => submit(plant, pull("i"), "Paint defect"),
+      () => submit(plant, pull("i"), "Unpaid order"),
     )
     _ = plant.seats.post("{path_of(hidden)}/apply", "")
     _ = plant.seats.post(
@@ -963,7 +955,7 @@ test "a party can't tell why a car was pulled by a request that didn't ask it" {
 }
 
 test "an id that wasn't ordered gets 404, but only from someone who has a role" {
-  with_batch_plant(plant => {
+  with_small_plant(plant => {
     stranger = sign_up("stranger")
     unknown: List<Text> = ["Z", "d", "D".repeat(41), "D".repeat(4_000), "D%20", "%C3%A9", "D%2FE"]
     for id in unknown {
@@ -978,7 +970,7 @@ test "an id that wasn't ordered gets 404, but only from someone who has a role" 
 }
 
 test "an address that the server can't read is refused for a car as it is for a request" {
-  with_batch_plant(plant => {
+  with_small_plant(plant => {
     route = each("/cars", "/requests")
     ids: List<Text> = ["%00", "..", "%FF", "D".repeat(5_000)]
     expect ids.map(id => refusal(plant.scheduler.get("{route}/{id}")))
@@ -986,21 +978,13 @@ test "an address that the server can't read is refused for a car as it is for a 
   })
 }
 
-// Gives the roof station no frozen cars, and a limit of one in any two for each of these options.
-fn limit_roof(plant: Plant, options: Str) {
+// Gives the roof station a limit of one in any two for each of these options.
+fn limit_roof(manager: TestClient, options: Str, frozen_cars: Int = 0) {
   limits = options.words().map(
     option => "{json.object().put("option", option).put("at_most", 1).put("in_any", 2).finish()}"
   )
-  roof = `{"frozen_cars":0,"limits":[` + limits.join(",") + "]}"
-  expect plant.manager.put("/stations/roof", roof).status() == 204
-}
-
-// The batch plant, where each car that has a sunroof has rails too.
-fn with_rails_plant(scene: fn(Plant)) {
-  with_small_plant(frozen_seats: 3, extras: ["sunroof", "rails"], plant => {
-    limit_roof(plant, "sunroof")
-    scene(plant)
-  })
+  roof = "\{\"frozen_cars\":{frozen_cars},\"limits\":[{limits.join(",")}]\}"
+  expect manager.put("/stations/roof", roof).status() == 204
 }
 
 fn make_with_consent(plant: Plant, change: Str) {
@@ -1008,7 +992,7 @@ fn make_with_consent(plant: Plant, change: Str) {
 }
 
 test "a frozen car that's shifted back still can't be pulled without its supplier" {
-  with_rails_plant(plant => {
+  with_small_plant(plant => {
     make_with_consent(plant, advance("H", 2))
     preview = plant.scheduler.post("/previews", advance("F", 2))
     expect progress(submit(plant, pull("C"))) == `open 1 ["seats"]`
@@ -1025,13 +1009,9 @@ fn frozen_through(plant: Plant) -> Text {
 }
 
 test "a stretch grows to keep its cars, even over a restart, and gives up one that's pulled" {
-  with_rails_plant(plant => {
+  with_small_plant(plant => {
     make_with_consent(plant, advance("H", 2))
-    if each(false, true) {
-      scenarios.kill()
-      scenarios.start([])
-    }
-
+    if each(false, true) { restart() }
     expect frozen_through(plant) == "null 4"
     expect plant.seats.get("/parties").int_at("parties.1.frozen_cars") == 3
     expect stretch_notice(plant, "seats") == `[{"car":"H","position":2}] 4`
@@ -1041,7 +1021,7 @@ test "a stretch grows to keep its cars, even over a restart, and gives up one th
 }
 
 test "a longer stretch outlasts what doesn't touch it, and each launch shortens it" {
-  with_rails_plant(plant => {
+  with_small_plant(plant => {
     make_with_consent(plant, advance("H", 2))
     freeze(plant.manager, "seats", 3)
     expect frozen_through(plant) == "null 4"
@@ -1055,7 +1035,7 @@ test "a longer stretch outlasts what doesn't touch it, and each launch shortens 
 }
 
 test "only lowering a party's frozen cars drops its extra length" {
-  with_rails_plant(plant => {
+  with_small_plant(plant => {
     make_with_consent(plant, batch([advance("H", 2), advance("F", 2)]))
     for (frozen_cars, through) in [(4, 5), (2, 2), (3, 3), (Int.max_value(), 8)] {
       freeze(plant.manager, "seats", frozen_cars)
@@ -1069,7 +1049,7 @@ test "only lowering a party's frozen cars drops its extra length" {
 }
 
 test "a swapped car stays frozen unless it ends up behind a car that wasn't" {
-  with_rails_plant(plant => {
+  with_small_plant(plant => {
     (change, entered, through) = each(
       (swap_cars("C", "D"), `[{"car":"D","position":3}]`, 4),
       (swap_cars("B", "H"), `[{"car":"H","position":2}]`, 3),
@@ -1081,7 +1061,7 @@ test "a swapped car stays frozen unless it ends up behind a car that wasn't" {
 }
 
 test "a station's longer stretch reaches open requests, and can't be overridden" {
-  with_small_plant(frozen_seats: 0, plant => {
+  with_small_plant(frozen_roof: 3, frozen_seats: 0, plant => {
     request = submit(plant, advance("G", 4))
     expect request.json_at("asks.0.touches_frozen") == "false"
     _ = answer(plant.roof, submit(plant, swap_cars("C", "D")), "consent")
@@ -1099,7 +1079,7 @@ fn stretch_notice(plant: Plant, party: Str) -> Text {
 }
 
 test "a notice says which cars enter a stretch, even if they've changed since the consent" {
-  with_rails_plant(plant => {
+  with_small_plant(plant => {
     freeze(plant.manager, "dash", 3)
     dash = represent(plant.manager, "dee", "dash")
     request = answer(plant.seats, submit(plant, pull("C")), "consent")
@@ -1116,14 +1096,14 @@ test "a notice says which cars enter a stretch, even if they've changed since th
 }
 
 test "a notice to a party that has no frozen cars says so" {
-  with_rails_plant(plant => {
+  with_small_plant(plant => {
     _ = answer(plant.roof, submit(plant, advance("G", 5)), "consent")
     expect stretch_notice(plant, "roof") == "[] null"
   })
 }
 
 test "a swap that's asked for twice is made once, unless it's asked for again afterwards" {
-  with_rails_plant(plant => {
+  with_small_plant(plant => {
     (first, second) = (submit(plant, swap_cars("B", "C")), submit(plant, swap_cars("C", "B")))
     _ = answer(plant.seats, first, "consent")
     lapsed = plant.seats.get(path_of(second))
@@ -1135,7 +1115,7 @@ test "a swap that's asked for twice is made once, unless it's asked for again af
 }
 
 test "a batch is already made only by the same changes, in the same order" {
-  with_rails_plant(plant => {
+  with_small_plant(plant => {
     (near, far) = (swap_cars("B", "C"), swap_cars("E", "F"))
     same = submit(plant, batch([swap_cars("C", "B"), far]))
     others =
@@ -1152,7 +1132,7 @@ test "a batch is already made only by the same changes, in the same order" {
 }
 
 test "a repeated request that can no longer be made lapses for that reason" {
-  with_rails_plant(plant => {
+  with_small_plant(plant => {
     (change, obstacle) = each(
       (pull("C"), "car_on_hold"),
       (advance("H", 2), "position_not_earlier"),
@@ -1165,9 +1145,8 @@ test "a repeated request that can no longer be made lapses for that reason" {
 }
 
 test "saving a station's limits in another order, or one twice, loses no answer or override" {
-  with_rails_plant(plant => {
-    freeze(plant.manager, "seats", 8)
-    limit_roof(plant, "sunroof rails")
+  with_small_plant(frozen_seats: 8, extras: ["sunroof", "rails"], plant => {
+    limit_roof(plant.manager, "sunroof rails")
     submitted = submit(plant, advance("G", 5))
     request = match each("consent", "refuse", "override") {
       "override" => override(plant.manager, submitted, "roof")
@@ -1175,15 +1154,15 @@ test "saving a station's limits in another order, or one twice, loses no answer 
     }
 
     for options in ["rails sunroof", "rails sunroof rails"] {
-      limit_roof(plant, options)
+      limit_roof(plant.manager, options)
       expect reread(plant, request).body == request.body
     }
   })
 }
 
 test "a limit that's listed twice counts once, where it's first listed" {
-  with_rails_plant(plant => {
-    limit_roof(plant, "rails sunroof rails ".repeat(each(1, 50)))
+  with_small_plant(extras: ["sunroof", "rails"], plant => {
+    limit_roof(plant.manager, "rails sunroof rails ".repeat(each(1, 50)))
     expect column(plant.roof.get("/parties"), "parties.0.limits", "option") == "rails sunroof"
     expect column(plant.roof.get("/spacing"), "limits", "limit.option") == "rails sunroof"
     preview = plant.roof.post("/previews", advance("G", 5))
@@ -1192,11 +1171,10 @@ test "a limit that's listed twice counts once, where it's first listed" {
 }
 
 test "a consent to limits in their old order outlasts a new revision, and still counts" {
-  with_rails_plant(plant => {
-    freeze(plant.manager, "seats", 8)
-    limit_roof(plant, "sunroof rails")
+  with_small_plant(frozen_seats: 8, extras: ["sunroof", "rails"], plant => {
+    limit_roof(plant.manager, "sunroof rails")
     request = answer(plant.roof, submit(plant, advance("G", 5)), "consent")
-    limit_roof(plant, "rails sunroof rails")
+    limit_roof(plant.manager, "rails sunroof rails")
     freeze(plant.manager, "dash", 8)
     revised = reread(plant, request)
     expect progress(revised) == `open 2 ["dash","seats"]`
@@ -1209,7 +1187,7 @@ test "a consent to limits in their old order outlasts a new revision, and still 
   })
 }
 
-// These are data folders of the rails plant, from the last release whose stretches didn't grow. In
+// These are data folders of the small plant, from the last release whose stretches didn't grow. In
 // the first, H was advanced to 2. In the second, seats has 8 frozen cars and roof has its limit
 // twice. One advance of G to 5 was withdrawn, and roof has consented to another.
 const older_advanced = embed "../test/older/advanced/"
@@ -1321,7 +1299,7 @@ fn submit_three(plant: Plant) -> Reply {
 }
 
 test "whatever fails, a batch is saved whole with its notice, or not at all" {
-  with_batch_plant(plant => {
+  with_small_plant(plant => {
     request = submit_three(plant)
     seats = plant.seats.with_header("idempotency-key", "k")
     reply = simulate(() => answer(seats, request, "consent"))
@@ -1339,7 +1317,7 @@ test "whatever fails, a batch is saved whole with its notice, or not at all" {
 }
 
 test "those who read the sequence while a batch is applied see all of it or none" {
-  with_batch_plant(plant => {
+  with_small_plant(plant => {
     request = submit_three(plant)
     seen = simulate(only: [], () => tasks.map_index(4, i => {
       if i == 0 { _ = answer(plant.seats, request, "consent") }
@@ -1351,7 +1329,7 @@ test "those who read the sequence while a batch is applied see all of it or none
 }
 
 test "those who look up a car while a batch is applied see it as it was before or after" {
-  with_batch_plant(plant => {
+  with_small_plant(plant => {
     request = submit_three(plant)
     before = plant.seats.get("/cars/C").body
     seen = simulate(only: [], () => tasks.map_index(4, i => {
@@ -1366,7 +1344,7 @@ test "those who look up a car while a batch is applied see it as it was before o
 }
 
 test "of two batches that need the same car, one is applied and the other lapses whole" {
-  with_batch_plant(plant => {
+  with_small_plant(plant => {
     requests = [submit_three(plant), submit(plant, batch([pull("H"), pull("C")]))]
     _ = simulate(
       only: [],
@@ -1380,7 +1358,7 @@ test "of two batches that need the same car, one is applied and the other lapses
 }
 
 test "when two requests for one swap get their consents at once, the cars are swapped once" {
-  with_rails_plant(plant => {
+  with_small_plant(plant => {
     requests = [submit(plant, swap_cars("B", "C")), submit(plant, swap_cars("C", "B"))]
     statuses = simulate(
       only: [],
