@@ -3,117 +3,38 @@ import json
 import tasks
 import server/access_test { Customer }
 import server/request_search
-import server/scenarios { Reply, TestClient, anonymous, as_user }
+import server/scenarios { anonymous, as_user, Reply, TestClient }
 import server/two_worlds
+import ./scenes/helpers/calls {
+  advance, answer, appoint, batch, freeze, launch, limit_roof, log_in, make_with_consent, order,
+  override, path_of, pull, reinstate, represent, sign_up, submit, submit_as, swap_cars,
+}
+import ./scenes/helpers/plants { Plant, set_up_plant, with_plant, with_small_plant }
+import ./scenes/helpers/readings {
+  column, frozen_through, line_up, moves_in, notices_of, progress, reason, refusal, reread,
+  stretch_notice, whole_sequence,
+}
 import ./shift
 
 with scenarios
 
-fn with_server(scene: fn()) {
-  scenarios.run(main, settings: ["MANAGER_NAME=meg", "MANAGER_PASSWORD=meg password"], scene)
+// Runs the real server, with `manager` as its first manager, on a disk that starts with `files`.
+pub fn with_server_of(manager: Str, files: [(Str, [u8])], scene: fn()) {
+  scenarios.run(
+    main,
+    settings: ["MANAGER_NAME={manager}", "MANAGER_PASSWORD={manager} password"],
+    files: files,
+    scene,
+  )
 }
 
+pub fn with_server(scene: fn()) { with_server_of("meg", [], scene) }
+
 // Kills the server, and starts it on the same data.
-fn restart(settings: [Text] = []) {
+pub fn restart(settings: [Text] = []) {
   scenarios.kill()
   scenarios.start(settings)
 }
-
-fn sign_up(name: Str) -> TestClient {
-  as_user(name).with_login(anonymous().post("/join", "name={name}&password={name}+password", :form))
-}
-
-fn log_in(name: Str) -> TestClient {
-  as_user(name)
-    .with_login(anonymous().post("/login", "name={name}&password={name}+password", :form))
-}
-
-fn appoint(manager: TestClient, name: Str, role: Str) -> TestClient {
-  person = sign_up(name)
-  expect manager.put("/people/{name}/role", role).status() == 204
-  person
-}
-
-// Orders a car for each word. Those whose ids begin with "s" have a sunroof.
-fn order(scheduler: TestClient, ids: Str) -> Reply {
-  order_with(scheduler, ids, ["sunroof"], id => id.starts_with("s"))
-}
-
-fn order_with(
-  scheduler: TestClient,
-  ids: Str,
-  extras: [Str],
-  has_extras: fn(Str) -> Bool,
-) -> Reply {
-  cars = ids.words().map(id => {
-    options: List<Text> = if has_extras(id) { extras.map(extra => "{extra}") } else { [] }
-    "{json.object().put("id", id).put("options", options).finish()}"
-  })
-
-  scheduler.post("/cars", `{"cars":[` + cars.join(",") + "]}")
-}
-
-fn launch(scheduler: TestClient, car: Str) -> Reply {
-  scheduler.post("/line", json.object().put("car", car).finish())
-}
-
-fn pull(car: Str) -> Text { json.object().put("kind", "pull").put("car", car).finish() }
-
-fn advance(car: Str, to: Int) -> Text {
-  json.object().put("kind", "advance").put("car", car).put("to", to).finish()
-}
-
-fn swap_cars(car: Str, other: Str) -> Text {
-  json.object().put("kind", "swap").put("car", car).put("other", other).finish()
-}
-
-fn reinstate(car: Str, to: Int) -> Text {
-  json.object().put("kind", "reinstate").put("car", car).put("to", to).finish()
-}
-
-fn batch(changes: [Text]) -> Text { `{"kind":"batch","changes":[` + changes.join(",") + "]}" }
-
-// One field of each item of a reply's list, joined by spaces.
-fn column(reply: Reply, list: Str, field: Str) -> Text {
-  List.filled_by(reply.int_at("{list}.size"), i => reply.text_at("{list}.{i}.{field}")).join(" ")
-}
-
-fn whole_sequence(client: TestClient) -> Text {
-  column(client.get("/sequence?from=1"), "cars", "car")
-}
-
-// A refusal's status and code, as in "403 no_role".
-fn refusal(reply: Reply) -> Text { "{reply.status()} {reply.text_at("error")}" }
-
-fn represent(manager: TestClient, name: Str, party: Str) -> TestClient {
-  appoint(manager, name, json.object().put("role", "representative").put("party", party).finish())
-}
-
-data Plant { manager: TestClient, scheduler: TestClient, roof: TestClient, seats: TestClient }
-
-// Appoints the plant's other people. Its parties must have been set up.
-fn staffed(manager: TestClient) -> Plant {
-  Plant {
-    manager,
-    scheduler: appoint(manager, "sam", `{"role":"scheduler"}`),
-    roof: represent(manager, "rosa", "roof"),
-    seats: represent(manager, "sid", "seats"),
-  }
-}
-
-// The roof station freezes one car, and takes two sunroofs in any five. The supplier of seats
-// freezes three cars.
-fn set_up_plant() -> Plant {
-  manager = log_in("meg")
-  roof = `{"frozen_cars":1,"limits":[{"option":"sunroof","at_most":2,"in_any":5}]}`
-  expect manager.put("/stations/roof", roof).status() == 204
-  freeze(manager, "seats", 3)
-  plant = staffed(manager)
-  expect order(plant.scheduler, "a b c s1 s2 d e f g s3 h i").status() == 201
-  plant
-}
-
-fn with_plant(scene: fn(Plant)) { with_server(() => scene(set_up_plant())) }
 
 test "only a manager gives out roles, and never their own" {
   with_server(() => {
@@ -257,25 +178,6 @@ test "a station is asked only if its spacing gets worse, as when a plain car is 
   })
 }
 
-fn submit(plant: Plant, change: Str, comment: Str? = none) -> Reply {
-  submit_as(plant.scheduler, change, comment)
-}
-
-fn submit_as(client: TestClient, change: Str, comment: Str? = none) -> Reply {
-  remark = comment.map(text => `,"comment":` + json.quote(text)) else ""
-  client.post("/requests", `{"change":` + change + remark + "}")
-}
-
-fn path_of(request: Reply) -> Text { "/requests/{request.text_at("id")}" }
-
-fn reread(plant: Plant, request: Reply) -> Reply { plant.scheduler.get(path_of(request)) }
-
-// Answers the revision that `request` shows.
-fn answer(client: TestClient, request: Reply, decision: Str) -> Reply {
-  body = json.object().put("revision", request.int_at("revision")).put("decision", decision)
-  client.post("{path_of(request)}/answer", body.finish())
-}
-
 test "a change that disturbs nobody is made at once" {
   with_plant(plant => {
     expect submit(plant, pull("h")).int_at("version") == 1
@@ -342,14 +244,6 @@ test "a new supplier is asked about requests that are already open" {
   })
 }
 
-fn override(client: TestClient, request: Reply, station: Str) -> Reply {
-  body = json.object()
-    .put("revision", request.int_at("revision"))
-    .put("station", station)
-    .put("comment", "rush order")
-  client.post("{path_of(request)}/override", body.finish())
-}
-
 test "a window of 100 protects its station from a car that was launched 99 places ago" {
   with_plant(plant => {
     roof = `{"frozen_cars":0,"limits":[{"option":"sunroof","at_most":1,"in_any":100}]}`
@@ -383,29 +277,6 @@ test "the manager can override a station over its spacing, and nothing else" {
     expect applied.text_at("asks.0.decision") == "refuse"
     expect applied.text_at("asks.0.overridden.by") == "meg"
   })
-}
-
-// Of the cars A to H, A, D and G have the `extras`. The roof station takes one sunroof in any two.
-fn with_small_plant(
-  frozen_roof: Int = 0,
-  frozen_seats: Int = 3,
-  extras: [Str] = ["sunroof"],
-  scene: fn(Plant),
-) {
-  with_server(() => {
-    manager = log_in("meg")
-    limit_roof(manager, "sunroof", frozen_roof)
-    freeze(manager, "seats", frozen_seats)
-    plant = staffed(manager)
-    ordered = order_with(plant.scheduler, "A B C D E F G H", extras, id => id is "A" | "D" | "G")
-    expect ordered.status() == 201
-    scene(plant)
-  })
-}
-
-fn freeze(manager: TestClient, supplier: Str, frozen_cars: Int) {
-  body = json.object().put("frozen_cars", frozen_cars).finish()
-  expect manager.put("/suppliers/{supplier}", body).status() == 204
 }
 
 test "a station's frozen stretch needs its consent, even if its spacing gets worse too" {
@@ -463,11 +334,6 @@ test "an override outlasts its giver's role, and another manager's override" {
     expect reread(plant, request).body == request.body
     expect override(deputy, request, "roof").text_at("asks.0.overridden.by") == "meg"
   })
-}
-
-// A request's status, its revision and whom it's waiting for.
-fn progress(request: Reply) -> Text {
-  "{request.text_at("status")} {request.int_at("revision")} {request.json_at("waiting_for")}"
 }
 
 test "a request that no longer disturbs anyone waits for a scheduler to apply it" {
@@ -606,24 +472,6 @@ test "a swap's suggestions keep its first car, and then its second" {
     expect column(reversed, "suggestions", "change.car") == "G G B"
     expect column(reversed, "suggestions", "change.other") == "A D F"
   })
-}
-
-// The version, the sequence and the hold.
-fn line_up(plant: Plant) -> Text {
-  page = plant.scheduler.get("/sequence?from=1")
-  "{page.int_at("version")}: {column(page, "cars", "car")} {page.json_at("on_hold")}"
-}
-
-fn notices_of(plant: Plant, party: Str) -> Reply { plant.manager.get("/parties/{party}/notices") }
-
-// As in "B 2>null, D 4>3".
-fn moves_in(reply: Reply, list: Str = "moves") -> Text {
-  List
-    .filled_by(reply.int_at("{list}.size"), at => {
-      move = "{list}.{at}"
-      "{reply.text_at("{move}.car")} {reply.json_at("{move}.from")}>{reply.json_at("{move}.to")}"
-    })
-    .join(", ")
 }
 
 test "a batch asks each party once, and makes one version with one notice for each" {
@@ -873,10 +721,6 @@ fn pulled_by(client: TestClient, car: Str) -> Text {
   client.get("/cars/{car}").json_at("pulled_by")
 }
 
-fn reason(request: Reply, comment: Str) -> Text {
-  json.object().put("request", request.text_at("id")).put("comment", comment).finish()
-}
-
 test "a held car says which request pulled it and why, until it's reinstated" {
   with_small_plant(plant => {
     request = submit(plant, pull("H"), "Paint defect")
@@ -978,19 +822,6 @@ test "an address that the server can't read is refused for a car as it is for a 
   })
 }
 
-// Gives the roof station a limit of one in any two for each of these options.
-fn limit_roof(manager: TestClient, options: Str, frozen_cars: Int = 0) {
-  limits = options.words().map(
-    option => "{json.object().put("option", option).put("at_most", 1).put("in_any", 2).finish()}"
-  )
-  roof = "\{\"frozen_cars\":{frozen_cars},\"limits\":[{limits.join(",")}]\}"
-  expect manager.put("/stations/roof", roof).status() == 204
-}
-
-fn make_with_consent(plant: Plant, change: Str) {
-  expect answer(plant.seats, submit(plant, change), "consent").text_at("status") == "applied"
-}
-
 test "a frozen car that's shifted back still can't be pulled without its supplier" {
   with_small_plant(plant => {
     make_with_consent(plant, advance("H", 2))
@@ -998,14 +829,6 @@ test "a frozen car that's shifted back still can't be pulled without its supplie
     expect progress(submit(plant, pull("C"))) == `open 1 ["seats"]`
     expect column(preview, "suggestions", "change.to") == "5"
   })
-}
-
-// Each party's `frozen_through`, in the order of their names.
-fn frozen_through(plant: Plant) -> Text {
-  parties = plant.scheduler.get("/parties")
-  List
-    .filled_by(parties.int_at("parties.size"), at => parties.json_at("parties.{at}.frozen_through"))
-    .join(" ")
 }
 
 test "a stretch grows to keep its cars, even over a restart, and gives up one that's pulled" {
@@ -1069,13 +892,6 @@ test "a station's longer stretch reaches open requests, and can't be overridden"
     expect revised.int_at("asks.0.worsened.size") == 1
     expect refusal(override(plant.manager, revised, "roof")) == "409 cannot_override"
   })
-}
-
-// The `entered` and the `frozen_through` of a party's latest notice.
-fn stretch_notice(plant: Plant, party: Str) -> Text {
-  notices = notices_of(plant, party)
-  last = "notices.{notices.int_at("notices.size") - 1}"
-  "{notices.json_at("{last}.entered")} {notices.json_at("{last}.frozen_through")}"
 }
 
 test "a notice says which cars enter a stretch, even if they've changed since the consent" {
@@ -1197,20 +1013,15 @@ const older_doubled = embed "../test/older/doubled/"
 fn with_older_plant(folder: [(Str, [u8])], scene: fn(Plant)) {
   paths = folder.map(((name, _)) => "data/{name}")
   files = List.filled_by(folder.size, at => (paths[at][..], folder[at].1))
-  scenarios.run(
-    main,
-    settings: ["MANAGER_NAME=max", "MANAGER_PASSWORD=max password"],
-    files: files,
-    () => {
-      manager = log_in("max")
-      scene(Plant {
-        manager,
-        scheduler: appoint(manager, "sue", `{"role":"scheduler"}`),
-        roof: represent(manager, "rob", "roof"),
-        seats: represent(manager, "sal", "seats"),
-      })
-    },
-  )
+  with_server_of("max", files, () => {
+    manager = log_in("max")
+    scene(Plant {
+      manager,
+      scheduler: appoint(manager, "sue", `{"role":"scheduler"}`),
+      roof: represent(manager, "rob", "roof"),
+      seats: represent(manager, "sal", "seats"),
+    })
+  })
 }
 
 test "in older data, a stretch starts at its frozen cars, and a notice reads as it did" {
