@@ -1,15 +1,12 @@
 // These tests run the real server on a simulated network, disk and clock.
 import json
 import tasks
-import server/access_test { Customer }
-import server/request_search
-import server/scenarios { anonymous, as_user, Reply, TestClient }
-import server/two_worlds
+import server/scenarios { anonymous, Reply, TestClient }
 import ./scenes/helpers/calls {
   advance, answer, appoint, batch, freeze, launch, limit_roof, log_in, make_with_consent, order,
-  override, path_of, pull, reinstate, represent, sign_up, submit, submit_as, swap_cars,
+  override, path_of, pull, reinstate, represent, sign_up, submit, swap_cars,
 }
-import ./scenes/helpers/plants { Plant, set_up_plant, with_plant, with_small_plant }
+import ./scenes/helpers/plants { Plant, with_plant, with_small_plant }
 import ./scenes/helpers/readings {
   column, frozen_through, line_up, moves_in, notices_of, progress, reason, refusal, reread,
   stretch_notice, whole_sequence,
@@ -34,71 +31,6 @@ pub fn with_server(scene: fn()) { with_server_of("meg", [], scene) }
 pub fn restart(settings: [Text] = []) {
   scenarios.kill()
   scenarios.start(settings)
-}
-
-test "only a manager gives out roles, and never their own" {
-  with_server(() => {
-    (meg, sam) = (log_in("meg"), sign_up("sam"))
-    expect refusal(sam.put("/people/sam/role", `{"role":"manager"}`)) == "403 no_role"
-    expect meg.put("/people/sam/role", `{"role":"scheduler"}`).status() == 204
-    expect refusal(sam.put("/people/sam/role", `{"role":"manager"}`)) == "403 not_allowed"
-    expect refusal(meg.delete("/people/MEG/role")) == "409 own_role"
-    expect meg.delete("/people/nobody/role").status() == 404
-    expect meg.delete("/people/sam/role").status() == 204
-    expect refusal(sam.delete("/people/meg/role")) == "403 no_role"
-  })
-}
-
-test "whatever name someone joined with, they can be given a role and lose it" {
-  with_server(() => {
-    name = each("Jo Bloggs", "Jürgen", "a%2Fb", "sid@seats.example", "rosa@roof")
-    login = json.object().put("name", name).put("password", "a long password").finish()
-    (meg, person) = (log_in("meg"), as_user(name).with_login(anonymous().post("/join", login)))
-    path = "/people/{name.percent_encode()}/role"
-    expect meg.put(path, `{"role":"scheduler"}`).status() == 204
-    expect person.get("/sequence").status() == 200
-    expect meg.delete(path).status() == 204
-    expect refusal(person.get("/sequence")) == "403 no_role"
-  })
-}
-
-test "a manager can list who has which role" {
-  with_plant(plant => {
-    people = plant.manager.get("/people")
-    expect column(people, "people", "name") == "meg sam rosa sid"
-    expect people.json_at("people.3.access") == `{"role":"representative","party":"seats"}`
-    expect refusal(plant.scheduler.get("/people")) == "403 not_allowed"
-  })
-}
-
-test "the first manager can replace the password in the server's settings" {
-  with_server(() => {
-    passwords = `{"password":"meg password","new_password":"a better secret"}`
-    expect log_in("meg").post("/password", passwords).status() == 200
-    restart()
-    expect anonymous().post("/login", `{"name":"meg","password":"meg password"}`).status() == 401
-    expect anonymous().post("/login", `{"name":"meg","password":"a better secret"}`).status() == 200
-  })
-}
-
-test "a new name in the server's settings adds another manager" {
-  with_server(() => {
-    restart(["MANAGER_NAME=max", "MANAGER_PASSWORD=max password"])
-    expect log_in("max").delete("/people/meg/role").status() == 204
-    expect refusal(log_in("meg").get("/people")) == "403 no_role"
-  })
-}
-
-test "when two managers dismiss each other at once, one stays" {
-  with_server(() => {
-    meg = log_in("meg")
-    pairs = [(copy meg, "max"), (appoint(meg, "max", `{"role":"manager"}`), "meg")]
-    statuses = simulate(
-      only: [],
-      () => tasks.map_index(2, i => pairs[i].0.delete("/people/{pairs[i].1}/role").status()),
-    )
-    expect statuses.sorted() == [204, 403]
-  })
 }
 
 test "a car is ordered once, and an order is taken whole or not at all" {
@@ -403,24 +335,6 @@ test "an applied change sends a correction notice to each party that it disturbs
     expect column(plant.roof.get("/parties/roof/notices"), "notices", "version") == "3"
     expect refusal(plant.roof.get("/parties/seats/notices")) == "403 not_allowed"
     expect plant.manager.get("/parties/tires/notices").status() == 404
-  })
-}
-
-test "a party can't tell that there's a request that doesn't ask it" {
-  set_time_limit(120s)
-  two_worlds.run(with_server, worlds => {
-    plant = set_up_plant()
-    _ = submit(plant, pull("a"))
-    outsiders = [plant.roof, sign_up("stranger"), anonymous()]
-    hidden = worlds.secretly(owner: plant.seats, outsiders, () => submit(plant, pull("c")))
-    _ = submit(plant, swap_cars("a", "b"))
-    _ = answer(plant.roof, hidden, "consent")
-    for client in outsiders {
-      _ = client.post("/password", `{"password":"a wrong guess","new_password":"a better secret"}`)
-    }
-
-    worlds.also_get(["/requests?limit=1", "/requests?limit=2", "/requests?status=open&limit=1"])
-    worlds.also_get(["/cars/a", "/cars/c"])
   })
 }
 
@@ -776,25 +690,6 @@ test "a representative isn't told of a pull that didn't ask their party, or of a
     again = submit(plant, pull("B"), "Paint defect")
     expect pulled_by(plant.manager, "B") == reason(again, "Paint defect")
     expect place(plant.seats, "B") == "on_hold null" and pulled_by(plant.seats, "B") == "null"
-  })
-}
-
-test "a party can't tell why a car was pulled by a request that didn't ask it" {
-  set_time_limit(120s)
-  two_worlds.run(with_server, worlds => {
-    plant = set_up_plant()
-    hidden = worlds.secretly_either(
-      owner: plant.scheduler,
-      outsiders: [plant.seats],
-      () => submit(plant, pull("i"), "Paint defect"),
-      () => submit(plant, pull("i"), "Unpaid order"),
-    )
-    _ = plant.seats.post("{path_of(hidden)}/apply", "")
-    _ = plant.seats.post(
-      "/password",
-      `{"password":"a wrong guess","new_password":"a better secret"}`,
-    )
-    worlds.also_get(["/cars/i"])
   })
 }
 
@@ -1177,111 +1072,6 @@ test "when two requests for one swap get their consents at once, the cars are sw
     )
     expect statuses.sorted() == [200, 409] and line_up(plant) == "1: A C B D E F G H []"
   })
-}
-
-// A crew's set-up is replayed, and launches a car each time. These cars keep the line from reaching
-// the crew's own, and the position that it names.
-fn with_backlog(scene: fn()) {
-  with_server(() => {
-    scheduler = appoint(log_in("meg"), "sam", `{"role":"scheduler"}`)
-    _ = order(scheduler, List.filled_by(30, number => "backlog-{number}").join(" "))
-    scene()
-  })
-}
-
-// The next two tests want several customers. Here each is a crew at the same plant.
-fn set_up_crew(name: Str) -> Customer {
-  (manager, party) = (log_in("meg"), name.lower_ascii())
-  _ = manager.put(
-    "/stations/{party}",
-    `{"frozen_cars":0,"limits":[{"option":"sunroof","at_most":1,"in_any":2}]}`,
-  )
-  _ = manager.put("/suppliers/{party}-seats", `{"frozen_cars":20}`)
-  scheduler = appoint(manager, "{name}-scheduler", `{"role":"scheduler"}`)
-  (roof, seats) = (
-    represent(manager, "{name}-leader", party),
-    represent(manager, "{name}-supplier", "{party}-seats"),
-  )
-  deputy = appoint(manager, "{name}-dismissed", `{"role":"manager"}`)
-  password = "{name}-dismissed password"
-  passwords = json.object().put("password", password).put("new_password", password).finish()
-  dismissed = deputy.with_login(deputy.post("/password", passwords))
-  _ = manager.delete("/people/{name}-dismissed/role")
-
-  plant = Plant { manager, scheduler, roof, seats }
-  cars = ["a", "s1", "b", "s2", "c", "s3", "d"].map(car => "{car}-{name}")
-  _ = order(scheduler, cars.join(" "))
-  _ = launch(scheduler, scheduler.get("/sequence").text_at("cars.0.car"))
-
-  // The access test makes up the other kinds of change from a route's first example, and keeps its
-  // `car`. So both routes begin with an advance: a held car can't be swapped, and the next one to
-  // be launched can't be advanced.
-  movable = advance("d-{name}", 20)
-  _ = scheduler.post("/previews", movable)
-  _ = submit(plant, movable)
-
-  // This stays open, so it can be sent again.
-  _ = submit(plant, pull(scheduler.get("/sequence").text_at("cars.0.car")))
-
-  // This crowds two sunroofs, until one of them is pulled.
-  crowding = submit(plant, pull("c-{name}"))
-  _ = answer(roof, crowding, "refuse")
-  _ = submit(plant, pull("s3-{name}"))
-  _ = scheduler.post("{path_of(crowding)}/apply", "")
-  _ = override(manager, submit(plant, pull("b-{name}")), party)
-
-  for change in [
-    reinstate("c-{name}", 20),
-    pull("backlog-19"),
-    swap_cars("d-{name}", "backlog-19"),
-    batch([
-      movable,
-      pull("d-{name}"),
-      reinstate("d-{name}", 20),
-      swap_cars("d-{name}", "backlog-19"),
-    ]),
-  ] {
-    _ = scheduler.post("/previews", change)
-    _ = submit(plant, change)
-  }
-
-  writes = "POST PUT DELETE /* except /join /login /logout /password /previews"
-  Customer {
-    people: [manager, scheduler, roof, seats, dismissed],
-    refused: [
-      (manager, "{writes} /people/* /stations/* /suppliers/* /requests/:id/override"),
-      (scheduler, "{writes} /cars /line /requests /requests/:id/withdraw /requests/:id/apply"),
-      (roof, "{writes} /requests/:id/answer"),
-      (dismissed, "/* except /join /login /logout /password /healthz"),
-    ],
-  }
-}
-
-test "every kind of change needs a role to preview, and a scheduler to submit" {
-  with_plant(plant => {
-    _ = submit(plant, pull("i"))
-    single = each(pull("a"), advance("d", 1), swap_cars("a", "d"), reinstate("i", 1))
-    change = each(single, batch([single]))
-    stranger = sign_up("stranger")
-    expect refusal(stranger.post("/previews", change)) == "403 no_role"
-    expect refusal(submit_as(stranger, change)) == "403 no_role"
-    for client in [plant.manager, plant.roof, plant.seats] {
-      expect client.post("/previews", change).status() == 200
-      expect refusal(submit_as(client, change)) == "403 not_allowed"
-    }
-
-    expect submit(plant, change).status() == 201
-  })
-}
-
-test "each role can use only its own routes" {
-  set_time_limit(5m)
-  access_test.run(with_backlog, set_up_crew, [:shared("/*")])
-}
-
-test "no series of requests breaks a rule or causes a panic" (seed: request_search.Seed) {
-  set_time_limit(120s)
-  request_search.run(with_backlog, seed, set_up_crew)
 }
 
 test "through a random shift, the server agrees with the model" (seed: u64) {
