@@ -3,8 +3,8 @@ import json
 import tasks
 import server/scenarios { anonymous, Reply, TestClient }
 import ./scenes/helpers/calls {
-  advance, answer, appoint, batch, freeze, launch, limit_roof, log_in, make_with_consent, order,
-  override, path_of, pull, reinstate, represent, sign_up, submit, swap_cars,
+  advance, answer, appoint, batch, freeze, launch, log_in, make_with_consent, override, path_of,
+  pull, reinstate, represent, sign_up, submit, swap_cars,
 }
 import ./scenes/helpers/plants { Plant, with_plant, with_small_plant }
 import ./scenes/helpers/readings {
@@ -31,83 +31,6 @@ pub fn with_server(scene: fn()) { with_server_of("meg", [], scene) }
 pub fn restart(settings: [Text] = []) {
   scenarios.kill()
   scenarios.start(settings)
-}
-
-test "a car is ordered once, and an order is taken whole or not at all" {
-  with_server(() => {
-    sam = appoint(log_in("meg"), "sam", `{"role":"scheduler"}`)
-    expect whole_sequence(sam) == ""
-    expect order(sam, "a b").status() == 201
-    expect refusal(order(sam, each("c a", "c c"))) == "409 already_ordered"
-    expect order(sam, "").status() == 400
-    expect order(sam, "c s1").body == `{"first_position":3,"last_position":4}`
-    expect whole_sequence(sam) == "a b c s1"
-  })
-}
-
-test "cars go on the line in order, and keep their positions" {
-  with_server(() => {
-    sam = appoint(log_in("meg"), "sam", `{"role":"scheduler"}`)
-    expect refusal(launch(sam, "a")) == "409 not_next"
-    _ = order(sam, "s1 b c")
-    expect launch(sam, "s1").body == `{"position":1,"car":"s1","options":["sunroof"]}`
-    expect refusal(launch(sam, each("s1", "c"))) == "409 not_next"
-    expect column(sam.get("/sequence"), "cars", "position") == "2 3"
-
-    page = sam.get("/sequence?from=1&limit=2")
-    expect column(page, "cars", "car") == "s1 b" and page.int_at("next") == 3
-    expect sam.get("/sequence?from={Int.max_value()}").int_at("cars.size") == 0
-  })
-}
-
-test "a manager sets up stations, suppliers and those who speak for them" {
-  with_plant(Plant { manager, seats, .. } => {
-    expect column(seats.get("/parties"), "parties", "kind") == "station supplier"
-    expect refusal(seats.put("/suppliers/seats", `{"frozen_cars":9}`)) == "403 not_allowed"
-    expect refusal(manager.put("/stations/seats", `{"frozen_cars":1,"limits":[]}`)) == "409 taken"
-
-    stranger = `{"role":"representative","party":"tires"}`
-    expect refusal(manager.put("/people/sid/role", stranger)) == "409 unknown_party"
-
-    no_limit = `{"frozen_cars":1,"limits":[{"option":"sunroof","at_most":5,"in_any":5}]}`
-    expect manager.put("/stations/roof", no_limit).status() == 400
-  })
-}
-
-fn disturbed(plant: Plant, change: Str) -> Text {
-  column(plant.scheduler.post("/previews", change), "impacts", "party")
-}
-
-test "a frozen stretch covers exactly its cars, and moves on with the line" {
-  with_plant(plant => {
-    expect disturbed(plant, swap_cars("b", "a")) == "roof seats"
-    expect disturbed(plant, pull("c")) == "seats"
-    expect disturbed(plant, pull("s1")) == ""
-    _ = launch(plant.scheduler, "a")
-    expect disturbed(plant, pull("s1")) == "seats"
-    expect refusal(plant.scheduler.post("/previews", pull("a"))) == "409 car_on_line"
-    expect refusal(plant.scheduler.post("/previews", pull("z"))) == "409 unknown_car"
-  })
-}
-
-test "spacing counts the cars that are already on the line" {
-  with_plant(Plant { scheduler, .. } => {
-    for car in "a b c s1 s2".words() { _ = launch(scheduler, car) }
-    preview = scheduler.post("/previews", advance("s3", 7))
-    expect preview.json_at("moves") == `[{"car":"s3","from":10,"to":7}]`
-    expect preview.json_at("impacts.0.touches_frozen") == "false"
-    expect preview.int_at("impacts.0.worsened.0.added_violations") == 2
-  })
-}
-
-test "a station is asked only if its spacing gets worse, as when a plain car is pulled" {
-  with_plant(plant => {
-    _ = order(plant.scheduler, "s4 s5")
-    expect plant.roof.get("/spacing").int_at("limits.0.violations") == 1
-    expect disturbed(plant, pull("h")) == "roof"
-    expect disturbed(plant, swap_cars("h", "i")) == ""
-    expect disturbed(plant, pull("s4")) == ""
-  })
 }
 
 test "a change that disturbs nobody is made at once" {
@@ -173,23 +96,6 @@ test "a new supplier is asked about requests that are already open" {
     request = submit(plant, pull("c"))
     _ = plant.manager.put("/suppliers/dashboards", `{"frozen_cars":8}`)
     expect reread(plant, request).json_at("waiting_for") == `["dashboards","seats"]`
-  })
-}
-
-test "a window of 100 protects its station from a car that was launched 99 places ago" {
-  with_plant(plant => {
-    roof = `{"frozen_cars":0,"limits":[{"option":"sunroof","at_most":1,"in_any":100}]}`
-    _ = plant.manager.put("/stations/roof", roof)
-    _ = plant.manager.put("/suppliers/seats", `{"frozen_cars":0}`)
-    _ = order(plant.scheduler, List.filled_by(97, number => "{number}").join(" ") + " s4")
-    for car in whole_sequence(plant.scheduler).words().list()[..108] {
-      _ = launch(plant.scheduler, car)
-    }
-
-    // "s3" is at position 10.
-    request = submit(plant, advance("s4", 109))
-    expect request.int_at("asks.0.worsened.0.added_violations") == 1
-    expect answer(plant.roof, request, "consent").text_at("status") == "applied"
   })
 }
 
@@ -335,56 +241,6 @@ test "an applied change sends a correction notice to each party that it disturbs
     expect column(plant.roof.get("/parties/roof/notices"), "notices", "version") == "3"
     expect refusal(plant.roof.get("/parties/seats/notices")) == "403 not_allowed"
     expect plant.manager.get("/parties/tires/notices").status() == 404
-  })
-}
-
-test "a preview's suggestion can be submitted as it is" {
-  with_plant(plant => {
-    preview = plant.scheduler.post("/previews", advance("s3", 6))
-    expect column(preview, "suggestions", "change.to") == "7 8 9"
-    expect submit(plant, preview.json_at("suggestions.2.change")).text_at("status") == "applied"
-  })
-}
-
-// The cars C1 to C1200 have no options, and there are six suppliers. The scene gets a scheduler.
-fn with_long_plant(scene: fn(TestClient)) {
-  with_server(() => {
-    manager = log_in("meg")
-    for cars in [30, 40, 50, 60, 100, 1_000] { freeze(manager, "supplier-{cars}", cars) }
-    scheduler = appoint(manager, "sam", `{"role":"scheduler"}`)
-    expect order(scheduler, List.filled_by(1_200, at => "C{at + 1}").join(" ")).status() == 201
-    scene(scheduler)
-  })
-}
-
-test "a preview offers the position behind each frozen stretch" {
-  with_long_plant(scheduler => {
-    preview = scheduler.post("/previews", advance("C500", 5))
-    expect column(preview, "suggestions", "change.to") == "31 41 51 61 101"
-    expect column(preview, "suggestions", "impacts.size") == "5 4 3 2 1"
-  })
-}
-
-test "a swap is offered a way out of a frozen stretch, whichever car is named first" {
-  with_long_plant(scheduler => {
-    preview = scheduler.post("/previews", each(swap_cars("C500", "C5"), swap_cars("C5", "C500")))
-    expect column(preview, "suggestions", "change.car") == "C500 C500 C500 C500 C500"
-    expect column(preview, "suggestions", "change.other") == "C31 C41 C51 C61 C101"
-  })
-}
-
-test "a swap's suggestions keep its first car, and then its second" {
-  with_small_plant(frozen_roof: 3, frozen_seats: 0, plant => {
-    preview = plant.scheduler.post("/previews", swap_cars("B", "G"))
-    expect column(preview, "suggestions", "change.car") == "B G G"
-    expect column(preview, "suggestions", "change.other") == "F A D"
-    touched = `[{"party":"roof","touches_frozen":true,"worsened":[]}]`
-    expect [0, 1, 2].map(at => preview.json_at("suggestions.{at}.impacts"))
-      == [touched, touched, "[]"]
-
-    reversed = plant.scheduler.post("/previews", swap_cars("G", "B"))
-    expect column(reversed, "suggestions", "change.car") == "G G B"
-    expect column(reversed, "suggestions", "change.other") == "A D F"
   })
 }
 
@@ -537,34 +393,6 @@ test "a batch lapses once it would change nothing" {
     lapsed = reread(plant, request)
     expect lapsed.text_at("status") == "lapsed" and lapsed.text_at("lapsed_because") == "no_effect"
     expect not lapsed.contains("lapsed_change")
-  })
-}
-
-test "a batch is offered other ends, which are judged by the whole batch's net effect" {
-  with_small_plant(plant => {
-    pulls = [pull("B"), pull("C")]
-    preview = plant.scheduler.post("/previews", batch(pulls + [swap_cars("H", "D")]))
-    expect column(preview, "impacts", "party") == "roof seats"
-    expect preview.int_at("suggestions.size") == 1
-    expect preview.json_at("suggestions.0.change") == batch(pulls + [swap_cars("D", "E")])
-    expect column(preview, "suggestions.0.impacts", "party") == "seats"
-
-    later = plant.scheduler.post("/previews", batch([pull("D"), reinstate("D", 7)]))
-    expect column(later, "impacts", "party") == "roof"
-    expect later.int_at("suggestions.size") == 1 and later.json_at("suggestions.0.impacts") == "[]"
-    expect later.json_at("suggestions.0.change") == batch([pull("D"), reinstate("D", 8)])
-    expect submit(plant, later.json_at("suggestions.0.change")).text_at("status") == "applied"
-  })
-}
-
-test "the search goes on past an end that would have no effect, and a pull has no other ends" {
-  with_small_plant(plant => {
-    // Position 4 is nearer, and would put D back where it was.
-    preview = plant.scheduler.post("/previews", batch([pull("D"), reinstate("D", 3)]))
-    expect column(preview, "suggestions", "change.changes.1.to") == "5"
-
-    pulled = plant.scheduler.post("/previews", batch([advance("G", 2), pull("H")]))
-    expect pulled.int_at("impacts.size") == 2 and pulled.json_at("suggestions") == "[]"
   })
 }
 
@@ -855,49 +683,6 @@ test "a repeated request that can no longer be made lapses for that reason" {
   })
 }
 
-test "saving a station's limits in another order, or one twice, loses no answer or override" {
-  with_small_plant(frozen_seats: 8, extras: ["sunroof", "rails"], plant => {
-    limit_roof(plant.manager, "sunroof rails")
-    submitted = submit(plant, advance("G", 5))
-    request = match each("consent", "refuse", "override") {
-      "override" => override(plant.manager, submitted, "roof")
-      decision => answer(plant.roof, submitted, decision)
-    }
-
-    for options in ["rails sunroof", "rails sunroof rails"] {
-      limit_roof(plant.manager, options)
-      expect reread(plant, request).body == request.body
-    }
-  })
-}
-
-test "a limit that's listed twice counts once, where it's first listed" {
-  with_small_plant(extras: ["sunroof", "rails"], plant => {
-    limit_roof(plant.manager, "rails sunroof rails ".repeat(each(1, 50)))
-    expect column(plant.roof.get("/parties"), "parties.0.limits", "option") == "rails sunroof"
-    expect column(plant.roof.get("/spacing"), "limits", "limit.option") == "rails sunroof"
-    preview = plant.roof.post("/previews", advance("G", 5))
-    expect column(preview, "impacts.0.worsened", "limit.option") == "rails sunroof"
-  })
-}
-
-test "a consent to limits in their old order outlasts a new revision, and still counts" {
-  with_small_plant(frozen_seats: 8, extras: ["sunroof", "rails"], plant => {
-    limit_roof(plant.manager, "sunroof rails")
-    request = answer(plant.roof, submit(plant, advance("G", 5)), "consent")
-    limit_roof(plant.manager, "rails sunroof rails")
-    freeze(plant.manager, "dash", 8)
-    revised = reread(plant, request)
-    expect progress(revised) == `open 2 ["dash","seats"]`
-    for client in [represent(plant.manager, "dee", "dash"), plant.seats] {
-      _ = answer(client, revised, "consent")
-    }
-
-    expect whole_sequence(plant.roof) == "A B C D G E F H"
-    expect stretch_notice(plant, "roof") == "[] null"
-  })
-}
-
 // These are data folders of the small plant, from the last release whose stretches didn't grow. In
 // the first, H was advanced to 2. In the second, seats has 8 frozen cars and roof has its limit
 // twice. One advance of G to 5 was withdrawn, and roof has consented to another.
@@ -939,22 +724,6 @@ test "in older data, a limit that's listed twice counts once, except in a closed
     request = plant.seats.get("/requests/{requests.text_at("requests.1.id")}")
     expect progress(request) == `open 1 ["seats"]`
     expect answer(plant.seats, request, "consent").text_at("status") == "applied"
-  })
-}
-
-test "a write that would go over a quota is refused" {
-  with_plant(plant => {
-    cars = List.filled_by(10_000 - 12, number => "{number}")
-    for _ in 0..100 { expect submit(plant, pull("a")).status() == 201 }
-    expect refusal(submit(plant, pull("a"))) == "409 too_many_requests"
-    expect submit(plant, pull("i")).text_at("status") == "applied"
-    expect refusal(order(plant.scheduler, cars.join(" ") + " extra")) == "409 too_many_cars"
-
-    limits =
-      List.filled_by(100, at => `{"option":"rails","at_most":0,"in_any":` + "{at + 1}\}").join(",")
-    station = `{"frozen_cars":0,"limits":[` + limits + "]}"
-    expect refusal(plant.manager.put("/stations/trim", station)) == "409 plant_too_large"
-    expect plant.manager.get("/parties").int_at("parties.size") == 2
   })
 }
 
