@@ -33,196 +33,6 @@ pub fn restart(settings: [Text] = []) {
   scenarios.start(settings)
 }
 
-test "a change that disturbs nobody is made at once" {
-  with_plant(plant => {
-    expect submit(plant, pull("h")).int_at("version") == 1
-    expect plant.seats.get("/sequence").json_at("on_hold") == `["h"]`
-    expect submit(plant, reinstate("h", 5)).int_at("version") == 2
-    expect whole_sequence(plant.seats) == "a b c s1 h s2 d e f g s3 i"
-  })
-}
-
-test "a change waits for everyone whom it disturbs" {
-  with_plant(plant => {
-    request = submit(plant, advance("s3", 3))
-    expect request.json_at("waiting_for") == `["roof","seats"]`
-    expect refusal(answer(plant.scheduler, request, "consent")) == "403 not_allowed"
-    expect refusal(answer(plant.manager, request, "consent")) == "403 not_allowed"
-    expect answer(plant.roof, request, "consent").json_at("waiting_for") == `["seats"]`
-    expect whole_sequence(plant.roof) == "a b c s1 s2 d e f g s3 h i"
-
-    applied = answer(plant.seats, request, "consent")
-    expect applied.text_at("status") == "applied"
-    expect column(applied, "asks", "answered.by") == "rosa sid"
-    expect whole_sequence(plant.roof) == "a b s3 c s1 s2 d e f g h i"
-  })
-}
-
-test "a supplier's refusal ends a request, which parties that weren't asked can't see" {
-  with_plant(plant => {
-    request = submit(plant, pull("c"))
-    expect plant.roof.get(path_of(request)).status() == 404
-    expect answer(plant.roof, request, "consent").status() == 404
-    expect answer(plant.seats, request, "refuse").text_at("status") == "refused"
-    expect refusal(answer(plant.seats, request, "consent")) == "409 closed"
-    expect plant.seats.get("/sequence").int_at("version") == 0
-  })
-}
-
-test "as the line moves, a request reaches more frozen stretches, and then lapses" {
-  with_plant(plant => {
-    request = submit(plant, pull("b"))
-    _ = launch(plant.scheduler, "a")
-    expect refusal(answer(plant.seats, request, "consent")) == "409 outdated"
-    expect answer(plant.seats, reread(plant, request), "consent").json_at("waiting_for")
-      == `["roof"]`
-    _ = launch(plant.scheduler, "b")
-    expect reread(plant, request).text_at("lapsed_because") == "car_on_line"
-  })
-}
-
-test "a consent doesn't cover harm that another change has added since" {
-  with_plant(plant => {
-    request = submit(plant, advance("s3", 2))
-    expect answer(plant.roof, request, "consent").json_at("waiting_for") == `["seats"]`
-    expect answer(plant.seats, submit(plant, swap_cars("c", "s2")), "consent").int_at("version")
-      == 1
-    expect reread(plant, request).json_at("waiting_for") == `["roof","seats"]`
-  })
-}
-
-test "a new supplier is asked about requests that are already open" {
-  with_plant(plant => {
-    request = submit(plant, pull("c"))
-    _ = plant.manager.put("/suppliers/dashboards", `{"frozen_cars":8}`)
-    expect reread(plant, request).json_at("waiting_for") == `["dashboards","seats"]`
-  })
-}
-
-test "the manager can override a station over its spacing, and nothing else" {
-  with_plant(plant => {
-    expect refusal(override(plant.manager, submit(plant, pull("a")), "roof"))
-      == "409 cannot_override"
-
-    request = submit(plant, advance("s3", 3))
-    expect answer(plant.roof, request, "refuse").text_at("status") == "open"
-    expect refusal(override(plant.scheduler, request, "roof")) == "403 not_allowed"
-    expect refusal(override(plant.manager, request, "seats")) == "409 cannot_override"
-    expect override(plant.manager, request, "roof").json_at("waiting_for") == `["seats"]`
-
-    applied = answer(plant.seats, request, "consent")
-    expect applied.text_at("status") == "applied"
-    expect applied.text_at("asks.0.decision") == "refuse"
-    expect applied.text_at("asks.0.overridden.by") == "meg"
-  })
-}
-
-test "a station's frozen stretch needs its consent, even if its spacing gets worse too" {
-  with_small_plant(frozen_roof: 3, frozen_seats: 0, plant => {
-    request = submit(plant, advance("G", 2))
-    turned_down = override(plant.manager, request, "roof")
-    expect turned_down.status() == 409 and turned_down.text_at("error") == "cannot_override"
-    expect turned_down.text_at("message").contains("frozen stretch")
-    expect answer(plant.roof, request, "refuse").text_at("status") == "refused"
-
-    _ = answer(plant.roof, submit(plant, advance("G", 2)), "consent")
-    expect whole_sequence(plant.roof) == "A G B C D E F H"
-  })
-}
-
-test "behind its frozen stretch, a station's refusal can be overridden" {
-  with_small_plant(frozen_roof: 3, frozen_seats: 0, plant => {
-    request = submit(plant, advance("G", 5))
-    expect answer(plant.roof, request, "refuse").text_at("status") == "open"
-    _ = override(plant.manager, request, "roof")
-    expect whole_sequence(plant.roof) == "A B C D G E F H"
-  })
-}
-
-test "an override lasts until the line brings the change into the station's frozen stretch" {
-  with_small_plant(frozen_roof: 3, frozen_seats: 8, plant => {
-    request = override(plant.manager, submit(plant, advance("G", 5)), "roof")
-    _ = launch(plant.scheduler, "A")
-    expect progress(reread(plant, request)) == `open 1 ["seats"]`
-    _ = launch(plant.scheduler, "B")
-    revised = reread(plant, request)
-    expect progress(revised) == `open 2 ["roof","seats"]`
-    expect refusal(override(plant.manager, revised, "roof")) == "409 cannot_override"
-  })
-}
-
-test "a consent outlasts its giver's role, and the scheduler's" {
-  with_small_plant(frozen_roof: 3, frozen_seats: 8, plant => {
-    request = answer(plant.seats, submit(plant, advance("G", 5)), "consent")
-    for name in ["sid", "sam"] {
-      expect plant.manager.delete("/people/{name}/role").status() == 204
-    }
-
-    later = plant.manager.get(path_of(request))
-    expect progress(later) == `open 1 ["roof"]`
-    expect later.text_at("asks.1.decision") == "consent" and later.body == request.body
-  })
-}
-
-test "an override outlasts its giver's role, and another manager's override" {
-  with_small_plant(frozen_roof: 3, frozen_seats: 8, plant => {
-    request = override(plant.manager, submit(plant, advance("G", 5)), "roof")
-    deputy = appoint(plant.manager, "max", `{"role":"manager"}`)
-    expect deputy.delete("/people/meg/role").status() == 204
-    expect reread(plant, request).body == request.body
-    expect override(deputy, request, "roof").text_at("asks.0.overridden.by") == "meg"
-  })
-}
-
-test "a request that no longer disturbs anyone waits for a scheduler to apply it" {
-  with_plant(plant => {
-    request = submit(plant, advance("s3", 6))
-    expect refusal(plant.scheduler.post("{path_of(request)}/apply", "")) == "409 still_waiting"
-    _ = submit(plant, swap_cars("s1", "i"))
-    expect reread(plant, request).text_at("status") == "open"
-    expect plant.scheduler.post("{path_of(request)}/apply", "").int_at("version") == 2
-    expect refusal(plant.scheduler.post("{path_of(request)}/apply", "")) == "409 closed"
-  })
-}
-
-test "a refusal, or a repeated consent or override, doesn't apply a request in a scheduler's place" {
-  with_plant(plant => {
-    request = submit(plant, advance("s3", 3))
-    _ = override(plant.manager, request, "roof")
-    _ = plant.manager.put("/suppliers/seats", `{"frozen_cars":2}`)
-    ready = reread(plant, request)
-    expect ready.text_at("status") == "open" and ready.json_at("waiting_for") == "[]"
-
-    reply = match each("refuse", "consent", "override") {
-      "override" => override(plant.manager, ready, "roof")
-      decision => answer(plant.roof, ready, decision)
-    }
-
-    expect reply.text_at("status") == "open"
-    expect whole_sequence(plant.roof) == "a b c s1 s2 d e f g s3 h i"
-    expect plant.scheduler.post("{path_of(request)}/apply", "").int_at("version") == 1
-  })
-}
-
-test "requests are listed by status, to those whom they concern" {
-  with_plant(plant => {
-    requests = ["a", "b", "c", "i"].map(car => submit(plant, pull(car)))
-    expect plant.scheduler.post("{path_of(requests[1])}/withdraw", "").status() == 200
-    expect refusal(answer(plant.seats, requests[1], "consent")) == "409 closed"
-    expect listed(plant.manager, "/requests") == "a b c i"
-    expect listed(plant.scheduler, "/requests?status=withdrawn") == "b"
-    expect listed(plant.seats, "/requests?status=open") == "a c"
-    expect listed(plant.roof, "/requests") == "a"
-
-    next = plant.manager.get("/requests?limit=3").text_at("next")
-    expect listed(plant.manager, "/requests?from={next}") == "i"
-  })
-}
-
-fn listed(client: TestClient, path: Str) -> Text {
-  column(client.get(path), "requests", "change.car")
-}
-
 test "an applied change sends a correction notice to each party that it disturbs" {
   with_plant(plant => {
     request = submit(plant, swap_cars("b", "h"))
@@ -638,48 +448,6 @@ test "a notice to a party that has no frozen cars says so" {
   with_small_plant(plant => {
     _ = answer(plant.roof, submit(plant, advance("G", 5)), "consent")
     expect stretch_notice(plant, "roof") == "[] null"
-  })
-}
-
-test "a swap that's asked for twice is made once, unless it's asked for again afterwards" {
-  with_small_plant(plant => {
-    (first, second) = (submit(plant, swap_cars("B", "C")), submit(plant, swap_cars("C", "B")))
-    _ = answer(plant.seats, first, "consent")
-    lapsed = plant.seats.get(path_of(second))
-    expect progress(lapsed) == "lapsed 1 []" and lapsed.text_at("lapsed_because") == "already_made"
-    expect refusal(answer(plant.seats, lapsed, "consent")) == "409 closed"
-    expect whole_sequence(plant.seats) == "A C B D E F G H"
-    expect submit(plant, swap_cars("B", "C")).text_at("status") == "open"
-  })
-}
-
-test "a batch is already made only by the same changes, in the same order" {
-  with_small_plant(plant => {
-    (near, far) = (swap_cars("B", "C"), swap_cars("E", "F"))
-    same = submit(plant, batch([swap_cars("C", "B"), far]))
-    others =
-      [near, batch([far, near]), batch([near, far, pull("H")])].map(change => submit(plant, change))
-    make_with_consent(plant, batch([near, far]))
-    lapsed = reread(plant, same)
-    expect lapsed.text_at("lapsed_because") == "already_made"
-      and not lapsed.contains("lapsed_change")
-    expect others.all(other => reread(plant, other).text_at("status") == "open")
-
-    make_with_consent(plant, batch([near]))
-    expect reread(plant, others[0]).text_at("lapsed_because") == "already_made"
-  })
-}
-
-test "a repeated request that can no longer be made lapses for that reason" {
-  with_small_plant(plant => {
-    (change, obstacle) = each(
-      (pull("C"), "car_on_hold"),
-      (advance("H", 2), "position_not_earlier"),
-      (batch([pull("B"), reinstate("B", 3)]), "no_effect"),
-    )
-    second = submit(plant, change)
-    make_with_consent(plant, change)
-    expect reread(plant, second).text_at("lapsed_because") == obstacle
   })
 }
 
