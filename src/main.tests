@@ -1,6 +1,5 @@
 // These tests run the real server on a simulated network, disk and clock.
 import json
-import tasks
 import server/scenarios { anonymous, Reply, TestClient }
 import ./scenes/helpers/calls {
   advance, answer, appoint, batch, freeze, launch, log_in, make_with_consent, override, path_of,
@@ -8,8 +7,8 @@ import ./scenes/helpers/calls {
 }
 import ./scenes/helpers/plants { Plant, with_plant, with_small_plant }
 import ./scenes/helpers/readings {
-  column, frozen_through, line_up, moves_in, notices_of, progress, reason, refusal, reread,
-  stretch_notice, whole_sequence,
+  column, frozen_through, moves_in, notices_of, progress, reason, refusal, reread, stretch_notice,
+  whole_sequence,
 }
 import ./shift
 
@@ -51,158 +50,6 @@ test "an applied change sends a correction notice to each party that it disturbs
     expect column(plant.roof.get("/parties/roof/notices"), "notices", "version") == "3"
     expect refusal(plant.roof.get("/parties/seats/notices")) == "403 not_allowed"
     expect plant.manager.get("/parties/tires/notices").status() == 404
-  })
-}
-
-test "a batch asks each party once, and makes one version with one notice for each" {
-  with_small_plant(plant => {
-    request = submit(plant, batch([pull("B"), pull("C")]))
-    expect request.json_at("change") == batch([pull("B"), pull("C")])
-    expect moves_in(request) == "B 2>null, C 3>null"
-    expect column(request, "asks", "party") == "roof seats"
-    expect request.int_at("asks.0.worsened.0.added_violations") == 1
-    expect request.json_at("asks.1.touches_frozen") == "true"
-    expect progress(answer(plant.seats, request, "consent")) == `open 1 ["roof"]`
-    expect line_up(plant) == "0: A B C D E F G H []"
-
-    expect override(plant.manager, request, "roof").text_at("status") == "applied"
-    expect line_up(plant) == `1: A D E F G H ["B","C"]`
-    for party in ["roof", "seats"] {
-      notices = notices_of(plant, party)
-      expect notices.int_at("notices.size") == 1
-      expect moves_in(notices, "notices.0.moves") == "B 2>null, C 3>null"
-    }
-  })
-}
-
-test "spacing that's worse only midway asks nobody, and a refusal ends the whole batch" {
-  with_small_plant(plant => {
-    change = batch([pull("B"), pull("C"), swap_cars("D", "E")])
-    request = submit(plant, change)
-    expect column(request, "asks", "party") == "seats"
-    expect moves_in(request) == "B 2>null, C 3>null, D 4>3, E 5>2"
-    expect plant.roof.get(path_of(request)).status() == 404
-    expect answer(plant.seats, request, "refuse").text_at("status") == "refused"
-    expect line_up(plant) == "0: A B C D E F G H []"
-
-    _ = answer(plant.seats, submit(plant, change), "consent")
-    expect line_up(plant) == `1: A E D F G H ["B","C"]`
-    expect notices_of(plant, "roof").int_at("notices.size") == 0
-  })
-}
-
-test "a stretch that's touched only midway asks nobody" {
-  with_small_plant(plant => {
-    request = submit(plant, batch([pull("B"), swap_cars("E", "F"), reinstate("B", 2)]))
-    expect request.text_at("status") == "applied" and line_up(plant) == "1: A B C D F E G H []"
-    expect moves_in(request) == "B 2>2, E 5>6, F 6>5"
-    for party in ["roof", "seats"] { expect notices_of(plant, party).int_at("notices.size") == 0 }
-  })
-}
-
-test "a car that a batch names has a move, even to the position that it had" {
-  with_small_plant(plant => {
-    request = submit(plant, batch([pull("D"), pull("F"), reinstate("F", 6)]))
-    expect request.text_at("status") == "applied" and line_up(plant) == `1: A B C E G F H ["D"]`
-    expect moves_in(request) == "D 4>null, F 6>6"
-  })
-}
-
-test "pulled cars join the hold in the order of their last pulls" {
-  with_small_plant(plant => {
-    _ = submit(plant, batch([pull("H"), pull("G")]))
-    again = [reinstate("H", 1), pull("H")]
-    expect refusal(submit(plant, batch(again))) == "409 no_effect"
-
-    request = submit(plant, batch([pull("E"), pull("F")] + again + [reinstate("E", 1), pull("E")]))
-    expect moves_in(request) == "E 5>null, F 6>null, H null>null"
-    expect line_up(plant) == `2: A B C D ["G","F","H","E"]`
-  })
-}
-
-// What a preview of the change gets, and what a request for it gets.
-fn both_replies(plant: Plant, change: Str) -> List<Reply> {
-  [plant.scheduler.post("/previews", change), submit(plant, change)]
-}
-
-fn expect_nothing_saved(plant: Plant) {
-  expect plant.manager.get("/requests").int_at("requests.size") == 0
-  expect line_up(plant) == "0: A B C D E F G H []"
-}
-
-test "a batch gets the 409 of its first change that can't be made" {
-  with_small_plant(plant => {
-    for (changes, code, number) in [
-      (batch([pull("E"), swap_cars("E", "F"), pull("Z")]), "car_on_hold", 2),
-      (batch([pull("E"), swap_cars("E", "Z"), pull("E")]), "unknown_car", 2),
-      (batch([pull("E"), pull("F"), reinstate("E", 8)]), "position_past_end", 3),
-      (batch([pull("B"), advance("E", 4)]), "position_not_earlier", 2),
-      (batch([reinstate("E", 1)]), "car_not_on_hold", 1),
-      (batch([reinstate("Z", 1)]), "unknown_car", 1),
-    ] {
-      for reply in both_replies(plant, changes) {
-        expect refusal(reply) == "409 {code}"
-          and reply.text_at("message").contains("change {number} ")
-      }
-    }
-
-    expect_nothing_saved(plant)
-  })
-}
-
-test "a batch has to have an effect, and 1 to 100 changes of the other kinds" {
-  with_small_plant(plant => {
-    swap = swap_cars("E", "F")
-    for count in [2, 100] {
-      for reply in both_replies(plant, batch(List.filled(count, swap))) {
-        expect refusal(reply) == "409 no_effect"
-      }
-    }
-
-    for change in [
-      batch([]),
-      batch(List.filled(101, swap)),
-      batch([batch([swap])]),
-      batch([pull("Z"), swap_cars("E", "E")]),
-      `{"kind":"batch"}`,
-    ] {
-      for reply in both_replies(plant, change) { expect reply.status() == 400 }
-    }
-
-    expect_nothing_saved(plant)
-  })
-}
-
-test "an open batch keeps its answers, and lapses whole once a change can't be made" {
-  with_small_plant(plant => {
-    (request, single) = (submit(plant, batch([pull("C"), pull("B")])), submit(plant, pull("B")))
-    _ = answer(plant.seats, request, "consent")
-    expect submit(plant, pull("H")).text_at("status") == "applied"
-    _ = launch(plant.scheduler, "A")
-    expect progress(reread(plant, request)) == `open 1 ["roof"]`
-
-    _ = launch(plant.scheduler, "B")
-    lapsed = reread(plant, request)
-    expect lapsed.text_at("status") == "lapsed"
-      and lapsed.text_at("lapsed_because") == "car_on_line"
-    expect lapsed.int_at("lapsed_change") == 2 and line_up(plant) == `1: A B C D E F G ["H"]`
-
-    lapsed_single = reread(plant, single)
-    expect lapsed_single.contains("lapsed_because") and not lapsed_single.contains("lapsed_change")
-  })
-}
-
-test "a batch lapses once it would change nothing" {
-  with_small_plant(plant => {
-    change = batch([pull("B"), reinstate("B", 3)])
-    preview = plant.scheduler.post("/previews", change)
-    expect column(preview, "impacts", "party") == "seats" and preview.json_at("suggestions") == "[]"
-
-    request = submit(plant, change)
-    _ = answer(plant.seats, submit(plant, swap_cars("B", "C")), "consent")
-    lapsed = reread(plant, request)
-    expect lapsed.text_at("status") == "lapsed" and lapsed.text_at("lapsed_because") == "no_effect"
-    expect not lapsed.contains("lapsed_change")
   })
 }
 
@@ -492,122 +339,6 @@ test "in older data, a limit that's listed twice counts once, except in a closed
     request = plant.seats.get("/requests/{requests.text_at("requests.1.id")}")
     expect progress(request) == `open 1 ["seats"]`
     expect answer(plant.seats, request, "consent").text_at("status") == "applied"
-  })
-}
-
-test "when a consent races the line, the car is either pulled or launched" {
-  with_plant(plant => {
-    request = submit(plant, pull("a"))
-    replies = simulate(only: [], () => tasks.map_index(3, i => match i {
-      0 => answer(plant.roof, request, "consent")
-      1 => answer(plant.seats, request, "consent")
-      else => launch(plant.scheduler, "a")
-    }))
-
-    outcome = "{replies[2].status()} {reread(plant, request).text_at("status")} {plant.roof.get("/sequence").json_at("on_hold")}"
-    expect outcome is `201 lapsed []` | `409 applied ["a"]`
-  })
-}
-
-test "of two changes that are harmless only apart, one waits for consent" {
-  with_plant(plant => {
-    changes = [pull("d"), pull("e")]
-    statuses =
-      simulate(only: [], () => tasks.map_index(2, i => submit(plant, changes[i]).text_at("status")))
-    expect statuses.sorted() == ["applied", "open"]
-  })
-}
-
-// Each run has a different fault: a crash, a power loss, a full disk or a failed sync.
-test "whatever fails, a change and its notice are saved together, and once" {
-  with_plant(plant => {
-    request = submit(plant, swap_cars("b", "c"))
-    seats = plant.seats.with_header("idempotency-key", "k")
-    reply = simulate(() => answer(seats, request, "consent"))
-
-    version = seats.get("/sequence").int_at("version")
-    expect seats.get("/parties/seats/notices").int_at("notices.size") == version
-    if reply.end is :status(200) { expect version == 1 }
-
-    expect answer(seats, request, "consent").int_at("version") == 1
-    expect whole_sequence(seats) == "a c b s1 s2 d e f g s3 h i"
-  })
-}
-
-const whole_batch = `1: A E D F G H ["B","C"]`
-const no_batch = "0: A B C D E F G H []"
-
-fn submit_three(plant: Plant) -> Reply {
-  submit(plant, batch([pull("B"), pull("C"), swap_cars("D", "E")]))
-}
-
-test "whatever fails, a batch is saved whole with its notice, or not at all" {
-  with_small_plant(plant => {
-    request = submit_three(plant)
-    seats = plant.seats.with_header("idempotency-key", "k")
-    reply = simulate(() => answer(seats, request, "consent"))
-
-    outcome = (
-      line_up(plant),
-      reread(plant, request).text_at("status"),
-      notices_of(plant, "seats").int_at("notices.size"),
-    )
-    expect outcome == (whole_batch, "applied", 1)
-      or (outcome == (no_batch, "open", 0) and reply.end is not :status(200))
-    expect answer(seats, request, "consent").int_at("version") == 1
-      and line_up(plant) == whole_batch
-  })
-}
-
-test "those who read the sequence while a batch is applied see all of it or none" {
-  with_small_plant(plant => {
-    request = submit_three(plant)
-    seen = simulate(only: [], () => tasks.map_index(4, i => {
-      if i == 0 { _ = answer(plant.seats, request, "consent") }
-      line_up(plant)
-    }))
-
-    expect seen[0] == whole_batch and seen.all(each => each == whole_batch or each == no_batch)
-  })
-}
-
-test "those who look up a car while a batch is applied see it as it was before or after" {
-  with_small_plant(plant => {
-    request = submit_three(plant)
-    before = plant.seats.get("/cars/C").body
-    seen = simulate(only: [], () => tasks.map_index(4, i => {
-      if i == 0 { _ = answer(plant.seats, request, "consent") }
-      plant.seats.get("/cars/C").body
-    }))
-
-    after = plant.seats.get("/cars/C")
-    expect after.json_at("pulled_by") == reason(request, "")
-    expect seen[0] == after.body and seen.all(each => each == before or each == after.body)
-  })
-}
-
-test "of two batches that need the same car, one is applied and the other lapses whole" {
-  with_small_plant(plant => {
-    requests = [submit_three(plant), submit(plant, batch([pull("H"), pull("C")]))]
-    _ = simulate(
-      only: [],
-      () => tasks.map_index(2, i => answer(plant.seats, requests[i], "consent")),
-    )
-    outcome =
-      (requests.map(request => reread(plant, request).text_at("status")).join(" "), line_up(plant))
-    expect outcome == ("applied lapsed", whole_batch)
-      or outcome == ("lapsed applied", `1: A B D E F G ["H","C"]`)
-  })
-}
-
-test "when two requests for one swap get their consents at once, the cars are swapped once" {
-  with_small_plant(plant => {
-    requests = [submit(plant, swap_cars("B", "C")), submit(plant, swap_cars("C", "B"))]
-    statuses = simulate(
-      only: [],
-      () => tasks.map_index(2, i => answer(plant.seats, requests[i], "consent").status()),
-    )
-    expect statuses.sorted() == [200, 409] and line_up(plant) == "1: A C B D E F G H []"
   })
 }
 

@@ -1,0 +1,60 @@
+// What a preview and a request get for a change that can't be made.
+import server/scenarios { Reply }
+import ./helpers/calls { advance, batch, pull, reinstate, submit, swap_cars }
+import ./helpers/plants { Plant, with_small_plant }
+import ./helpers/readings { line_up, refusal }
+
+with scenarios
+
+// What a preview of the change gets, and what a request for it gets.
+fn both_replies(plant: Plant, change: Str) -> List<Reply> {
+  [plant.scheduler.post("/previews", change), submit(plant, change)]
+}
+
+fn expect_nothing_saved(plant: Plant) {
+  expect plant.manager.get("/requests").int_at("requests.size") == 0
+  expect line_up(plant) == "0: A B C D E F G H []"
+}
+
+test "a batch gets the 409 of its first change that can't be made" {
+  with_small_plant(plant => {
+    for (changes, code, number) in [
+      (batch([pull("E"), swap_cars("E", "F"), pull("Z")]), "car_on_hold", 2),
+      (batch([pull("E"), swap_cars("E", "Z"), pull("E")]), "unknown_car", 2),
+      (batch([pull("E"), pull("F"), reinstate("E", 8)]), "position_past_end", 3),
+      (batch([pull("B"), advance("E", 4)]), "position_not_earlier", 2),
+      (batch([reinstate("E", 1)]), "car_not_on_hold", 1),
+      (batch([reinstate("Z", 1)]), "unknown_car", 1),
+    ] {
+      for reply in both_replies(plant, changes) {
+        expect refusal(reply) == "409 {code}"
+          and reply.text_at("message").contains("change {number} ")
+      }
+    }
+
+    expect_nothing_saved(plant)
+  })
+}
+
+test "a batch has to have an effect, and 1 to 100 changes of the other kinds" {
+  with_small_plant(plant => {
+    swap = swap_cars("E", "F")
+    for count in [2, 100] {
+      for reply in both_replies(plant, batch(List.filled(count, swap))) {
+        expect refusal(reply) == "409 no_effect"
+      }
+    }
+
+    for change in [
+      batch([]),
+      batch(List.filled(101, swap)),
+      batch([batch([swap])]),
+      batch([pull("Z"), swap_cars("E", "E")]),
+      `{"kind":"batch"}`,
+    ] {
+      for reply in both_replies(plant, change) { expect reply.status() == 400 }
+    }
+
+    expect_nothing_saved(plant)
+  })
+}
