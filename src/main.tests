@@ -1,9 +1,6 @@
-// These tests run the real server on a simulated network, disk and clock.
+// Starts the real server on a simulated network, disk and clock. The tests that do so are in
+// scenes/, with a file for each subject, and the helpers that they share are in scenes/helpers/.
 import server/scenarios
-import ./scenes/helpers/calls { appoint, log_in, represent }
-import ./shift
-
-with scenarios
 
 // Runs the real server, with `manager` as its first manager, on a disk that starts with `files`.
 pub fn with_server_of(manager: Str, files: [(Str, [u8])], scene: fn()) {
@@ -21,12 +18,4 @@ pub fn with_server(scene: fn()) { with_server_of("meg", [], scene) }
 pub fn restart(settings: [Text] = []) {
   scenarios.kill()
   scenarios.start(settings)
-}
-
-test "through a random shift, the server agrees with the model" (seed: u64) {
-  with_server(() => {
-    manager = log_in("meg")
-    scheduler = appoint(manager, "sam", `{"role":"scheduler"}`)
-    shift.work(seed, manager, scheduler, party => represent(manager, party, party))
-  })
 }

@@ -2,12 +2,16 @@
 import json { Json }
 import random
 import server/scenarios { TestClient }
-import ./change { Move }
-import ./desk { Case, Desk }
-import ./model { Model, random_echo, random_options, random_station }
-import ./names { CarId }
-import ./review { Decision }
-import ./spacing { Limit }
+import ../change { Move }
+import ../desk { Case, Desk }
+import ../main { with_server }
+import ../model { Model, random_echo, random_options, random_station }
+import ../names { CarId }
+import ../review { Decision }
+import ../spacing { Limit }
+import ./helpers/calls { appoint, log_in, represent }
+
+with scenarios
 
 const party_names: List<Text> = ["roof", "seats", "trim"]
 
@@ -20,18 +24,18 @@ data Shift {
   ids: List<Text> = [],
 }
 
-// The manager's name is "meg". `represent` signs up a party's representative, under the party's
-// name.
-pub fn work(
-  seed: u64,
-  manager: TestClient,
-  scheduler: TestClient,
-  represent: fn(Str) -> TestClient,
-) {
+test "through a random shift, the server agrees with the model" (seed: u64) {
+  with_server(() => work(seed))
+}
+
+// Each party's representative has its name.
+fn work(seed: u64) {
+  manager = log_in("meg")
+  scheduler = appoint(manager, "sam", `{"role":"scheduler"}`)
   var rng = random.new(seed), shift = Shift { manager, scheduler }
   for party in party_names {
     shift.set_party(edit rng, party)
-    shift.representatives[party] = represent(party)
+    shift.representatives[party] = represent(manager, party, party)
   }
 
   for _ in 0..10 { shift.order(edit rng) }
