@@ -6,6 +6,7 @@ import ./survey { Impact, Worsening }
 import ./workflow
 
 const signature = Signature { name: "someone", at: Moment.epoch(), comment: "" }
+const who_applies = "only a scheduler, or the last consent or override, applies a request"
 
 // "a" is on the line, and "e" is on hold. The roof station can't take two sunroofs in a row.
 // Request 1 would put "d" right behind "a".
@@ -24,6 +25,21 @@ fn sample_state() -> State {
   state
 }
 
+// The roof station has frozen "b", which request 1 would shift back.
+fn frozen_sample() -> State {
+  var state = sample_state()
+  _ = state.parties.update("roof", roof => roof.frozen_cars = 1)
+  workflow.revise_open_requests(edit state)
+  settle_only(edit state, :consent)
+  state
+}
+
+fn sample_request(state: State) -> Review {
+  state.requests.get("1") else panic("the sample has it")
+}
+
+fn sample_impacts() -> List<Impact> { sample_request(sample_state()).asks.map(ask => ask.impact) }
+
 // Returns the name of the first rule that `user_id` would break by this edit of the sample.
 fn broken_rule(user_id: Str, make_edit: fn(edit State)) -> Text? {
   rule_broken_from(sample_state(), user_id, make_edit)
@@ -34,6 +50,45 @@ fn rule_broken_from(before: State, user_id: Str, make_edit: fn(edit State)) -> T
   make_edit(edit after)
   saved_state.run_rules(before, after, edit tx)
   tx.broken_rule.map(rule => "{rule.text()}")
+}
+
+// Saves request 1 as if it had shown these moves and this impact.
+fn show_instead(edit state: State, moves: [Move], impacts: [Impact]) {
+  review = sample_request(state)
+  state.requests.put("1", Review(review.change, signature, moves, impacts))
+}
+
+fn revise_sample(edit state: State, moves: [Move], impacts: [Impact]) {
+  _ = state.requests.update("1", review => review.revise(moves, impacts))
+}
+
+fn apply_sample(edit state: State) {
+  review = sample_request(state)
+  if not review.is_approved() { panic("it has nobody to wait for") }
+  workflow.apply(edit state, "1", review, signature.at)
+}
+
+type Means = consent | override
+
+// Request 1, once the roof station has consented to it or been overridden.
+fn settled(state: State, means: Means) -> Review {
+  var review = sample_request(state)
+  {
+    match means {
+      :consent => review.answer(review.revision, "roof", Answer { decision: :consent, signature })
+      :override => review.override(review.revision, "roof", signature)
+    }
+  } catch _ {
+    panic("its spacing gets worse")
+  }
+
+  review
+}
+
+fn settle_only(edit state: State, means: Means) { state.requests.put("1", settled(state, means)) }
+
+fn settle_and_apply(edit state: State, means: Means) {
+  workflow.save_or_apply(edit state, "1", settled(state, means), signature.at)
 }
 
 test "only a manager gives out roles" {
@@ -83,18 +138,12 @@ test "only a manager sets up parties" {
     == "only a manager sets up parties"
 }
 
-fn consent_for_roof(edit state: State) {
-  var review = state.requests.get("1") else panic("the sample has it")
-  review.answer(1, "roof", Answer { decision: :consent, signature }) catch _ { panic("it's asked") }
-  workflow.save_or_apply(edit state, "1", review, signature.at)
-}
-
 test "nobody is disturbed without consent or an override" {
   rule = "nobody is disturbed without consent or an override"
   crowded = Plan<CarId> { upcoming: ["d", "b", "c"], held: ["e"] }
   expect broken_rule("sam", state => state.set_plan(crowded)) == rule
   expect broken_rule("rosa", state => {
-    consent_for_roof(edit state)
+    settle_and_apply(edit state, :consent)
     expect state.plan() == crowded
   }) is none
 
@@ -108,32 +157,26 @@ test "nobody is disturbed without consent or an override" {
 
 test "a closed request never changes" {
   var before = sample_state()
-  consent_for_roof(edit before)
+  settle_and_apply(edit before, :consent)
   expect rule_broken_from(before, "meg", state => state.requests.remove("1"))
     == "a closed request never changes"
 }
 
-fn override_roof(edit state: State) {
-  var review = state.requests.get("1") else panic("the sample has it")
-  review.override(1, "roof", signature) catch _ { panic("its spacing gets worse") }
-  workflow.save_or_apply(edit state, "1", review, signature.at)
-}
-
 test "nobody answers for someone else" {
   rule = "nobody answers for someone else"
-  expect broken_rule("meg", override_roof) is none
-  expect broken_rule(each("sam", "rosa"), override_roof) == rule
-  expect broken_rule(each("sam", "meg"), consent_for_roof) == rule
+  expect broken_rule("meg", state => settle_and_apply(edit state, :override)) is none
+  expect broken_rule(each("sam", "rosa"), state => settle_and_apply(edit state, :override)) == rule
+  expect broken_rule(each("sam", "meg"), state => settle_and_apply(edit state, :consent)) == rule
 }
 
 test "everyone who is disturbed gets a notice, and keeps it" {
   expect broken_rule("rosa", state => {
-    consent_for_roof(edit state)
+    settle_and_apply(edit state, :consent)
     state.notices.remove(("roof", 1))
   }) == "everyone who is disturbed gets a notice"
 
   var before = sample_state()
-  consent_for_roof(edit before)
+  settle_and_apply(edit before, :consent)
   expect rule_broken_from(before, "meg", state => state.notices.remove(("roof", 1)))
     == "versions and notices never change"
 }
@@ -148,7 +191,7 @@ test "the sequence changes just as a request's moves show" {
     Plan<CarId> { upcoming: ["d", "b", "c", "e"], held: [] },
   )
   expect broken_rule("rosa", state => {
-    consent_for_roof(edit state)
+    settle_and_apply(edit state, :consent)
     state.set_plan(other_plan)
   }) == rule
 }
@@ -187,16 +230,6 @@ test "a request's changes are all made, in order" {
   }) == rule
 }
 
-// Saves request 1 as if it had shown these moves and this impact.
-fn show_instead(edit state: State, moves: [Move], impacts: [Impact]) {
-  review = state.requests.get("1") else panic("the sample has it")
-  state.requests.put("1", Review(review.change, signature, moves, impacts))
-}
-
-fn sample_impacts() -> List<Impact> {
-  (sample_state().requests.get("1") else panic("the sample has it")).asks.map(ask => ask.impact)
-}
-
 test "a consent to other moves doesn't let a change through" {
   var before = sample_state()
   shown = each(
@@ -208,7 +241,7 @@ test "a consent to other moves doesn't let a change through" {
     Move { car: "d", from: 4, to: 9 },
   )
   show_instead(edit before, [shown], sample_impacts())
-  expect rule_broken_from(before, "rosa", consent_for_roof)
+  expect rule_broken_from(before, "rosa", state => settle_and_apply(edit state, :consent))
     == "the sequence changes just as a request's moves show"
 }
 
@@ -230,30 +263,10 @@ test "a notice repeats its request's moves" {
     (2, notice),
   )
   expect broken_rule("rosa", state => {
-    consent_for_roof(edit state)
+    settle_and_apply(edit state, :consent)
     expect state.notices.get(("roof", 1)) == notice
     state.notices.put(("roof", version), sent)
   }) == rule
-}
-
-// The roof station consents to request 1, or is overridden, and the change isn't made yet.
-fn settle_roof(edit state: State, user_id: Str) {
-  var review = state.requests.get("1") else panic("the sample has it")
-  {
-    if user_id == "meg" {
-      review.override(review.revision, "roof", signature)
-    } else {
-      review.answer(review.revision, "roof", Answer { decision: :consent, signature })
-    }
-  } catch _ {
-    panic("its spacing gets worse")
-  }
-
-  state.requests.put("1", review)
-}
-
-fn revise_sample(edit state: State, moves: [Move], impacts: [Impact]) {
-  _ = state.requests.update("1", review => review.revise(moves, impacts))
 }
 
 test "an answer counts only for what was shown" {
@@ -267,37 +280,38 @@ test "an answer counts only for what was shown" {
     ("meg", 5, shown),
     ("meg", 4, crowded),
   )
+  means: Means = if user_id == "meg" { :override } else { :consent }
   (moves, impacts) = ([Move { car: "d", from, to: 2 }], [impact])
 
-  expect broken_rule(user_id, state => settle_roof(edit state, user_id)) is none
+  expect broken_rule(user_id, state => settle_only(edit state, means)) is none
   expect broken_rule(user_id, state => revise_sample(edit state, moves, impacts)) is none
   expect broken_rule(user_id, state => show_instead(edit state, moves, impacts)) == rule
   expect broken_rule(user_id, state => {
     revise_sample(edit state, moves, impacts)
-    settle_roof(edit state, user_id)
+    settle_only(edit state, means)
   }) == rule
 
   var unseen = sample_state()
   unseen.requests.remove("1")
   expect rule_broken_from(unseen, user_id, state => {
     state = sample_state()
-    settle_roof(edit state, user_id)
+    settle_only(edit state, means)
   }) == rule
 }
 
 test "a consent isn't carried over to other moves by someone else's write" {
   var before = sample_state()
-  settle_roof(edit before, "rosa")
+  settle_only(edit before, :consent)
   expect rule_broken_from(before, "sam", state => {
     revise_sample(edit state, [Move { car: "d", from: 5, to: 2 }], sample_impacts())
-    settle_roof(edit state, "rosa")
+    settle_only(edit state, :consent)
   }) == "an answer counts only for what was shown"
 }
 
 test "an answer or an override stays while what it was given for does" {
   rule = "an answer or an override stays while what it was given for does"
   var before = sample_state()
-  settle_roof(edit before, each("rosa", "meg"))
+  settle_only(edit before, each(Means.all))
   (user_id, moves) = (each("rosa", "meg", "sam"), [Move { car: "d", from: 4, to: 2 }])
 
   // It makes no difference whether another party is now asked too.
@@ -336,21 +350,21 @@ test "a consent or an override doesn't cover harm that wasn't shown" {
   show_instead(edit before, moves, [
     Impact { party: "roof", touches_frozen: false, worsened: [shown] },
   ])
-  expect rule_broken_from(before, "rosa", consent_for_roof) == rule
-  expect rule_broken_from(before, "meg", override_roof) == rule
+  expect rule_broken_from(before, "rosa", state => settle_and_apply(edit state, :consent)) == rule
+  expect rule_broken_from(before, "meg", state => settle_and_apply(edit state, :override)) == rule
 }
 
 test "an override doesn't cover a station whose spacing is only said to get worse" {
   var before = sample_state()
   before.parties.put("roof", Party { kind: :station, frozen_cars: 1, limits: [] })
-  expect rule_broken_from(before, "meg", override_roof)
+  expect rule_broken_from(before, "meg", state => settle_and_apply(edit state, :override))
     == "nobody is disturbed without consent or an override"
 }
 
 test "an override doesn't cover a frozen stretch that's only said to be untouched" {
   var before = sample_state()
   _ = before.parties.update("roof", roof => roof.frozen_cars = 1)
-  expect rule_broken_from(before, "meg", override_roof)
+  expect rule_broken_from(before, "meg", state => settle_and_apply(edit state, :override))
     == "nobody is disturbed without consent or an override"
 }
 
@@ -361,19 +375,11 @@ test "a write can't retire a party and disturb it too" {
   }) == "nobody is disturbed without consent or an override"
 }
 
-const who_applies = "only a scheduler, or the last consent or override, applies a request"
-
-fn apply_sample(edit state: State) {
-  review = state.requests.get("1") else panic("the sample has it")
-  if not review.is_approved() { panic("it has nobody to wait for") }
-  workflow.apply(edit state, "1", review, signature.at)
-}
-
 test "only a scheduler applies a request that had nobody to wait for" {
   user_id = each("sam", "rosa", "meg")
   expected: Text? = if user_id == "sam" { none } else { who_applies }
   var before = sample_state()
-  settle_roof(edit before, each("rosa", "meg"))
+  settle_only(edit before, each(Means.all))
   expect rule_broken_from(before, user_id, apply_sample) == expected
 
   harmless = Change.swap(Swap { car: "b", other: "c" })
@@ -388,15 +394,6 @@ test "a write that frees a request of its last party can't apply it too" {
     workflow.revise_open_requests(edit state)
     apply_sample(edit state)
   }) == who_applies
-}
-
-// The roof station has frozen "b", which request 1 would shift back.
-fn frozen_sample() -> State {
-  var state = sample_state()
-  _ = state.parties.update("roof", roof => roof.frozen_cars = 1)
-  workflow.revise_open_requests(edit state)
-  settle_roof(edit state, "rosa")
-  state
 }
 
 test "no change pushes a car that it doesn't name out of a frozen stretch" {
