@@ -1,6 +1,6 @@
 // What a preview and a request get for a change that can't be made.
 import server/scenarios { Reply }
-import ./helpers/calls { advance, batch, pull, reinstate, submit, swap_cars }
+import ./helpers/calls { advance, batch, launch, pull, reinstate, submit, swap_cars }
 import ./helpers/plants { Plant, with_small_plant }
 import ./helpers/readings { line_up, refusal }
 
@@ -56,5 +56,45 @@ test "a batch has to have an effect, and 1 to 100 changes of the other kinds" {
     }
 
     expect_nothing_saved(plant)
+  })
+}
+
+test "a car that was never ordered is blamed first, and otherwise the first car that's at fault" {
+  with_small_plant(plant => {
+    _ = launch(plant.scheduler, "A")
+    _ = submit(plant, pull("H"))
+    for (change, code) in [
+      (swap_cars("H", "Z"), "unknown_car"),
+      (swap_cars("A", "Z"), "unknown_car"),
+      (reinstate("Z", 3), "unknown_car"),
+      (advance("Z", 1), "unknown_car"),
+      (swap_cars("A", "H"), "car_on_line"),
+      (swap_cars("H", "A"), "car_on_hold"),
+      (reinstate("A", 3), "car_not_on_hold"),
+      (batch([swap_cars("H", "A"), pull("Z")]), "car_on_hold"),
+    ] {
+      for reply in both_replies(plant, change) { expect refusal(reply) == "409 {code}" }
+    }
+
+    for reply in both_replies(plant, batch([swap_cars("H", "A"), pull("Z")])) {
+      expect reply.text_at("message").contains("change 1 ")
+    }
+  })
+}
+
+test "a 409 says in words what's wrong, and with which of a batch's changes" {
+  with_small_plant(plant => {
+    for (change, message) in [
+      (pull("Z"), "No such car has been ordered."),
+      (advance("B", 3), "That change can't be made to the sequence as it is now."),
+      (batch([pull("B"), pull("Z")]), "The batch's change 2 names a car that hasn't been ordered."),
+      (
+        batch([pull("B"), pull("B")]),
+        "The batch's change 2 can't be made to the sequence as it would be by then.",
+      ),
+      (batch([pull("B"), reinstate("B", 2)]), "That would leave the sequence just as it is."),
+    ] {
+      for reply in both_replies(plant, change) { expect reply.text_at("message") == message }
+    }
   })
 }

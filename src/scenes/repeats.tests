@@ -49,3 +49,14 @@ test "a repeated request that can no longer be made lapses for that reason" {
     expect reread(plant, second).text_at("lapsed_because") == obstacle
   })
 }
+
+test "a batch of one change is already made by that change alone" {
+  with_small_plant(plant => {
+    first = submit(plant, batch([swap_cars("B", "C")]))
+    make_with_consent(plant, swap_cars("C", "B"))
+    lapsed = reread(plant, first)
+    expect lapsed.text_at("status") == "lapsed" and not lapsed.contains("lapsed_change")
+    expect lapsed.text_at("lapsed_because") == "already_made"
+    expect whole_sequence(plant.seats) == "A C B D E F G H"
+  })
+}

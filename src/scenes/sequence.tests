@@ -1,7 +1,8 @@
 // Ordering cars, launching them and reading the sequence.
 import server/scenarios
 import ../main { with_server }
-import ./helpers/calls { appoint, launch, log_in, order }
+import ./helpers/calls { appoint, launch, log_in, order, pull, submit }
+import ./helpers/plants { with_small_plant }
 import ./helpers/readings { column, refusal, whole_sequence }
 
 with scenarios
@@ -30,5 +31,22 @@ test "cars go on the line in order, and keep their positions" {
     page = sam.get("/sequence?from=1&limit=2")
     expect column(page, "cars", "car") == "s1 b" and page.int_at("next") == 3
     expect sam.get("/sequence?from={Int.max_value()}").int_at("cars.size") == 0
+  })
+}
+
+test "a page begins at the next car to be launched, unless it's asked to begin elsewhere" {
+  with_small_plant(plant => {
+    for car in ["A", "B"] { _ = launch(plant.scheduler, car) }
+    _ = submit(plant, pull("H"))
+    for (query, cars, next) in [
+      ("limit=2", "C D", "5"),
+      ("from=2&limit=3", "B C D", "5"),
+      ("from=5&limit=3", "E F G", "null"),
+      ("from=8", "", "null"),
+    ] {
+      page = plant.scheduler.get("/sequence?{query}")
+      expect column(page, "cars", "car") == cars and page.json_at("next") == next
+      expect page.int_at("on_line") == 2 and page.json_at("on_hold") == `["H"]`
+    }
   })
 }

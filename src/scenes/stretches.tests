@@ -2,12 +2,12 @@
 import server/scenarios
 import ../main { restart }
 import ./helpers/calls {
-  advance, answer, batch, freeze, launch, make_with_consent, override, pull, reinstate, submit,
-  swap_cars,
+  advance, answer, batch, freeze, launch, make_with_consent, order, override, path_of, pull,
+  reinstate, represent, submit, swap_cars,
 }
 import ./helpers/plants { with_small_plant }
 import ./helpers/readings {
-  column, frozen_through, progress, refusal, reread, stretch_notice, whole_sequence,
+  column, frozen_through, notices_of, progress, refusal, reread, stretch_notice, whole_sequence,
 }
 
 with scenarios
@@ -81,5 +81,57 @@ test "a station's longer stretch reaches open requests, and can't be overridden"
     revised = reread(plant, request)
     expect revised.int_at("asks.0.worsened.size") == 1
     expect refusal(override(plant.manager, revised, "roof")) == "409 cannot_override"
+  })
+}
+
+test "a stretch that runs past the last car takes in new orders, with no notice" {
+  with_small_plant(frozen_seats: 10, plant => {
+    expect frozen_through(plant) == "null 8"
+    _ = order(plant.scheduler, "I J K")
+    expect frozen_through(plant) == "null 10"
+    expect notices_of(plant, "seats").int_at("notices.size") == 0
+    expect submit(plant, pull("K")).text_at("status") == "applied"
+
+    request = submit(plant, pull("J"))
+    expect progress(request) == `open 1 ["seats"]`
+    _ = answer(plant.seats, request, "consent")
+    expect stretch_notice(plant, "seats") == "[] 9"
+  })
+}
+
+test "a reinstated car lengthens only the stretch that it enters" {
+  with_small_plant(plant => {
+    freeze(plant.manager, "dash", 5)
+    expect submit(plant, pull("H")).text_at("status") == "applied"
+    request = submit(plant, reinstate("H", 4))
+    expect progress(request) == `open 1 ["dash"]`
+    _ = answer(represent(plant.manager, "dee", "dash"), request, "consent")
+    expect whole_sequence(plant.seats) == "A B C H D E F G"
+    expect stretch_notice(plant, "dash") == `[{"car":"H","position":4}] 6`
+    expect notices_of(plant, "seats").int_at("notices.size") == 0
+
+    _ = launch(plant.scheduler, "A")
+    expect frozen_through(plant) == "6 null 4"
+    _ = launch(plant.scheduler, "B")
+    expect frozen_through(plant) == "7 null 5"
+  })
+}
+
+test "dropping a stretch's extra length frees a request that only it covered" {
+  with_small_plant(plant => {
+    make_with_consent(plant, batch([advance("H", 2), advance("F", 2)]))
+    expect whole_sequence(plant.seats) == "A F H B C D E G"
+    expect stretch_notice(plant, "seats") == `[{"car":"F","position":2},{"car":"H","position":3}] 5`
+
+    request = submit(plant, pull("C"))
+    freeze(plant.manager, "seats", 4)
+    expect frozen_through(plant) == "null 5"
+    expect progress(reread(plant, request)) == `open 1 ["seats"]`
+    freeze(plant.manager, "seats", 3)
+    expect frozen_through(plant) == "null 3" and progress(reread(plant, request)) == "open 2 []"
+
+    expect plant.scheduler.post("{path_of(request)}/apply", "").int_at("version") == 2
+    expect column(notices_of(plant, "seats"), "notices", "version") == "1"
+    expect notices_of(plant, "roof").int_at("notices.size") == 0
   })
 }
