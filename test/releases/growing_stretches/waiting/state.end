@@ -1,0 +1,2 @@
+
+4259560256 11339 25 2 5489
