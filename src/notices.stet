@@ -18,7 +18,7 @@ type PageSize = Int where 1 <= it <= 1_000
 // `after` is the version of the last notice that the client has dealt with.
 data Wanted is http.Query { after: Size = 0, limit: PageSize = 100 }
 
-// A notice from an older release leaves out the last two fields.
+// A notice that was issued before stretches could grow leaves out the last two fields.
 data NoticeView {
   version: Int,
   request: Text,

@@ -1,4 +1,6 @@
 // A request for a change, from its submission to its end: who is asked, and what they've said.
+part upgrades/review
+
 import server/store
 import ./change { Change, Move, Obstacle }
 import ./outcome { Blocked }
@@ -13,7 +15,8 @@ pub data Answer { decision: Decision, signature: Signature }
 // One party's part in a review.
 pub data Ask { impact: Impact, answer: Answer? = none, override: Signature? = none }
 
-// Older data may hold an override of a touched frozen stretch. That's kept, but doesn't count.
+// Data from before overrides were kept to spacing may hold one of a touched frozen stretch. That's
+// kept, but doesn't count.
 pub fn Ask.is_settled(self) -> Bool {
   @answer?.decision == :consent or (@can_be_overridden() and @override is not none)
 }
@@ -51,44 +54,6 @@ pub type Review {
         or (ask.override is not none and ask.impact.worsened.size > 0)
     }
   }
-
-pub Review is store.Row {
-  version = 2
-
-  // An open request drops the repeats, and a closed one reads as it did.
-  fn upgrade(take old: ReviewV1) -> Review {
-    var asks = copy old.asks
-    if old.status is :open {
-      for edit ask in asks { ask.impact.worsened = Set.of(ask.impact.worsened).keys() }
-    }
-
-    Review {
-      change: old.change,
-      submitted: old.submitted,
-      moves: old.moves,
-      asks,
-      revision: old.revision,
-      status: old.status,
-      lapsed_change: old.lapsed_change,
-    }
-  }
-}
-
-// A review as older releases stored it, when an impact could list a limit twice.
-data ReviewV1 {
-  change: Change,
-  submitted: Signature,
-  moves: List<Move>,
-  asks: List<Ask>,
-  revision: Int = 1,
-  status: Status = :open,
-  lapsed_change: Int? = none,
-}
-  where status is not :applied(_) or every ask in asks {
-    ask.answer?.decision == :consent or (ask.override is not none and ask.impact.worsened.size > 0)
-  }
-
-pub ReviewV1 is store.Row
 
 pub type Rejection = closed | outdated | not_asked | cannot_override | still_waiting
 

@@ -78,9 +78,9 @@ test "everyone is asked again if the moves have changed" {
   expect review.revision == 2 and review.asks.all(ask => ask.answer is none)
 }
 
-// A plant as an older release stored it. Request 1 would advance G into the roof station's frozen
-// stretch, and the manager has overridden that station.
-fn older_state() -> State {
+// A plant as it could be stored before overrides were kept to spacing. Request 1 would advance G
+// into the roof station's frozen stretch, and the manager has overridden that station.
+fn overridden_stretch() -> State {
   var model = Model { cars: ["A", "B", "C", "D", "E", "F", "G", "H"] }
   for car in model.cars {
     model.options[car] = if car is "A" | "D" | "G" { ["sunroof"] } else { [] }
@@ -110,8 +110,8 @@ fn respond(edit state: State, party: Str, answer: Answer) {
 
 fn shown(state: State) -> RequestView { RequestView("1", error.found(state.requests.get("1"))) }
 
-test "an older override of a frozen stretch is still shown, but the station has to consent" {
-  var state = older_state()
+test "a saved override of a frozen stretch is still shown, but the station has to consent" {
+  var state = overridden_stretch()
   if each(false, true) {
     _ = state.requests.update("1", review => review.asks[0].answer = no)
   }
@@ -126,14 +126,14 @@ test "an older override of a frozen stretch is still shown, but the station has 
   expect shown(state).status == "applied" and shown(state).asks[0].overridden is not none
 }
 
-test "an older override of a frozen stretch doesn't stop the station from ending the request" {
-  var state = older_state()
+test "a saved override of a frozen stretch doesn't stop the station from ending the request" {
+  var state = overridden_stretch()
   respond(edit state, "roof", no)
   expect shown(state).status == "refused"
 }
 
-test "a request that an older override applied reads as it did, though no write may make another" {
-  var review = error.found(older_state().requests.get("1"))
+test "a request applied by a stretch's override reads as it did, though no write may make another" {
+  var review = error.found(overridden_stretch().requests.get("1"))
   review.answer(1, "seats", yes)
   review.status = :applied(1)
   view = RequestView("1", review)

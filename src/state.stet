@@ -1,5 +1,7 @@
 // The stored data, and the rules that every write has to pass. Rows are kept in memory, and each
 // write is synced to a log on disk before its response is sent.
+part upgrades/party
+
 import server/saved_state { Tx }
 import server/store
 import ./access { Role }
@@ -21,20 +23,7 @@ pub type FrozenCars = Int where it >= 0
 pub data Party { kind: PartyKind, frozen_cars: FrozenCars, limits: Limits }
   where kind is :station or limits.is_empty()
 
-pub Party is store.Row {
-  version = 2
-  fn upgrade(take old: PartyV1) -> Party {
-    Party { kind: old.kind, frozen_cars: old.frozen_cars, limits: each_once(old.limits) }
-  }
-}
-
-// A party as older releases stored it, when it could have a limit twice.
-data PartyV1 { kind: PartyKind, frozen_cars: FrozenCars, limits: List<Limit> }
-  where kind is :station or limits.is_empty()
-
-pub PartyV1 is store.Row
-
-// A notice from an older release has no `stretch`.
+// A notice that was issued before stretches could grow has no `stretch`.
 pub data Notice { request: Text, issued_at: Moment, moves: List<Move>, stretch: NewStretch? }
 pub data NewStretch { entered: List<Entry>, frozen_through: Position? }
 
