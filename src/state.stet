@@ -1,6 +1,6 @@
 // The stored data, and the rules that every write has to pass. Rows are kept in memory, and each
 // write is synced to a log on disk before its response is sent.
-part upgrades/party
+part indexes, upgrades/party
 
 import server/saved_state { Tx }
 import server/store
@@ -26,34 +26,6 @@ pub data Party { kind: PartyKind, frozen_cars: FrozenCars, limits: Limits }
 // A notice that was issued before stretches could grow has no `stretch`.
 pub data Notice { request: Text, issued_at: Moment, moves: List<Move>, stretch: NewStretch? }
 pub data NewStretch { entered: List<Entry>, frozen_through: Position? }
-
-// The line grows for as long as the plant runs, so it's too long to search for a car.
-pub data LineIndexes { car: store.Index<Text> }
-
-pub LineIndexes is store.Indexes<Int, CarId> {
-  fn add_keys(edit self, _position: Int, car: CarId) { @car.add(car) }
-}
-
-// A request is found by its status, and by each party that it asks. "" stands for any. Once it's
-// applied, it's also found by each car that it pulled, with the version that it made.
-pub data RequestIndexes {
-  party_and_status: store.Index<(Text, Text)>,
-  pulled_car_and_version: store.Index<(Text, Int)>,
-}
-
-pub RequestIndexes is store.Indexes<Text, Review> {
-  fn add_keys(edit self, _id: Text, review: Review) {
-    for status in ["", review.status.word()] {
-      @party_and_status.add(("", status))
-      for ask in review.asks { @party_and_status.add((ask.impact.party, status)) }
-    }
-
-    :applied(version) = review.status else return
-    for single in review.change.singles() {
-      if single is :pull(pull) { @pulled_car_and_version.add((pull.car, version)) }
-    }
-  }
-}
 
 pub type State {
   pub roles: store.Table<Text, Role> = store.Table(),  // by member id
@@ -110,10 +82,6 @@ pub spec fn State.has_option(self, car: CarId, option: Str) -> Bool {
   @cars.row(car) is some(ordered) and ordered.options.any(each => each == option)
 }
 
-pub fn State.position_on_line(self, car: CarId) -> Int? {
-  @line.all_with_key(it => it.car, car).keys().first()
-}
-
 // The last `count` cars that were launched, or all of them if there are fewer.
 pub fn State.end_of_line(self, count: Size) -> List<CarId> {
   claim result.size == min(count, @line.size())
@@ -126,57 +94,6 @@ pub fn State.end_of_line(self, count: Size) -> List<CarId> {
     size,
     at => @line.get(@line.size() - size + at + 1) else panic("the line has no gap"),
   )
-}
-
-// For each option that has a limit, which of these cars have it. Searching each car's options once
-// for each limit would take too long in a large plant.
-pub fn State.limited_options(self, cars: [CarId]) -> Map<Text, List<Bool>> {
-  claim every option: Text {
-    if result.get(option) is some(column) { column == cars.map(car => @has_option(car, option)) }
-  }
-
-  var columns = Map<Text, List<Bool>>()
-  for party in @parties.all().values() {
-    for limit in party.limits { columns[limit.option] = List.filled(cars.size, false) }
-  }
-
-  for at, car in cars {
-    invariant every option: Text {
-      if columns.get(option) is some(column) {
-        column.size == cars.size
-          and every i in 0..cars.size { column[i] == (i < at and @has_option(cars[i], option)) }
-      }
-    }
-
-    options = @options_of(car)
-    for done, option in options {
-      invariant every name: Text {
-        if columns.get(name) is some(column) {
-          column.size == cars.size and every i in 0..cars.size {
-            column[i]
-              == if i == at {
-                options[..done].any(each => each == name)
-              } else {
-                i < at and @has_option(cars[i], name)
-              }
-          }
-        }
-      }
-
-      if edit columns.get(option) is some(column) { column[at] = true }
-    }
-  }
-
-  columns
-}
-
-pub fn State.open_requests(self) -> List<(Text, Review)> {
-  @requests.all_with_key(it => it.party_and_status, ("", "open")).to_list()
-}
-
-// Of the requests that have pulled the car, the one that was applied last.
-pub fn State.last_pull(self, car: CarId) -> (Text, Review)? {
-  @requests.all_by(it => it.pulled_car_and_version).under(car).reversed().limit(1).to_list().first()
 }
 
 pub State is saved_state.Stored {

@@ -54,7 +54,7 @@ pub fn Survey.new(state: State) -> Survey {
 
   plan = state.plan()
   recent = state.end_of_line(longest_window)
-  columns = state.limited_options(recent + plan.upcoming + plan.held)
+  columns = limited_options(state, recent + plan.upcoming + plan.held)
   stakes = state.parties.all().to_list().map(((name, party)) => {
     tracks = party.limits.map(limit => {
       has_option = columns.get(limit.option) else panic("each limit's option has a column")
@@ -65,6 +65,51 @@ pub fn Survey.new(state: State) -> Survey {
   })
 
   Survey { draft: Draft(plan, state.line.size()), stakes }
+}
+
+// For each option that has a limit, which of these cars have it. Searching each car's options once
+// for each limit would take too long in a large plant.
+fn limited_options(state: State, cars: [CarId]) -> Map<Text, List<Bool>> {
+  claim every option: Text {
+    if result.get(option) is some(column) {
+      column == cars.map(car => state.has_option(car, option))
+    }
+  }
+
+  var columns = Map<Text, List<Bool>>()
+  for party in state.parties.all().values() {
+    for limit in party.limits { columns[limit.option] = List.filled(cars.size, false) }
+  }
+
+  for at, car in cars {
+    invariant every option: Text {
+      if columns.get(option) is some(column) {
+        column.size == cars.size and every i in 0..cars.size {
+          column[i] == (i < at and state.has_option(cars[i], option))
+        }
+      }
+    }
+
+    options = state.options_of(car)
+    for done, option in options {
+      invariant every name: Text {
+        if columns.get(name) is some(column) {
+          column.size == cars.size and every i in 0..cars.size {
+            column[i]
+              == if i == at {
+                options[..done].any(each => each == name)
+              } else {
+                i < at and state.has_option(cars[i], name)
+              }
+          }
+        }
+      }
+
+      if edit columns.get(option) is some(column) { column[at] = true }
+    }
+  }
+
+  columns
 }
 
 // The same plant, with another draft of its plan.
