@@ -1,4 +1,4 @@
-// The tests behind `State.rules`. They compare the sequence before a write with the one after it,
+// The tests behind src/rules.stet. They compare the sequence before a write with the one after it,
 // and share no code with steps, surveys or the count of violations, so that a slip in those isn't
 // repeated here.
 import ./access { Role }

@@ -1,5 +1,5 @@
 // A service that reviews requests to reorder the cars of an assembly line. NOTES.md lists the rules
-// that must always hold, and `State.rules` in state.stet holds every write to them.
+// that must always hold, and rules.stet holds every write to them.
 
 import cores
 import settings

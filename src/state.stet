@@ -1,11 +1,10 @@
-// The stored data, and the rules that every write has to pass. Rows are kept in memory, and each
-// write is synced to a log on disk before its response is sent.
-part indexes, upgrades/party
+// The stored data. Rows are kept in memory, and each write has to pass src/rules.stet, and is
+// synced to a log on disk before its response is sent.
+part indexes, rules, upgrades/party
 
-import server/saved_state { Tx }
+import server/saved_state
 import server/store
 import ./access { Role }
-import ./audit
 import ./change { Move }
 import ./names { CarId, Name }
 import ./plan { Plan, Position }
@@ -94,146 +93,4 @@ pub fn State.end_of_line(self, count: Size) -> List<CarId> {
     size,
     at => @line.get(@line.size() - size + at + 1) else panic("the line has no gap"),
   )
-}
-
-pub State is saved_state.Stored {
-  keeps_members = true
-
-  // This runs after every write, whichever route made it. If a rule is broken, nothing is saved.
-  fn rules(before: State, after: State, edit tx: Tx) {
-    // A new table won't compile until it's listed here.
-    State {
-      roles,
-      cars: _,
-      line,
-      plans: _,
-      parties,
-      kept_through: _,
-      requests,
-      versions,
-      notices,
-    } = after
-
-    is_manager = before.roles.get(tx.user_id) is some(:manager)
-
-    // A manager who is named in the server's settings takes their role in a change with no caller.
-    // They keep their `tx.role` if they're dismissed, so that isn't enough by itself.
-    is_from_settings = tx.role > 0 and tx.caller_id == ""
-    roles_are_managed = tx.keeps_rule(
-      "only a manager gives out roles",
-      roles.all_changes(
-        before.roles,
-        (id, _, _) => is_manager or (is_from_settings and id == tx.user_id),
-      ),
-    )
-    proved require roles_are_managed
-
-    parties_are_managed = tx.keeps_rule(
-      "only a manager sets up parties",
-      parties.all_changes(before.parties, (_, _, _) => is_manager),
-    )
-    proved require parties_are_managed
-
-    tx.guard_rule("every ordered car appears exactly once", audit.keeps_every_car(before, after))
-
-    line_is_fixed =
-      tx.keeps_rule("cars on the line never move", line.all_old_rows(before.line, _ => false))
-    proved require line_is_fixed
-
-    // Positions are counted from the line's size, and the audit finds launched cars by it.
-    line_has_no_gap = tx.keeps_rule(
-      "a launched car takes the next position",
-      line.all_changes(
-        before.line,
-        (position, _, _) => before.line.size() < position <= line.size(),
-      ),
-    )
-    proved require line_has_no_gap
-
-    // The rules below look up each car of the sequence, so they need those above.
-    if tx.broken_rule is not none { return }
-    impacts = audit.disturbances(before, after)
-    tx.guard_rule(
-      "nobody is disturbed without consent or an override",
-      audit.has_approval(before, after, impacts),
-    )
-
-    tx.guard_rule(
-      "everyone who is disturbed gets a notice",
-      impacts.all(impact => notices.has((impact.party, before.versions.size() + 1))),
-    )
-
-    history_is_fixed = tx.keeps_rule(
-      "versions and notices never change",
-      versions.all_old_rows(before.versions, _ => false)
-        and notices.all_old_rows(before.notices, _ => false),
-    )
-    proved require history_is_fixed
-
-    closed_is_fixed = tx.keeps_rule(
-      "a closed request never changes",
-      requests.all_old_rows(before.requests, review => review.status is :open),
-    )
-    proved require closed_is_fixed
-
-    tx.guard_rule(
-      "the sequence changes just as a request's moves show",
-      audit.follows_moves(before, after),
-    )
-
-    tx.guard_rule(
-      "a request's changes are all made, in order",
-      audit.makes_every_change(before, after),
-    )
-
-    tx.guard_rule(
-      "no change pushes a car that it doesn't name out of a frozen stretch",
-      audit.keeps_frozen_cars(before, after),
-    )
-
-    tx.guard_rule(
-      "a notice repeats its request's moves",
-      audit.has_only_true_notices(before, after),
-    )
-
-    tx.guard_rule(
-      "a notice gives its party's new stretch",
-      audit.notices_give_stretches(before, after),
-    )
-
-    role = before.roles.get(tx.user_id)
-    tx.guard_rule(
-      "nobody answers for someone else",
-      requests.all_changes(
-        before.requests,
-        (_, was, now) => audit.has_only_own_answers(role, was, now),
-      ),
-    )
-
-    tx.guard_rule(
-      "an answer counts only for what was shown",
-      requests.all_changes(
-        before.requests,
-        (_, was, now) => audit.has_only_informed_answers(was, now),
-      ),
-    )
-
-    tx.guard_rule(
-      "only a scheduler, or the last consent or override, applies a request",
-      role is some(:scheduler) or audit.applies_only_by_settling(before, after),
-    )
-
-    // This can't be a claim on `Review`, since some requests that are stored as applied break it.
-    stretches_are_respected = tx.keeps_rule(
-      "a frozen stretch is touched only with its owner's consent",
-      requests.all_changes(before.requests, (_, _, now) => audit.respects_frozen_stretches(now)),
-    )
-    proved require stretches_are_respected
-
-    answers_are_kept = tx.keeps_rule(
-      "an answer or an override stays while what it was given for does",
-      requests.all_changes(before.requests, (_, was, now) => audit.keeps_answers(was, now)),
-    )
-    proved require answers_are_kept
-  }
 }

@@ -1,8 +1,14 @@
-// These tests break each rule in `State.rules` on purpose. The routes never do, so nothing else
-// would notice if a rule were weakened or removed.
-import ./change { Batch, Change, Placement, Pull, Swap }
-import ./review { Answer, Signature }
-import ./survey { Impact, Worsening }
+// These tests break each rule on purpose. The routes never do, so nothing else would notice if a
+// rule were weakened or removed.
+import ./access
+import ./change { Batch, Change, Move, Placement, Pull, Swap }
+import ./names { CarId }
+import ./plan { Plan }
+import ./review { Answer, Review, Signature }
+import ./spacing { Limit }
+import ./state { Car, NewStretch, Notice, Party }
+import ./stretch { Entry }
+import ./survey { Worsening }
 import ./workflow
 
 const signature = Signature { name: "someone", at: Moment.epoch(), comment: "" }
@@ -11,7 +17,7 @@ const who_applies = "only a scheduler, or the last consent or override, applies 
 // "a" is on the line, and "e" is on hold. The roof station can't take two sunroofs in a row.
 // Request 1 would put "d" right behind "a".
 fn sample_state() -> State {
-  var state = State {}
+  var state = State()
   state.roles.put("meg", :manager)
   state.roles.put("sam", :scheduler)
   state.roles.put("rosa", :representative(access.Representative { party: "roof" }))
