@@ -1,14 +1,17 @@
-// The tests behind src/rules.stet. They compare the sequence before a write with the one after it,
-// and share no code with steps, surveys or the count of violations, so that a slip in those isn't
-// repeated here.
+// The tests behind src/rules.stet. They compare the sequence before a write with the one after it.
+// They make changes, count violations and find the cars of a stretch in ways of their own, so that
+// a slip in the steps, the surveys or the workflow isn't repeated here.
+//
+// They do read the stored plant as a survey does, including each stretch's `stretch.length`. So
+// they wouldn't notice if that were wrong, and it's the model in src/model.tests that checks it.
 import ./access { Role }
 import ./change { Move, Placement, Pull, Single, Swap }
 import ./names { CarId }
 import ./plan { Plan }
 import ./review { Ask, Review }
 import ./spacing { Limit }
-import ./state { NewStretch, State }
-import ./stretch { Entry }
+import ./state { State }
+import ./stretch { Entry, NewStretch }
 import ./survey { Impact, Worsening }
 
 // Whether each car that was planned or has just been ordered is now planned or has just been
@@ -114,7 +117,7 @@ fn changed(take plan: Plan<CarId>, on_line: Size, single: Single) -> Plan<CarId>
 // Whether each frozen car has been launched or is still in its stretch, unless the request that
 // this write applies names it, or the write lowers that party's `frozen_cars`.
 pub fn keeps_frozen_cars(before: State, after: State) -> Bool {
-  if after.has_stretches_of(before) { return true }
+  if stretch.are_unchanged(before, after) { return true }
   named = applied_request(before, after).map(((_, review)) => review.change.cars()) else []
   launched = after.line.all().after(before.line.size()).values()
   (was, now) = (before.plan().upcoming, after.plan().upcoming)
@@ -123,10 +126,10 @@ pub fn keeps_frozen_cars(before: State, after: State) -> Bool {
     if party.frozen_cars < earlier.frozen_cars { return true }
 
     // By `follows_moves`, the cars that aren't named keep their order, so the last will do for all.
-    old_stretch = was.first_items(before.stretch_length(name, earlier))
+    old_stretch = was.first_items(stretch.length(before, name, earlier))
     last = old_stretch.last_where(car => not named.has(car)) else return true
     launched.has(last)
-      or now.first_items(after.stretch_length(name, party)).find_last(last) is not none
+      or now.first_items(stretch.length(after, name, party)).find_last(last) is not none
   })
 }
 
@@ -144,7 +147,7 @@ pub fn disturbances(before: State, after: State) -> List<Impact> {
   places_before = places_by_option(after, limits, recent + was)
   places_after = places_by_option(after, limits, recent + now)
   parties.filter_map(((name, party)) => {
-    length = before.stretch_length(name, party)
+    length = stretch.length(before, name, party)
     touches_frozen = was.first_items(length) != now.first_items(length)
     worsened = party.limits.filter_map(limit => {
       added_violations =
@@ -235,9 +238,9 @@ pub fn notices_give_stretches(before: State, after: State) -> Bool {
   after.notices.all_changes(before.notices, ((name, _), _, notice) => {
     (some(earlier), some(party)) =
       (before.parties.get(name), after.parties.get(name)) else return false
-    old_length = before.stretch_length(name, earlier)
+    old_length = stretch.length(before, name, earlier)
     var expected = NewStretch { entered: [], frozen_through: none }
-    for at, car in now.first_items(after.stretch_length(name, party)) {
+    for at, car in now.first_items(stretch.length(after, name, party)) {
       position = on_line + at + 1
       was_frozen = old_indexes[at] is some(old_index) and old_index < old_length
       if not was_frozen { expected.entered.push(Entry { car, position }) }

@@ -42,7 +42,7 @@ fn list(caller: SignedIn<Text>, request: Request, name: Str, wanted: Wanted) -> 
         issued_at: notice.issued_at,
         moves: notice.moves,
         entered: notice.stretch?.entered,
-        frozen_through: notice.stretch.map(stretch => stretch.frozen_through),
+        frozen_through: notice.stretch.map(told => told.frozen_through),
       }
     })
 

@@ -8,6 +8,7 @@ import ./names { Name }
 import ./plan { Position }
 import ./spacing { each_once, Limit }
 import ./state { database, FrozenCars, Party, PartyKind }
+import ./stretch
 import ./workflow
 
 const max_parties = 200
@@ -52,7 +53,7 @@ fn put(caller: SignedIn<Text>, request: Request, name: Name, party: Party) -> Re
         fail error.conflict("That name belongs to a {existing.kind}.", code: "taken")
       }
 
-      if party.frozen_cars < existing.frozen_cars { state.kept_through.remove(name) }
+      stretch.follow_edit(edit state, name, existing, party)
     }
 
     state.parties.put(name, party)
@@ -90,7 +91,7 @@ fn list(caller: SignedIn<Text>, request: Request) -> PartyList {
         name,
         kind: party.kind,
         frozen_cars: party.frozen_cars,
-        frozen_through: state.frozen_through(name, party, upcoming_count),
+        frozen_through: stretch.frozen_through(state, name, party, upcoming_count),
         limits: party.limits,
       }
     })

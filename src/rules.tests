@@ -6,8 +6,8 @@ import ./names { CarId }
 import ./plan { Plan }
 import ./review { Answer, Review, Signature }
 import ./spacing { Limit }
-import ./state { Car, NewStretch, Notice, Party }
-import ./stretch { Entry }
+import ./state { Car, Notice, Party }
+import ./stretch { Entry, NewStretch }
 import ./survey { Worsening }
 import ./workflow
 

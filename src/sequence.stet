@@ -61,7 +61,7 @@ fn launch(caller: SignedIn<Text>, request: Request, next: Launch) -> Response {
 }
 
 type PageSize = Int where 1 <= it <= 10_000
-data Stretch is http.Query { from: Position?, limit: PageSize = 1_000 }
+data Wanted is http.Query { from: Position?, limit: PageSize = 1_000 }
 
 data SequencePage {
   version: Int,
@@ -73,7 +73,7 @@ data SequencePage {
 
 SequencePage is Json { writes_null = true }
 
-fn show_sequence(caller: SignedIn<Text>, request: Request, wanted: Stretch) -> SequencePage {
+fn show_sequence(caller: SignedIn<Text>, request: Request, wanted: Wanted) -> SequencePage {
   database.read(request, state => {
     access.permit(state, caller.id, :look)
     (plan, on_line) = (state.plan(), state.line.size())

@@ -10,7 +10,7 @@ import ./names { CarId, Name }
 import ./plan { Plan, Position }
 import ./review { Review }
 import ./spacing { each_once, Limit, Limits }
-import ./stretch { Entry }
+import ./stretch { NewStretch }
 
 pub type Options = List<Name> where it.size <= 50
 pub data Car { options: Options }
@@ -18,13 +18,12 @@ pub data Car { options: Options }
 pub type PartyKind = station | supplier
 pub type FrozenCars = Int where it >= 0
 
-// A party's frozen stretch is at least the next `frozen_cars` cars to go on the line.
+// src/stretch.stet says how `frozen_cars` makes a frozen stretch.
 pub data Party { kind: PartyKind, frozen_cars: FrozenCars, limits: Limits }
   where kind is :station or limits.is_empty()
 
 // A notice that was issued before stretches could grow has no `stretch`.
 pub data Notice { request: Text, issued_at: Moment, moves: List<Move>, stretch: NewStretch? }
-pub data NewStretch { entered: List<Entry>, frozen_through: Position? }
 
 pub type State {
   pub roles: store.Table<Text, Role> = store.Table(),  // by member id
@@ -34,8 +33,7 @@ pub type State {
   // This has one row. As a plain field, it would be copied by every write.
   plans: store.Table<Int, Plan<CarId>> = store.Table(),
   pub parties: store.Table<Text, Party> = store.Table(),  // by name
-  // By party, the position that its stretch has to reach to keep its cars. The line catches up with
-  // it, so a launch needn't edit this.
+  // This is by party. Leave it to src/stretch.stet, which says what it means.
   pub kept_through: store.Table<Text, Size> = store.Table(),
   pub requests: store.Table<Text, Review, store.InMemory, RequestIndexes> = store.Table(),  // by id
   pub versions: store.Table<Int, Text> = store.Table(),  // the request that made each version
@@ -54,23 +52,6 @@ pub fn State.set_plan(edit self, take plan: Plan<CarId>) { @plans.put(0, plan) }
 
 pub fn State.has_plan_of(self, before: State) -> Bool {
   @plans.all_changes(before.plans, (_, _, _) => false)
-}
-
-// How many positions a party's frozen stretch covers. It may run past the last car.
-pub fn State.stretch_length(self, name: Str, party: Party) -> FrozenCars {
-  max(party.frozen_cars, (@kept_through.get(name) else 0) - @line.size())
-}
-
-// The position of the last car in a party's frozen stretch, or none if it has no cars.
-pub fn State.frozen_through(self, name: Str, party: Party, upcoming_count: Size) -> Position? {
-  count = min(@stretch_length(name, party), upcoming_count)
-  if count > 0 { @line.size() + count } else { none }
-}
-
-pub fn State.has_stretches_of(self, before: State) -> Bool {
-  @has_plan_of(before)
-    and @parties.all_changes(before.parties, (_, _, _) => false)
-    and @kept_through.all_changes(before.kept_through, (_, _, _) => false)
 }
 
 pub fn State.options_of(self, car: Str) -> Options {

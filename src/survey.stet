@@ -9,6 +9,7 @@ import ./spacing {
   Limit, longest_window, older_cars_are_history, replace_car, total_excess, violations,
 }
 import ./state { Party, State }
+import ./stretch
 
 pub data Worsening { limit: Limit, added_violations: Int }
 pub Worsening is Json
@@ -61,7 +62,7 @@ pub fn Survey.new(state: State) -> Survey {
       Track(limit, has_option, recent.size, recent.size + plan.upcoming.size)
     })
 
-    Stake { party: name, stretch_length: state.stretch_length(name, party), tracks }
+    Stake { party: name, stretch_length: stretch.length(state, name, party), tracks }
   })
 
   Survey { draft: Draft(plan, state.line.size()), stakes }
@@ -248,7 +249,7 @@ pub spec fn Survey.mirrors(self, state: State) -> Bool {
 
 spec fn Stake.mirrors(self, state: State, draft: Draft, name: Str, party: Party) -> Bool {
   @party == name
-    and @stretch_length == state.stretch_length(name, party)
+    and @stretch_length == stretch.length(state, name, party)
     and @tracks.size == party.limits.size
     and every at in 0..@tracks.size {
       @tracks[at].limit == party.limits[at] and @tracks[at].mirrors(state, draft)

@@ -7,7 +7,7 @@ import ./names { CarId }
 import ./outcome { Blocked, Outcome }
 import ./plan { Position }
 import ./review { Review, Signature }
-import ./state { NewStretch, Notice, State }
+import ./state { Notice, State }
 import ./stretch
 import ./survey { Survey }
 
@@ -45,8 +45,8 @@ pub fn apply(edit state: State, id: Str, take review: Review, now: Moment) {
 
   version = state.versions.size() + 1
   review.mark_applied(version)
-  (before, on_line) = (state.plan(), state.line.size())
-  outcome = Outcome(review.change, Draft(before, on_line)) catch _ {
+  before = state.plan()
+  outcome = Outcome(review.change, Draft(before, state.line.size())) catch _ {
     panic("a request lapses as soon as it can't be made")
   }
 
@@ -57,19 +57,9 @@ pub fn apply(edit state: State, id: Str, take review: Review, now: Moment) {
 
   // A party that wasn't asked has the same cars in its stretch as before.
   for ask in review.asks {
-    name = ask.impact.party
-    party = state.parties.get(name) else panic("a party is never deleted")
-    old_length = state.stretch_length(name, party)
-    state.kept_through.put(name, on_line + stretch.length_to_keep(cars, old_length))
-    state.notices.insert((name, version), Notice {
-      request: id,
-      issued_at: now,
-      moves: review.moves,
-      stretch: NewStretch {
-        entered: stretch.entered(cars, old_length, state.stretch_length(name, party), on_line),
-        frozen_through: state.frozen_through(name, party, cars.size),
-      },
-    })
+    new_stretch = stretch.follow_change(edit state, ask.impact.party, cars)
+    notice = Notice { request: id, issued_at: now, moves: review.moves, stretch: new_stretch }
+    state.notices.insert((ask.impact.party, version), notice)
   }
 
   state.requests.put(id, review)

@@ -12,8 +12,8 @@ pub proof fn no_car_is_pushed_out(
   require unmoved(after, named) == unmoved(before, named)
   require at < min(old_length, before.size), not named.has(before[at])
   claim if traced(before, after, named) returns cars
-      and length_to_keep(cars, old_length) returns length {
-    after[..length].has(before[at])
+      and length_to_keep(cars, old_length) returns new_length {
+    after[..new_length].has(before[at])
   }
 
   // The same unnamed cars are ahead of it as before, and all of those were in the stretch.

@@ -41,13 +41,13 @@ pub proof fn another_draft_is_mirrored(survey: Survey, state: State, draft: Draf
 }
 
 spec fn is_disturbed(name: Str, party: Party, state: State, draft: Draft, step: Step) -> Bool {
-  touches(state.stretch_length(name, party), draft, step)
+  touches(stretch.length(state, name, party), draft, step)
     or party.limits.any(limit => true_rise(limit, state, draft, step) > 0)
 }
 
 // It lists each of the party's limits that gets worse, and no other, with the violations added.
 spec fn is_true(impact: Impact, party: Party, state: State, draft: Draft, step: Step) -> Bool {
-  impact.touches_frozen == touches(state.stretch_length(impact.party, party), draft, step)
+  impact.touches_frozen == touches(stretch.length(state, impact.party, party), draft, step)
     and (every limit in party.limits {
       if true_rise(limit, state, draft, step) > 0 { impact.worsened.any(one => one.limit == limit) }
     })
