@@ -1,19 +1,14 @@
 import random
 import ./change { Batch, Change, Pull }
+import ./judgment { Judgment, Offer }
 import ./model { alone, lone_sunroof, Model, random_options, random_plant }
 import ./names { CarId }
-import ./outcome { Outcome }
 import ./plan { Plan, Position }
 import ./spacing { Limit }
 import ./state { Car, Options, Party, State }
 
-data Offer { change: Change, impacts: List<Impact> }
-
 fn offers_for(state: State, change: Change) -> List<Offer> {
-  survey = Survey(state)
-  outcome = Outcome(change, survey.draft)
-  suggest(survey.on(outcome.midway), outcome.last, outcome.last_step)
-    .map(found => Offer { change: change.ending_with(found.change), impacts: found.impacts })
+  Judgment(Survey(state), change).offers()
 }
 
 // Cars "1" to "200" are in order, and "0" is on hold. Suppliers freeze 30 and 100 cars. The roof

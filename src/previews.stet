@@ -4,11 +4,11 @@ import server/http { Request, SignedIn }
 import server/verbs { Verbs }
 import ./access
 import ./change { Change, Move }
-import ./gentler { suggest }
+import ./judgment { Offer }
 import ./spacing { Limit }
 import ./state { database }
 import ./survey { Impact, Survey }
-import ./workflow { outcome_for }
+import ./workflow
 
 pub fn add_routes(edit router: http.Router<Text>) {
   router.read("GET /spacing", show_spacing)
@@ -29,22 +29,12 @@ fn show_spacing(caller: SignedIn<Text>, request: Request) -> Spacing {
   })
 }
 
-data SuggestionView { change: Change, impacts: List<Impact> }
-data Preview is Json { moves: List<Move>, impacts: List<Impact>, suggestions: List<SuggestionView> }
+data Preview is Json { moves: List<Move>, impacts: List<Impact>, suggestions: List<Offer> }
 
 fn preview(caller: SignedIn<Text>, request: Request, change: Change) -> Preview {
   database.read(request, state => {
     access.permit(state, caller.id, :look)
-    survey = Survey(state)
-    outcome = outcome_for(state, survey.draft, change)
-    midway = survey.on(outcome.midway)
-    Preview {
-      moves: outcome.moves,
-      impacts: midway.impacts(outcome.last_step),
-      suggestions: suggest(midway, outcome.last, outcome.last_step).map(offer => SuggestionView {
-        change: change.ending_with(offer.change),
-        impacts: offer.impacts,
-      }),
-    }
+    judgment = workflow.judge(state, change)
+    Preview { moves: judgment.moves, impacts: judgment.impacts, suggestions: judgment.offers() }
   })
 }

@@ -1,12 +1,10 @@
 import random
 import ./change { Change, Placement }
-import ./outcome { Outcome }
+import ./judgment { Judgment }
 import ./model { alone, lone_sunroof, Model, random_plant }
 
 fn surveyed(model: Model, change: Change) -> List<Impact> {
-  survey = Survey(model.state())
-  outcome = Outcome(change, survey.draft)
-  survey.on(outcome.midway).impacts(outcome.last_step)
+  Judgment(Survey(model.state()), change).impacts
 }
 
 test "on a long line, the impacts agree with the model" (seed: u64) {

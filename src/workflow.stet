@@ -3,6 +3,7 @@ import error
 import ./audit
 import ./change { Change }
 import ./draft { Draft }
+import ./judgment { Judgment }
 import ./names { CarId }
 import ./outcome { Blocked, Outcome }
 import ./plan { Position }
@@ -15,10 +16,8 @@ const max_open_requests = 100
 
 pub fn submit(edit state: State, id: Str, change: Change, signature: Signature) {
   if state.requests.has(id) { panic("each request gets a new id") }
-  survey = Survey(state)
-  outcome = outcome_for(state, survey.draft, change)
-  impacts = survey.on(outcome.midway).impacts(outcome.last_step)
-  review = Review(change, signature, outcome.moves, impacts)
+  judgment = judge(state, change)
+  review = Review(change, signature, judgment.moves, judgment.impacts)
   if not review.is_approved() and state.open_requests().size >= max_open_requests {
     fail error.conflict(
       "At most {max_open_requests} requests can be open.",
@@ -87,32 +86,46 @@ pub fn revise_open_requests(edit state: State, just_made: Change? = none) {
   if open.is_empty() { return }
   survey = Survey(state)
   for (id, review) in open {
-    revised = brought_up_to_date(review, survey, just_made)
+    revised = if just_made is some(change) and change.is_same_as(review.change) {
+      lapsed_as_repeat(review, survey.draft)
+    } else {
+      brought_up_to_date(review, survey)
+    }
+
     if revised != review { state.requests.put(id, revised) }
   }
 }
 
-fn brought_up_to_date(take review: Review, survey: Survey, just_made: Change?) -> Review {
+fn brought_up_to_date(take review: Review, survey: Survey) -> Review {
   claim (old review).status is :open and result.status is not :applied(_)
   claim audit.keeps_answers(old review, result)
 
-  outcome = Outcome(review.change, survey.draft) catch blocked {
+  judgment = Judgment(survey, review.change) catch blocked {
     review.lapse(blocked)
     return review
   }
 
-  if just_made is some(change) and change.is_same_as(review.change) {
-    review.lapse(Blocked { obstacle: :already_made, change_number: none })
+  review.revise(judgment.moves, judgment.impacts)
+  review
+}
+
+// If the change couldn't be made again anyway, the request lapses for that reason instead.
+fn lapsed_as_repeat(take review: Review, draft: Draft) -> Review {
+  claim (old review).status is :open and result.status is not :applied(_)
+  claim audit.keeps_answers(old review, result)
+
+  _ = Outcome(review.change, draft) catch blocked {
+    review.lapse(blocked)
     return review
   }
 
-  review.revise(outcome.moves, survey.on(outcome.midway).impacts(outcome.last_step))
+  review.lapse(Blocked { obstacle: :already_made, change_number: none })
   review
 }
 
 // Fails with the response for a change that can't be made.
-pub fn outcome_for(state: State, start: Draft, change: Change) -> Outcome {
-  Outcome(change, start) catch blocked { fail explain(state, change, blocked) }
+pub fn judge(state: State, change: Change) -> Judgment {
+  Judgment(Survey(state), change) catch blocked { fail explain(state, change, blocked) }
 }
 
 fn explain(state: State, change: Change, blocked: Blocked) -> error.Error {
