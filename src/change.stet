@@ -97,6 +97,7 @@ pub fn Single.cars(self) -> List<CarId> {
 
 // Why a change can't be made, whoever consents.
 pub type Obstacle =
+  | unknown_car
   | car_on_line
   | car_on_hold
   | car_not_on_hold
@@ -104,9 +105,9 @@ pub type Obstacle =
   | position_not_earlier
   | position_past_end
   | no_effect
-  | already_made
 
-// The change's cars must have been ordered.
+// The change's cars must have been ordered, since one that isn't in the draft is taken to be on the
+// line. `outcome.check_ordered` sees to that.
 pub fn Single.step(self, draft: Draft) -> Step {
   spec plan = draft.plan
   claim if succeeds {

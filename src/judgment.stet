@@ -16,7 +16,8 @@ pub type Judgment {
   last_step: Step,
 }
 
-// Fails with `Blocked` if the change can't be made. One survey will do for many changes.
+// Fails with `Blocked` if the change can't be made. Its cars must have been ordered, as a stored
+// request's were. One survey will do for many changes.
 pub fn Judgment.new(survey: Survey, change: Change) -> Judgment {
   Outcome { midway: draft, last, last_step, moves, .. } = Outcome(change, survey.draft)
   midway = survey.on(draft)

@@ -14,6 +14,15 @@ pub data Outcome { midway: Draft, last: Single, last_step: Step, after: Draft, m
 // If one of a batch's changes is at fault, `change_number` says which, counting from 1.
 pub data Blocked { obstacle: Obstacle, change_number: Int? }
 
+// Fails if the change names a car that was never ordered. That's blamed before anything else that's
+// wrong with the same change, but not before an earlier change of the batch that can't be made.
+pub fn check_ordered(change: Change, start: Draft, is_ordered: fn(CarId) -> Bool) {
+  at = change.singles().find_where(single => not single.cars().all(is_ordered)) else return
+  _ = after_first(at, change, start)
+  fail blocked(change, at, :unknown_car)
+}
+
+// The change's cars must have been ordered.
 pub fn Outcome.new(change: Change, start: Draft) -> Outcome {
   // It leaves the sequence and the hold just as its changes would one after another.
   claim if succeeds {
@@ -59,17 +68,7 @@ pub fn Outcome.new(change: Change, start: Draft) -> Outcome {
 
   (singles, cars) = (change.singles(), change.cars())
   last_at = singles.size - 1
-  var midway = copy start
-  for at, single in singles[..last_at] {
-    invariant midway.stored == start.stored and midway.on_line == start.on_line
-    invariant in_turn(singles[..at], start) == some(lineup_of(midway.plan))
-
-    // Each change moves only cars that it names, so the rest stay in order throughout.
-    invariant others_are_in_order(start.plan, midway.plan, cars)
-
-    midway = midway.after(single.step(midway) catch obstacle { fail blocked(change, at, obstacle) })
-  }
-
+  midway = after_first(last_at, change, start)
   last = singles[last_at]
   last_step = last.step(midway) catch obstacle { fail blocked(change, last_at, obstacle) }
   after = midway.after(last_step)
@@ -81,6 +80,23 @@ pub fn Outcome.new(change: Change, start: Draft) -> Outcome {
   }
 
   Outcome { midway, last, last_step, after, moves: moves(cars, start, after) }
+}
+
+// The draft that a batch's first `count` changes leave.
+fn after_first(count: Size, change: Change, start: Draft) -> Draft {
+  singles = change.singles()
+  var midway = copy start
+  for at, single in singles[..count] {
+    invariant midway.stored == start.stored and midway.on_line == start.on_line
+    invariant in_turn(singles[..at], start) == some(lineup_of(midway.plan))
+
+    // Each change moves only cars that it names, so the rest stay in order throughout.
+    invariant others_are_in_order(start.plan, midway.plan, change.cars())
+
+    midway = midway.after(single.step(midway) catch obstacle { fail blocked(change, at, obstacle) })
+  }
+
+  midway
 }
 
 fn blocked(change: Change, at: Size, obstacle: Obstacle) -> Blocked {

@@ -1,7 +1,7 @@
 // A request as clients see it.
 import json { Json }
-import ./change { Change, Move, Obstacle }
-import ./review { Ask, Decision, Review, Signature }
+import ./change { Change, Move }
+import ./review { Ask, Decision, LapseReason, Review, Signature }
 import ./survey { Worsening }
 
 pub data RequestView {
@@ -14,7 +14,7 @@ pub data RequestView {
   asks: List<AskView>,
   waiting_for: List<Text>,
   version: Int?,
-  lapsed_because: Obstacle?,
+  lapsed_because: LapseReason?,
   lapsed_change: Int?,
 }
 
@@ -43,7 +43,7 @@ pub fn RequestView.new(id: Str, review: Review) -> RequestView {
     asks: review.asks.map(ask => ask_view(ask)),
     waiting_for: waiting.map(ask => ask.impact.party),
     version: if review.status is :applied(version) { version } else { none },
-    lapsed_because: if review.status is :lapsed(obstacle) { obstacle } else { none },
+    lapsed_because: if review.status is :lapsed(reason) { reason } else { none },
     lapsed_change: review.lapsed_change,
   }
 }

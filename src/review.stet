@@ -25,7 +25,18 @@ fn Ask.can_be_overridden(self) -> Bool {
   not @impact.touches_frozen and not @impact.worsened.is_empty()
 }
 
-pub type Status = open | applied(version: Int) | refused | withdrawn | lapsed(Obstacle)
+pub type Status = open | applied(version: Int) | refused | withdrawn | lapsed(LapseReason)
+
+// The obstacle that an open request has come to have, or else that another has made its change.
+pub type LapseReason =
+  | car_on_line
+  | car_on_hold
+  | car_not_on_hold
+  | position_on_line
+  | position_not_earlier
+  | position_past_end
+  | no_effect
+  | already_made
 
 pub fn Status.word(self) -> Text {
   match self {
@@ -173,8 +184,27 @@ pub fn Review.withdraw(edit self) {
 pub fn Review.lapse(edit self, blocked: Blocked) {
   require @status is :open
 
-  @status = :lapsed(blocked.obstacle)
+  @status = :lapsed(reason_for(blocked.obstacle))
   @lapsed_change = blocked.change_number
+}
+
+fn reason_for(obstacle: Obstacle) -> LapseReason {
+  match obstacle {
+    :unknown_car => panic("a request's cars were ordered, and an order is never canceled")
+    :car_on_line => :car_on_line
+    :car_on_hold => :car_on_hold
+    :car_not_on_hold => :car_not_on_hold
+    :position_on_line => :position_on_line
+    :position_not_earlier => :position_not_earlier
+    :position_past_end => :position_past_end
+    :no_effect => :no_effect
+  }
+}
+
+pub fn Review.lapse_as_already_made(edit self) {
+  require @status is :open
+
+  @status = :lapsed(:already_made)
 }
 
 fn Review.check_open(self) {

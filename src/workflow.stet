@@ -5,7 +5,7 @@ import ./change { Change }
 import ./draft { Draft }
 import ./judgment { Judgment }
 import ./names { CarId }
-import ./outcome { Blocked, Outcome }
+import ./outcome { Blocked, check_ordered, Outcome }
 import ./plan { Position }
 import ./review { Review, Signature }
 import ./state { Notice, State }
@@ -119,35 +119,31 @@ fn lapsed_as_repeat(take review: Review, draft: Draft) -> Review {
     return review
   }
 
-  review.lapse(Blocked { obstacle: :already_made, change_number: none })
+  review.lapse_as_already_made()
   review
 }
 
-// Fails with the response for a change that can't be made.
+// Judges a change that a client has sent. Fails with the response for one that can't be made.
 pub fn judge(state: State, change: Change) -> Judgment {
-  Judgment(Survey(state), change) catch blocked { fail explain(state, change, blocked) }
+  survey = Survey(state)
+  {
+    check_ordered(change, survey.draft, car => state.cars.has(car))
+    Judgment(survey, change)
+  } catch blocked {
+    fail explain(blocked)
+  }
 }
 
-fn explain(state: State, change: Change, blocked: Blocked) -> error.Error {
-  Blocked { obstacle, change_number } = blocked
-  if obstacle is :no_effect {
-    return error.conflict("That would leave the sequence just as it is.", code: "no_effect")
+fn explain(blocked: Blocked) -> error.Error {
+  message: error.Sentence = match (blocked.obstacle, blocked.change_number) {
+    (:no_effect, _) => "That would leave the sequence just as it is."
+    (:unknown_car, none) => "No such car has been ordered."
+    (:unknown_car, some(number)) =>
+      "The batch's change {number} names a car that hasn't been ordered."
+    (_, none) => "That change can't be made to the sequence as it is now."
+    (_, some(number)) =>
+      "The batch's change {number} can't be made to the sequence as it would be by then."
   }
 
-  // A car that was never ordered is in no plan, so it blocks the first change that names it.
-  at_fault = change.singles()[(change_number else 1) - 1]
-  is_ordered = at_fault.cars().all(car => state.cars.has(car))
-  match (change_number, is_ordered) {
-    (none, false) => error.conflict("No such car has been ordered.", code: "unknown_car")
-    (none, true) =>
-      error.conflict("That change can't be made to the sequence as it is now.", code: "{obstacle}")
-    (some(number), false) => error.conflict(
-      "The batch's change {number} names a car that hasn't been ordered.",
-      code: "unknown_car",
-    )
-    (some(number), true) => error.conflict(
-      "The batch's change {number} can't be made to the sequence as it would be by then.",
-      code: "{obstacle}",
-    )
-  }
+  error.conflict(message, code: "{blocked.obstacle}")
 }
