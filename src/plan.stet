@@ -1,5 +1,5 @@
 // The part of the build order that can still change.
-import ./names { CarId }
+part proofs/plan
 
 // A place in the whole sequence. The first car that the plant ever built is at 1.
 pub type Position = Int where it >= 1
@@ -64,25 +64,4 @@ pub spec fn hold_after<T: Exact>(upcoming: [T], held: [T], step: Step) -> [T] {
     :reinstate(held_at, to) if held_at < held.size and to <= upcoming.size => held.without(held_at)
     else => held
   }
-}
-
-spec fn appearances(plan: Plan<CarId>, car: CarId) -> Int {
-  plan.upcoming.count(each => each == car) + plan.held.count(each => each == car)
-}
-
-pub proof fn no_car_is_lost_or_doubled(plan: Plan<CarId>, step: Step, car: CarId) {
-  require plan.allows(step)
-  claim appearances(rearranged(plan, step), car) == appearances(plan, car)
-}
-
-spec fn has_no_car_twice(plan: Plan<CarId>) -> Bool {
-  cars = plan.upcoming + plan.held
-  every later in 0..cars.size {
-    every earlier in 0..later { cars[earlier] != cars[later] }
-  }
-}
-
-pub proof fn every_step_has_an_effect(plan: Plan<CarId>, step: Step) {
-  require plan.allows(step), has_no_car_twice(plan)
-  claim order_after(plan.upcoming, plan.held, step) != plan.upcoming
 }

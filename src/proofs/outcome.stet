@@ -1,6 +1,8 @@
 // Why changes that are made in turn keep every car.
 part of outcome
 
+// This is the one that README.md means. It covers a change or a whole batch, since `Outcome.new`
+// claims to leave just what `in_turn` does.
 pub proof fn no_car_is_lost_or_doubled(singles: [Single], start: Draft, car: CarId) {
   claim if in_turn(singles, start) is some(end) {
     appearances(end, car) == appearances(lineup_of(start.plan), car)
