@@ -35,14 +35,13 @@
 SPEC.md and README.md give the rest.
 
 ### Stretches and spacing
-- A frozen stretch is touched if any of its positions gets a different car, even a position that was past the last car.
+- Putting a car at a position that was past the last car touches any frozen stretch that reaches that far.
 - Raising `frozen_cars` lengthens a stretch only if it's shorter than the new number. So a stretch of 5 is still 5 long when `frozen_cars` goes from 3 to 4.
 - Violations are also counted in windows that reach back onto the line or hang over an end of the sequence, so three sunroofs in a row are three violations of "two in five".
-- Only a limit's total counts, so moving a violation elsewhere doesn't make a station's spacing worse.
 - Ordering new cars needs no consent, even if they break a spacing limit at the end of the sequence.
 
 ### Requests and answers
-- Open requests are reviewed again whenever the sequence, the line or a party changes. One lapses as soon as it can't be made, as when its car goes on the line.
+- Open requests are reviewed again whenever the sequence, the line or a party changes.
 - While a request is open, a party may change its answer.
 - A station's refusal doesn't undo the manager's override, whichever came first. A second override of a station gets 200 and changes nothing, so a manager can't correct an override's comment.
 - A consent or an override outlasts its giver's role. An override can't be taken back, except by withdrawing the request.
