@@ -1,7 +1,8 @@
 // The rules that every write has to pass, whichever route made it. If one is broken, nothing is
 // saved. A rule that has a `proved require` is also proved for every route.
 //
-// Each group says which of the rules in NOTES.md it's for.
+// The numbers are those of NOTES.md. Its rules 8 and 13 to 15 have no guard here, and README.md
+// says what proves or tests them.
 part of state
 
 import server/saved_state { Tx }
